@@ -1,10 +1,20 @@
 // Why a request was refused.
+import ./units { Name }
 
-pub type Rejection = | unknown
+pub type Rejection =
+  | unknown
+  | bad(why: Text)
+  | missing(kind: Text, name: Name)
+  | too_many(kind: Text)
+  | occupied(area: Name)
 
 // The client gets this after "ERR". Its first word is for programs, and the rest is for people.
 pub fn Rejection.reply(self) -> Text {
   match self {
     :unknown => "unknown that isn't a command"
+    :bad(why) => "bad {why}"
+    :missing(kind, name) => "missing there's no {kind} {name}"
+    :too_many(kind) => "limit there would be too many {kind}"
+    :occupied(area) => "occupied the area {area} is in that airway"
   }
 }

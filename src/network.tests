@@ -1,0 +1,78 @@
+import ./curve { Point }
+
+fn one_tunnel() -> Network {
+  var network = Network.empty()
+  network.apply(:tunnel("drift", "a", "b", 0.5))
+  network
+}
+
+fn any_curve() -> Curve {
+  Curve.through([Point { flow: 0, pressure: 900 }, Point { flow: 90, pressure: 0 }])
+    else panic("that's a curve")
+}
+
+test "a door adds its resistance only while it's shut" {
+  var network = one_tunnel()
+  network.apply(:fit_door("drift", 20))
+  expect network.airways["drift"].total_resistance() == 20.5
+  network.apply(:set_door("drift", false))
+  expect network.airways["drift"].total_resistance() == 0.5
+  network.apply(:drop_door("drift"))
+  expect network == one_tunnel()
+}
+
+test "a fan runs from when it's fitted until it's turned off" {
+  var network = one_tunnel()
+  network.apply(:fit_fan("drift", any_curve()))
+  expect network.airways["drift"].running_curve() is not none
+  network.apply(:set_fan("drift", false))
+  expect network.airways["drift"].running_curve() is none
+  network.apply(:drop_fan("drift"))
+  expect network == one_tunnel()
+}
+
+test "a tunnel that's declared again keeps its door and its fan" {
+  var network = one_tunnel()
+  network.apply(:fit_door("drift", 20))
+  network.apply(:fit_fan("drift", any_curve()))
+  network.apply(:tunnel("drift", "a", "c", 2))
+  airway = network.airways["drift"]
+  expect airway.to == "c" and airway.total_resistance() == 22.0 and airway.fan is not none
+}
+
+test "a tunnel can't be dropped while an area is in it" {
+  var network = one_tunnel()
+  network.apply(:area("crew", Area { airway: "drift", need: 5 }))
+  expect network.apply(:drop_tunnel("drift")) fails :occupied("crew")
+  network.apply(:drop_area("crew"))
+  network.apply(:drop_tunnel("drift"))
+  expect network == Network.empty()
+}
+
+test "an edit of something that isn't there is refused" {
+  var network = one_tunnel()
+  edits: List<Edit> = [
+    :fit_door("other", 1),
+    :fit_fan("other", any_curve()),
+    :set_door("drift", true),
+    :set_fan("drift", true),
+    :area("crew", Area { airway: "other", need: 5 }),
+    :drop_tunnel("other"),
+    :drop_door("drift"),
+    :drop_fan("drift"),
+    :drop_area("crew"),
+  ]
+  for change in edits { expect network.apply(change) fails :missing(_, _) }
+  expect network.apply(:tunnel("ring", "a", "a", 1)) fails :bad(_)
+}
+
+test "a full network takes no more, but what it has can still be changed" {
+  var network = Network.empty()
+  for i in 0..max_airways { network.apply(:tunnel("t{i}", "a", "b", 1)) }
+  for i in 0..max_areas { network.apply(:area("c{i}", Area { airway: "t0", need: 1 })) }
+
+  expect network.apply(:tunnel("more", "a", "b", 1)) fails :too_many("airways")
+  expect network.apply(:area("more", Area { airway: "t0", need: 1 })) fails :too_many("areas")
+  network.apply(:tunnel("t0", "a", "b", 2))
+  network.apply(:area("c0", Area { airway: "t1", need: 2 }))
+}
