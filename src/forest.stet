@@ -3,16 +3,19 @@
 
 pub data Ends { from: Size, to: Size }
 
-// One branch of a loop. The sign is 1 if the loop runs from its `from` to its `to`, or else -1.
-pub data Step { branch: Size, sign: F64 }
+// A move along a branch. The sign is 1 if it goes from the branch's `from` to its `to`, or else -1.
+data Step { branch: Size, sign: F64 }
 
 // How a junction is reached from the one above it. A root has depth 0, and no use for the rest.
-pub data Link { junction: Size, parent: Size, depth: Size, down: Step }
+data Link { junction: Size, parent: Size, depth: Size, down: Step }
+
+// A loop runs along its chord, up the forest to `top`, and down again to where the chord begins.
+pub data Loop { chord: Size, ends: Ends, top: Size }
 
 pub type Forest {
-  links: List<Link>,                // By junction.
-  pub readonly order: List<Size>,   // The junctions, each after its parent.
-  pub readonly chords: List<Size>,  // The branches that are left out.
+  junction_count: Size,
+  links: List<Link>,  // For each junction but the roots, and each after its parent's.
+  pub readonly loops: List<Loop>,
 }
 
 // Returns the forest with the least total weight, by Prim's method. So a chord is the heaviest
@@ -24,7 +27,7 @@ pub fn Forest.lightest(junction_count: Size, ends: [Ends], weights: [F64]) -> Fo
     exits[end.to].push(Step { branch, sign: -1.0 })
   }
 
-  var links = List.filled_by(junction_count, root_link), order = List<Size>()
+  var links = List.filled_by(junction_count, root_link), order = List<Link>()
   var is_reached = List.filled(junction_count, false), is_used = List.filled(ends.size, false)
   var frontier = Heap<Link>()
   for root in 0..junction_count {
@@ -32,9 +35,11 @@ pub fn Forest.lightest(junction_count: Size, ends: [Ends], weights: [F64]) -> Fo
     while frontier.pop((a, b) => is_lighter(a, b, weights)) is some(link) {
       if is_reached[link.junction] { continue }
       is_reached[link.junction] = true
-      if link.depth > 0 { is_used[link.down.branch] = true }
-      links[link.junction] = link
-      order.push(link.junction)
+      if link.depth > 0 {
+        is_used[link.down.branch] = true
+        links[link.junction] = link
+        order.push(link)
+      }
 
       for step in exits[link.junction] {
         junction = if step.sign > 0.0 { ends[step.branch].to } else { ends[step.branch].from }
@@ -45,12 +50,14 @@ pub fn Forest.lightest(junction_count: Size, ends: [Ends], weights: [F64]) -> Fo
     }
   }
 
-  var chords = List<Size>()
-  for branch, used in is_used {
-    if not used { chords.push(branch) }
+  var loops = List<Loop>()
+  for chord, end in ends {
+    if not is_used[chord] {
+      loops.push(Loop { chord, ends: end, top: meeting_point(links, end) })
+    }
   }
 
-  Forest { links, order, chords }
+  Forest { junction_count, links: order, loops }
 }
 
 fn root_link(junction: Size) -> Link {
@@ -62,23 +69,53 @@ fn is_lighter(a: Link, b: Link, weights: [F64]) -> Bool {
   (weights[a.down.branch], a.depth) < (weights[b.down.branch], b.depth)
 }
 
-// Returns none for a root.
-pub fn Forest.link(self, junction: Size) -> Link? {
-  if @links[junction].depth > 0 { @links[junction] } else { none }
+// Returns the lowest junction that both ends are under, given each junction's link.
+fn meeting_point(links: [Link], ends: Ends) -> Size {
+  var a = ends.from, b = ends.to
+  while a != b {
+    if links[a].depth >= links[b].depth { a = links[a].parent } else { b = links[b].parent }
+  }
+
+  a
 }
 
-// Sets `steps` to the loop that runs along a chord and back through the forest, in no set order.
-pub fn Forest.trace_loop(self, chord: Size, ends: Ends, edit steps: List<Step>) {
-  steps.clear()
-  steps.push(Step { branch: chord, sign: 1.0 })
-  var head = @links[ends.to], tail = @links[ends.from]
-  while head.junction != tail.junction {
-    if head.depth >= tail.depth {
-      steps.push(Step { branch: head.down.branch, sign: -head.down.sign })
-      head = @links[head.parent]
-    } else {
-      steps.push(tail.down)
-      tail = @links[tail.parent]
-    }
+// Returns each junction's pressure relative to its root, given the pressure that each branch loses.
+pub fn Forest.pressures(self, drops: [F64]) -> List<F64> {
+  var pressures = List.filled(@junction_count, 0.0)
+  for link in @links {
+    pressures[link.junction] = pressures[link.parent] - link.down.sign * drops[link.down.branch]
   }
+
+  pressures
+}
+
+// Returns, for each loop, the sum of the amounts of its branches. None may be negative.
+pub fn Forest.loop_totals(self, amounts: [F64]) -> List<F64> {
+  var from_root = List.filled(@junction_count, 0.0)
+  for link in @links {
+    from_root[link.junction] = from_root[link.parent] + amounts[link.down.branch]
+  }
+
+  @loops.map(it => {
+    above = from_root[it.top]
+    amounts[it.chord] + (from_root[it.ends.from] - above) + (from_root[it.ends.to] - above)
+  })
+}
+
+// Returns the flow in each branch that comes of sending these flows around the loops.
+pub fn Forest.branch_flows(self, loop_flows: [F64]) -> List<F64> {
+  var flows = List.filled(@links.size + @loops.size, 0.0)
+  var surplus = List.filled(@junction_count, 0.0)
+  for index, it in @loops {
+    flows[it.chord] = loop_flows[index]
+    surplus[it.ends.from] -= loop_flows[index]
+    surplus[it.ends.to] += loop_flows[index]
+  }
+
+  for _, link in reverse @links {
+    flows[link.down.branch] = -link.down.sign * surplus[link.junction]
+    surplus[link.parent] += surplus[link.junction]
+  }
+
+  flows
 }
