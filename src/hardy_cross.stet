@@ -9,7 +9,7 @@ import math { dot }
 import ./curve { Curve }
 import ./forest { Ends, Forest }
 
-// The flows have settled once no loop is out by more than either of these.
+// The flows have settled once every loop is within both of these.
 const settled_pressure = 1e-4    // Pa
 const settled_correction = 1e-9  // m³/s
 
@@ -20,22 +20,31 @@ pub data Solution { flows: List<F64>, pressures: List<F64> }
 
 // Returns none if the flows haven't settled after `max_rounds` rounds.
 pub fn balance(junction_count: Size, branches: [Branch], max_rounds: Int) -> Solution? {
-  var flows = List.filled(branches.size, 0.0)
-  var forest = choose_loops(junction_count, branches, flows), last: Round? = none
+  var flows = List.filled(branches.size, 0.0), slopes = List.filled(branches.size, 0.0)
+  var forest = choose_loops(junction_count, branches, slopes), last: Round? = none
   for number in 1..=max_rounds {
+    losses = List.filled_by(branches.size, i => branches[i].loss(flows[i]))
+
+    // A steep slope is forgotten slowly. Otherwise a fan at a sharp bend in its curve would be
+    // thrown across it every round, and hold up all the other loops.
+    for i, edit slope in slopes { slope = max(losses[i].slope, slope / 2.0) }
     if number is 2 | 4 | 8 | 16 | 32 or number % 64 == 0 {
-      forest = choose_loops(junction_count, branches, flows)
+      forest = choose_loops(junction_count, branches, slopes)
       last = none
     }
 
-    losses = List.filled_by(branches.size, i => branches[i].loss(flows[i]))
     pressures = forest.pressures(losses.map(loss => loss.drop))
-    var round = Round.new(forest, branches, losses, pressures)
-    if round.has_settled() { return Solution { flows, pressures } }
+    var round = Round.new(forest, branches, losses, slopes, pressures)
+    if round.has_settled() {
+      // Remembered slopes understate the corrections, so the present ones have the last word.
+      exact = Round.new(forest, branches, losses, losses.map(loss => loss.slope), pressures)
+      if exact.has_settled() { return Solution { flows, pressures } }
+    }
+
     if last is some(earlier) { round.carry_on(earlier) }
 
     changes = forest.branch_flows(round.pushes)
-    scale = best_scale(branches, flows, losses, changes, dot(round.pushes, round.excesses))
+    scale = best_scale(branches, losses, changes, dot(round.pushes, round.excesses))
     for i, edit flow in flows { flow += scale * changes[i] }
     last = round
   }
@@ -44,22 +53,19 @@ pub fn balance(junction_count: Size, branches: [Branch], max_rounds: Int) -> Sol
 }
 
 // The pressure that a branch loses at some flow, and how much more it loses for each further m³/s.
-data Loss { drop: F64, slope: F64 }
+data Loss { flow: F64, drop: F64, slope: F64 }
 
 fn Branch.loss(self, flow: F64) -> Loss {
   friction = @resistance * flow.abs()
-  curve = @fan else return Loss { drop: friction * flow, slope: 2.0 * friction }
+  curve = @fan else return Loss { flow, drop: friction * flow, slope: 2.0 * friction }
   fan = curve.at(flow)
-  Loss { drop: friction * flow - fan.pressure, slope: 2.0 * friction + fan.slope }
+  Loss { flow, drop: friction * flow - fan.pressure, slope: 2.0 * friction + fan.slope }
 }
 
 // Loops disturb each other least if they share only the branches whose losses change slowly. The
 // small extra term ranks branches whose air is still.
-fn choose_loops(junction_count: Size, branches: [Branch], flows: [F64]) -> Forest {
-  weights = List.filled_by(
-    branches.size,
-    i => branches[i].loss(flows[i]).slope + 1e-6 * branches[i].resistance,
-  )
+fn choose_loops(junction_count: Size, branches: [Branch], slopes: [F64]) -> Forest {
+  weights = List.filled_by(branches.size, i => slopes[i] + 1e-6 * branches[i].resistance)
   Forest.lightest(junction_count, branches.map(branch => branch.ends), weights)
 }
 
@@ -67,20 +73,28 @@ fn choose_loops(junction_count: Size, branches: [Branch], flows: [F64]) -> Fores
 // use that up, and the flow that this round pushes around it.
 data Round { excesses: List<F64>, corrections: List<F64>, pushes: List<F64> }
 
-fn Round.new(forest: Forest, branches: [Branch], losses: [Loss], pressures: [F64]) -> Round {
+fn Round.new(
+  forest: Forest,
+  branches: [Branch],
+  losses: [Loss],
+  slopes: [F64],
+  pressures: [F64],
+) -> Round {
   excesses =
     forest.loops.map(it => excess(pressures[it.ends.from], pressures[it.ends.to], losses[it.chord]))
-  slopes = forest.loop_totals(losses.map(loss => loss.slope))
+  loop_slopes = forest.loop_totals(slopes)
   resistances = forest.loop_totals(branches.map(branch => branch.resistance))
   corrections =
-    List.filled_by(excesses.size, i => correction(excesses[i], slopes[i], resistances[i]))
+    List.filled_by(excesses.size, i => correction(excesses[i], loop_slopes[i], resistances[i]))
   Round { excesses, corrections, pushes: corrections }
 }
 
-// What's only rounding error counts as zero, or a loop of still air would chase it forever.
+// What's only rounding error counts as zero, or the rounds would chase it forever. It comes from
+// the pressures, and on a steep fan curve from the last digits of the flow too.
 fn excess(start: F64, end: F64, chord: Loss) -> F64 {
   left = start - end - chord.drop
-  if left.abs() <= 1e-13 * (start.abs() + end.abs()) + 1e-15 { 0.0 } else { left }
+  rounding = 1e-15 + 1e-13 * (start.abs() + end.abs() + chord.slope * chord.flow.abs())
+  if left.abs() <= rounding { 0.0 } else { left }
 }
 
 // Hardy Cross's correction is excess / slope, which divides by zero in still air. This one solves
@@ -108,12 +122,12 @@ fn Round.carry_on(edit self, last: Round) {
 // Returns the multiple of `changes` at which the added losses use up `drive`, the pressure behind
 // them. Losses only rise with flow, so there's one answer. This is Newton's method in a bracket,
 // and a rough answer will do, since the next round corrects it.
-fn best_scale(branches: [Branch], flows: [F64], losses: [Loss], changes: [F64], drive: F64) -> F64 {
+fn best_scale(branches: [Branch], losses: [Loss], changes: [F64], drive: F64) -> F64 {
   var scale = 1.0, low = 0.0, high = F64.infinity()
   for _ in 0..60 {
     var left = drive, slope = 0.0
     for i, branch in branches {
-      loss = branch.loss(flows[i] + scale * changes[i])
+      loss = branch.loss(losses[i].flow + scale * changes[i])
       left -= changes[i] * (loss.drop - losses[i].drop)
       slope += changes[i] * changes[i] * loss.slope
     }

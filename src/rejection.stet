@@ -7,6 +7,8 @@ pub type Rejection =
   | missing(kind: Text, name: Name)
   | too_many(kind: Text)
   | occupied(area: Name)
+  | unsettled
+  | off_curve(airway: Name)
 
 // The client gets this after "ERR". Its first word is for programs, and the rest is for people.
 pub fn Rejection.reply(self) -> Text {
@@ -16,5 +18,7 @@ pub fn Rejection.reply(self) -> Text {
     :missing(kind, name) => "missing there's no {kind} {name}"
     :too_many(kind) => "limit there would be too many {kind}"
     :occupied(area) => "occupied the area {area} is in that airway"
+    :unsettled => "unsettled the flows didn't settle"
+    :off_curve(airway) => "off-curve the fan in {airway} would run outside its curve"
   }
 }

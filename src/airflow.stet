@@ -1,0 +1,59 @@
+// The settled flow of air through a network.
+import ./forest { Ends }
+import ./hardy_cross { Branch }
+import ./laws { Flows, Pressures }
+import ./network { Network }
+import ./rejection { Rejection }
+import ./units { Flow, Name }
+
+pub type Airflow {
+  pub readonly network: Frozen<Network>,
+  pub readonly flows: Flows,
+  pressures: Pressures,
+}
+  // There's no way to make an Airflow from a calculation that didn't settle.
+  claim laws.is_balanced(@network.value, @flows)
+  claim laws.pressures_match(@network.value, @flows, @pressures)
+  claim every name, airway in @network.airways {
+    if airway.running_curve() is some(curve) { curve.covers(@flows[name]) }
+  }
+
+pub fn Airflow.of(network: Frozen<Network>, max_rounds: Int) -> Airflow fails Rejection {
+  claim if succeeds { identical(result.network, network) }
+
+  (flows, pressures) = solve(network.value, max_rounds) else fail Rejection.unsettled
+  if not laws.junctions_balance(network.value, flows) { fail Rejection.unsettled }
+  if not laws.pressures_match(network.value, flows, pressures) { fail Rejection.unsettled }
+  for name, airway in network.airways {
+    if airway.running_curve() is some(curve) and not curve.covers(flows[name]) {
+      fail Rejection.off_curve(name)
+    }
+  }
+
+  Airflow { network, flows, pressures }
+}
+
+// Airways go in order of name, so that the answer doesn't depend on the order of a planner's edits.
+fn solve(network: Network, max_rounds: Int) -> (Flows, Pressures)? {
+  names = network.airways.keys().sorted()
+  var junctions = Map<Name, Bool>(), branches = List<Branch>()
+  for name in names {
+    airway = network.airways[name]
+    from = junctions.position_or_insert(airway.from, true)
+    to = junctions.position_or_insert(airway.to, true)
+    branches.push(Branch {
+      ends: Ends { from, to },
+      resistance: airway.total_resistance(),
+      fan: airway.running_curve(),
+    })
+  }
+
+  solution = try hardy_cross.balance(junctions.size, branches, max_rounds)
+  var flows = Flows(), pressures = Pressures()
+  for i, name in names {
+    flows[name] = Flow.from_float(solution.flows[i], :half_even) else panic("fans have limits")
+  }
+
+  for i, pressure in solution.pressures { pressures[junctions.key_at(i)] = pressure }
+  (flows, pressures)
+}

@@ -1,0 +1,153 @@
+import ./curve { Curve, Point }
+import ./network { Edit }
+import ./samples { curve_of, edited, two_crews }
+import ./units { FanFlow, FanPressure, Resistance, SquareLaw }
+
+fn flows_after(edits: [Edit]) -> Flows {
+  Airflow.of(Frozen.of(edited(two_crews(), edits)), 1_000).flows
+}
+
+test "flows match a calculation by hand" {
+  expect flows_after([]) == Map.of_pairs([("shaft", 30), ("east", 20), ("west", 10), ("raise", 30)])
+  expect flows_after([:tunnel("west", "top", "foot", 4)])["west"] == -10
+  expect flows_after([:set_fan("raise", false)]).all((_, flow) => flow == 0)
+}
+
+test "a calculation that runs out of rounds gives no flows" {
+  expect Airflow.of(Frozen.of(two_crews()), 2) fails :unsettled
+}
+
+test "a fan that would stall, or run past the end of its curve, gives no flows" {
+  from_50 = curve_of([(50, 1300), (90, 0)])
+  expect flows_after([:fit_fan("raise", from_50)]) fails :off_curve("raise")
+  expect flows_after([:fit_fan("raise", curve_of([(0, 1600), (29, 1500)]))]) fails :off_curve(
+    "raise"
+  )
+  expect flows_after([:fit_fan("east", from_50), :set_fan("east", false)])["east"] == 20
+}
+
+type Junction = Int where 0 <= it < 6
+
+// The resistance is 10 to this power, in millionths.
+type Magnitude = Int where 0 <= it <= 12
+
+data Drawn { from: Junction, to: Junction, magnitude: Magnitude, fan: List<Point> }
+
+fn network_of(tunnels: [Drawn]) -> Network {
+  var network = Network.empty()
+  for i, it in tunnels {
+    if it.from == it.to { continue }
+    resistance = Resistance.of(SquareLaw.units(10.pow(it.magnitude))) else panic("that's in range")
+    network.apply(:tunnel("t{i}", "j{it.from}", "j{it.to}", resistance))
+    flows = it.fan.map(point => point.flow).sorted()
+    pressures = it.fan.map(point => point.pressure).sorted().reversed()
+    points = List.filled_by(flows.size, at => Point { flow: flows[at], pressure: pressures[at] })
+    if Curve.through(points) is some(curve) { network.apply(:fit_fan("t{i}", curve)) }
+  }
+
+  network
+}
+
+// Whether a fan loses over 10,000 Pa for each m³/s anywhere. A real one loses tens or hundreds.
+fn has_cliff(network: Network) -> Bool {
+  network.airways.any((_, airway) => {
+    curve = airway.running_curve() else return false
+    curve.points.any(point => curve.at(F64(point.flow)).slope > 10_000.0)
+  })
+}
+
+test "a small network settles within both laws, unless cliffs in its fan curves stop it settling" (
+  tunnels: List<Drawn>,
+) {
+  network = network_of(tunnels)
+  solution = solve(network, 10_000)
+  expect solution is not none or has_cliff(network)
+
+  (flows, pressures) = solution else return
+  expect laws.junctions_balance(network, flows)
+  expect laws.pressures_match(network, flows, pressures)
+}
+
+// ## Cases that random networks found
+
+// Returns the flow through a fan, which has some tunnels beside it to bring its air back.
+fn flow_through(fan: Curve, tunnel_count: Int) -> Flow {
+  var network = Network.empty()
+  for i in 0..=tunnel_count { network.apply(:tunnel("t{i}", "a", "b", 0.000_001)) }
+  network.apply(:fit_fan("t0", fan))
+  Airflow.of(Frozen.of(network), 1_000).flows["t0"]
+}
+
+test "a fan settles on a cliff in its curve" {
+  expect flow_through(curve_of([(99_999.995244, 12_500.114), (99_999.996009, 0)]), 2)
+    == 99_999.995244
+  expect flow_through(curve_of([(99_999.974892, 10_967.274), (99_999.974894, 0)]), 4)
+    == 99_999.974892
+}
+
+test "a fan at a sharp bend in its curve doesn't hold up the other loops" {
+  bent = curve_of([
+    (0, 78_231.782),
+    (405.072452, 37_956.676),
+    (434.687317, 29_029.228),
+    (434.687412, 3_555.483),
+    (9_292.990331, 3_426.423),
+  ])
+  network = edited(Network.empty(), [
+    :tunnel("t0", "j1", "j2", 0.013961),
+    :tunnel("t1", "j2", "j1", 2_465.353255),
+    :tunnel("t2", "j3", "j2", 11.671659),
+    :tunnel("t3", "j1", "j0", 0.017356),
+    :tunnel("t4", "j2", "j0", 10_440.398903),
+    :tunnel("t5", "j2", "j0", 0.000038),
+    :tunnel("t6", "j0", "j2", 0.794716),
+    :tunnel("t7", "j2", "j0", 249_378.857143),
+    :fit_fan("t0", bent),
+    :fit_fan("t3", curve_of([(0, 5_014.674), (0.000012, 3_391.571), (0.000823, 964.524)])),
+  ])
+  expect solve(network, 300) is not none
+}
+
+test "a knot of fans with cliffs in their curves doesn't settle, and is refused" {
+  rows: List<(Name, Name, Name, Resistance, List<(FanFlow, FanPressure)>)> = [
+    ("t0", "j0", "j4", 0.000001, [(60955.254539, 40283.422), (60955.254568, 3108.526)]),
+    ("t1", "j0", "j4", 0.000001, [(60955.254593, 40284.037), (60955.254595, 3105.445)]),
+    ("t2", "j0", "j4", 0.00001, [(42004.214077, 40288.954), (54429.633705, 1539.27)]),
+    ("t3", "j0", "j1", 0.0001, []),
+    ("t4", "j3", "j0", 0.000001, [(0.000254, 40283.867), (60945.833699, 0)]),
+    ("t6", "j1", "j4", 0.000001, [(60955.254595, 40282.733), (60955.254596, 3084.618)]),
+    ("t7", "j1", "j4", 0.00001, [(49832.242529, 40205.32), (60939.438301, 0.111)]),
+    ("t8", "j0", "j2", 10000, []),
+    ("t9", "j0", "j1", 0.000001, []),
+    ("t10", "j2", "j4", 0.000001, [(52965.405134, 40282.044), (57085.564612, 0)]),
+    ("t11", "j4", "j0", 0.001, []),
+    ("t12", "j3", "j2", 0.000001, []),
+    ("t14", "j0", "j1", 0.000001, []),
+    ("t15", "j0", "j4", 0.0001, [(0.000018, 93322.2), (0.001662, 5018.295)]),
+    (
+      "t22",
+      "j2",
+      "j0",
+      0.000001,
+      [(0.000001, 79404.748), (0.000072, 13441.857), (99109.750572, 0)],
+    ),
+    ("t23", "j4", "j1", 0.00001, [(0, 0.001), (27596.200075, 0)]),
+    ("t24", "j1", "j2", 0.00001, []),
+    ("t25", "j2", "j0", 1000, []),
+    ("t35", "j1", "j0", 0.001, [(0, 39129.197), (0.000089, 0)]),
+    ("t36", "j3", "j4", 0.000001, []),
+    ("t37", "j0", "j4", 0.000001, [(0, 40755.354), (0.00001, 0.001), (0.000087, 0)]),
+    ("t38", "j3", "j4", 0.000001, []),
+    ("t39", "j0", "j1", 0.000001, []),
+    ("t40", "j4", "j1", 0.000001, [(0.000001, 40288.945), (60939.43643, 0.001), (78562.430551, 0)]),
+    ("t41", "j1", "j3", 0.000001, []),
+    ("t42", "j0", "j1", 10, [(0.000001, 0.127), (0.000002, 0)]),
+  ]
+  var network = Network.empty()
+  for (name, from, to, resistance, points) in rows {
+    network.apply(:tunnel(name, from, to, resistance))
+    if not points.is_empty() { network.apply(:fit_fan(name, curve_of(points))) }
+  }
+
+  expect Airflow.of(Frozen.of(network), 10_000) fails :unsettled
+}

@@ -1,0 +1,27 @@
+// Networks for the tests.
+import ./curve { Curve, Point }
+import ./network { Area, Edit, Network }
+import ./units { FanFlow, FanPressure }
+
+pub fn curve_of(points: [(FanFlow, FanPressure)]) -> Curve {
+  Curve.through(points.map(((flow, pressure)) => Point { flow, pressure }))
+    else panic("not a curve")
+}
+
+pub fn edited(take network: Network, edits: [Edit]) -> Network {
+  for change in edits { network.apply(change) }
+  network
+}
+
+// The fan draws 30 m³/s. The east crew gets 20 of that, and the west crew 10.
+pub fn two_crews() -> Network {
+  edited(Network.empty(), [
+    :tunnel("shaft", "surface", "foot", 0.5),
+    :tunnel("east", "foot", "top", 1),
+    :tunnel("west", "foot", "top", 4),
+    :tunnel("raise", "top", "surface", 0.5),
+    :fit_fan("raise", curve_of([(0, 1600), (100, 600)])),
+    :area("east-crew", Area { airway: "east", need: 15 }),
+    :area("west-crew", Area { airway: "west", need: 9 }),
+  ])
+}
