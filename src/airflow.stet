@@ -1,14 +1,16 @@
 // The settled flow of air through a network.
 import ./forest { Ends }
+import ./fresh_air { Currents }
 import ./hardy_cross { Branch }
 import ./laws { Flows, Pressures }
-import ./network { Network }
+import ./network { Area, Network }
 import ./rejection { Rejection }
 import ./units { Flow, Name }
 
 pub type Airflow {
   pub readonly network: Frozen<Network>,
   pub readonly flows: Flows,
+  pub readonly fresh: Flows,  // The fresh air that each working area gets.
   pressures: Pressures,
 }
   // There's no way to make an Airflow from a calculation that didn't settle.
@@ -17,6 +19,7 @@ pub type Airflow {
   claim every name, airway in @network.airways {
     if airway.running_curve() is some(curve) { curve.covers(@flows[name]) }
   }
+  claim every name, _ in @network.areas { @fresh.has(name) }
 
 pub fn Airflow.of(network: Frozen<Network>, max_rounds: Int) -> Airflow fails Rejection {
   claim if succeeds { identical(result.network, network) }
@@ -30,7 +33,25 @@ pub fn Airflow.of(network: Frozen<Network>, max_rounds: Int) -> Airflow fails Re
     }
   }
 
-  Airflow { network, flows, pressures }
+  currents = Currents.new(network.value, flows)
+  var fresh = Flows()
+  for name, area in network.areas { fresh[name] = currents.fresh_flow(area.airway) }
+
+  Airflow { network, flows, fresh, pressures }
+}
+
+// Returns the working areas that are short of air, in order of name.
+pub fn Airflow.starved(self) -> List<Name> {
+  claim every name: Name {
+    result.has(name) == (@network.areas.get(name) is some(area) and @is_short(name, area))
+  }
+
+  @network.areas.filter((name, area) => @is_short(name, area)).keys().sorted()
+}
+
+// Fresh air is never more than the flow, but testing both keeps the rule from resting on that.
+fn Airflow.is_short(self, name: Name, area: Area) -> Bool {
+  @fresh[name] < area.need or @flows[area.airway] < area.need
 }
 
 // Airways go in order of name, so that the answer doesn't depend on the order of a planner's edits.

@@ -26,6 +26,30 @@ test "a fan that would stall, or run past the end of its curve, gives no flows" 
   expect flows_after([:fit_fan("east", from_50), :set_fan("east", false)])["east"] == 20
 }
 
+fn starved_after(edits: [Edit]) -> List<Name> {
+  Airflow.of(Frozen.of(edited(two_crews(), edits)), 1_000).starved()
+}
+
+test "an area is starved if it gets any less than it needs" {
+  expect starved_after([:area("west-crew", Area { airway: "west", need: 10 })]) == []
+  expect starved_after([:area("west-crew", Area { airway: "west", need: 10.000001 })])
+    == ["west-crew"]
+  expect starved_after([:set_fan("raise", false)]) == ["east-crew", "west-crew"]
+}
+
+test "air that runs backward, or only goes round in a ring, doesn't serve an area" {
+  expect starved_after([:tunnel("west", "top", "foot", 4)]) == ["west-crew"]
+  ring: List<Edit> = [
+    :tunnel("dead-end", "top", "near", 1),
+    :tunnel("out", "near", "far", 1),
+    :tunnel("back", "far", "near", 1),
+    :fit_fan("out", curve_of([(0, 2000), (100, 0)])),
+    :area("far-crew", Area { airway: "back", need: 1 }),
+  ]
+  expect flows_after(ring)["back"] > 20
+  expect starved_after(ring) == ["far-crew"]
+}
+
 type Junction = Int where 0 <= it < 6
 
 // The resistance is 10 to this power, in millionths.
