@@ -1,4 +1,4 @@
-// airflow --port N [--data DIR]
+// airflow --port N [--data DIR] [--max-rounds N]
 //
 // A server where mine planners try changes to a ventilation network. README.md has the protocol.
 import cli
@@ -10,9 +10,12 @@ import server/saved_state
 import ./state { database }
 import ./talk
 
+type Rounds = Int where it >= 1
+
 data Options is cli.Cli {
-  port: net.Port,   // where to listen, on this machine
-  data: cli.File?,  // the folder that holds the committed network (data by default)
+  port: net.Port,               // where to listen, on this machine
+  data: cli.File?,              // the folder that holds the committed network (data by default)
+  max_rounds: Rounds = 10_000,  // how many rounds of corrections a calculation gets to settle
 }
 
 fn serve(options: Options) {
@@ -21,7 +24,7 @@ fn serve(options: Options) {
     options.port,
     talk.options,
     port => Console.line("listening on 127.0.0.1:{port}"),
-    connection => talk.handle_connection(edit connection),
+    connection => talk.handle_connection(edit connection, options.max_rounds),
     talk.send_goodbye,
   )
   if not has_listened { tasks.quit(1) }

@@ -1,16 +1,96 @@
 // Parses a line into a request. README.md lists the commands.
+import ./curve { Curve, Point }
+import ./network { Area, Edit }
 import ./rejection { Rejection }
+import ./units { FanFlow, FanPressure, Flow, Name, Need, Pascals, Resistance, SquareLaw }
 
-pub type Request = revision | quit
+pub type Request = revision | quit | begin | rollback | in_session(Command)
+
+pub type Command = change(Edit) | check_plan
+
+// A request's first word is one of these, in capitals.
+table Verb | usage: Str {
+  revision | "REVISION"
+  quit     | "QUIT"
+  begin    | "BEGIN"
+  tunnel   | "TUNNEL name from to resistance"
+  door     | "DOOR airway resistance|open|shut"
+  fan      | "FAN airway on|off, or FAN airway flow:pressure flow:pressure ..."
+  area     | "AREA name airway need"
+  drop     | "DROP TUNNEL|DOOR|FAN|AREA name"
+  check    | "CHECK"
+  rollback | "ROLLBACK"
+}
 
 // Returns none for a blank line or a comment, so that a file of commands can have both.
 pub fn parse(line: [u8]) -> Request? {
-  text = line.utf8() else fail Rejection.unknown
-  (command, _) = text.cut('#')
-  match command.words().list()[..] {
-    [] => none
-    ["REVISION"] => :revision
-    ["QUIT"] => :quit
-    else => fail Rejection.unknown
+  (command, _) = line.cut('#')
+  words = (command.utf8() else fail Rejection.unknown).words().list()
+  first = try words.first()
+  verb = Verb.all.first_where(it => it.name.upper_ascii() == first) else fail Rejection.unknown
+  match (verb, words[1..]) {
+    (:revision, []) => :revision
+    (:quit, []) => :quit
+    (:begin, []) => :begin
+    (:rollback, []) => :rollback
+    (:check, []) => :in_session(:check_plan)
+    else => :in_session(:change(parse_edit(verb, words[1..])))
+  }
+}
+
+fn parse_edit(verb: Verb, words: [Str]) -> Edit {
+  match (verb, words) {
+    (:tunnel, [name, from, to, resistance]) =>
+      :tunnel(parse_name(name), parse_name(from), parse_name(to), parse_resistance(resistance))
+    (:door, [airway, "open"]) => :set_door(parse_name(airway), false)
+    (:door, [airway, "shut"]) => :set_door(parse_name(airway), true)
+    (:door, [airway, resistance]) => :fit_door(parse_name(airway), parse_resistance(resistance))
+    (:fan, [airway, "on"]) => :set_fan(parse_name(airway), true)
+    (:fan, [airway, "off"]) => :set_fan(parse_name(airway), false)
+    (:fan, [airway, _, _, ..]) => :fit_fan(parse_name(airway), parse_curve(words[1..]))
+    (:area, [name, airway, need]) =>
+      :area(parse_name(name), Area { airway: parse_name(airway), need: parse_need(need) })
+    (:drop, ["TUNNEL", name]) => :drop_tunnel(parse_name(name))
+    (:drop, ["DOOR", airway]) => :drop_door(parse_name(airway))
+    (:drop, ["FAN", airway]) => :drop_fan(parse_name(airway))
+    (:drop, ["AREA", name]) => :drop_area(parse_name(name))
+    else => fail Rejection.bad("write {verb.usage}")
+  }
+}
+
+fn parse_name(word: Str) -> Name {
+  Name.of(word) else fail Rejection.bad("a name is 1 to 32 letters, digits, dots, - or _")
+}
+
+fn parse_resistance(word: Str) -> Resistance {
+  if SquareLaw.read(word) is some(number) and Resistance.of(number) is some(resistance) {
+    return resistance
+  }
+
+  fail Rejection.bad("a resistance is from 0.000001 to 1000000, with up to 6 places")
+}
+
+fn parse_need(word: Str) -> Need {
+  if Flow.read(word) is some(number) and Need.of(number) is some(need) { return need }
+  fail Rejection.bad("a need is from 0.000001 to 100000, with up to 6 places")
+}
+
+fn parse_curve(words: [Str]) -> Curve {
+  points = words.map(word => {
+    parse_point(word) else fail Rejection.bad(
+      "a point is flow:pressure, from 0 to 100000, with up to 6 and 3 places"
+    )
+  })
+
+  Curve.through(points) else fail Rejection.bad(
+    "a curve has 2 to {curve.max_points} points, with rising flows and no rise in pressure"
+  )
+}
+
+fn parse_point(word: Str) -> Point? {
+  (flow, pressure) = word.cut(':')
+  Point {
+    flow: try FanFlow.of(try Flow.read(flow)),
+    pressure: try FanPressure.of(try Pascals.read(try pressure)),
   }
 }

@@ -9,6 +9,10 @@ pub type Rejection =
   | occupied(area: Name)
   | unsettled
   | off_curve(airway: Name)
+  | no_session
+  | in_session
+  | full
+  | busy
 
 // The client gets this after "ERR". Its first word is for programs, and the rest is for people.
 pub fn Rejection.reply(self) -> Text {
@@ -20,5 +24,9 @@ pub fn Rejection.reply(self) -> Text {
     :occupied(area) => "occupied the area {area} is in that airway"
     :unsettled => "unsettled the flows didn't settle"
     :off_curve(airway) => "off-curve the fan in {airway} would run outside its curve"
+    :no_session => "no-session send BEGIN first"
+    :in_session => "in-session send COMMIT or ROLLBACK first"
+    :full => "full the server has no room"
+    :busy => "busy try again later"
   }
 }

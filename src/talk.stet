@@ -1,8 +1,8 @@
 // Handles one connection: it reads each line, carries it out, and sends the reply.
 import net
 import server/listener
+import ./planner { Planner }
 import ./protocol
-import ./state { database }
 
 const max_line_size = 4_096
 
@@ -12,17 +12,26 @@ pub const options: listener.Options = listener.Options {
   request_read_timeout: 30s,
 }
 
-pub fn handle_connection(edit connection: listener.Connection) {
+// A session belongs to its connection, so one that's cut off is rolled back.
+pub fn handle_connection(edit connection: listener.Connection, max_rounds: Int) {
+  var planner = Planner(max_rounds)
   loop {
     connection.mark_idle()  // A shutdown doesn't wait for a connection that is between requests.
     line = connection.read_line(max_line_size)
+    (reply, is_last) = answer(edit planner, line) else continue
+    connection.send("{reply}\n")
+    if is_last { return }
+  }
+}
 
-    // The client may be speaking another protocol, so its later lines mustn't run as commands.
-    request = protocol.parse(line) catch reason { return connection.send("ERR {reason.reply()}\n") }
-    match request else continue {
-      :revision => connection.send("OK revision={database.state().latest.number}\n")
-      :quit => return connection.send("OK\n")
-    }
+// Returns the reply to a line, if it gets one, and whether to close the connection after it.
+fn answer(edit planner: Planner, line: [u8]) -> (Text, Bool)? {
+  {
+    request = try protocol.parse(line)
+    (planner.respond(request), request is :quit)
+  } catch reason {
+    // After an unknown command, the client may be speaking another protocol.
+    ("ERR {reason.reply()}", reason is :unknown)
   }
 }
 

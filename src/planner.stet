@@ -1,0 +1,56 @@
+// What one connection holds, and how it carries out each request.
+import cores
+import server/config
+import ./airflow { Airflow }
+import ./network { Network }
+import ./protocol { Command, Request }
+import ./rejection { Rejection }
+import ./session { Session }
+import ./state { database }
+
+pub type Planner { max_rounds: Int, session: Session? = none }
+
+pub fn Planner.new(max_rounds: Int) -> Planner { Planner { max_rounds } }
+
+// Returns the reply.
+pub fn Planner.respond(edit self, request: Request) -> Text {
+  match request {
+    :revision => "OK revision={database.state().latest.number}"
+    :quit => "OK"
+    :begin => {
+      if @session is not none { fail Rejection.in_session }
+      session = Session.begin(database.state().latest)
+      @session = session
+      "OK revision={session.base.number}"
+    }
+    :rollback => {
+      _ = @session.take() else fail Rejection.no_session
+      "OK"
+    }
+    :in_session(command) => {
+      edit session = @session else fail Rejection.no_session
+      run(edit session, command, @max_rounds)
+    }
+  }
+}
+
+fn run(edit session: Session, command: Command, max_rounds: Int) -> Text {
+  match command {
+    :change(change) => {
+      check_room()
+      session.apply(change)
+      "OK"
+    }
+    :check_plan => "OK starved={calculate(session.plan, max_rounds).starved().size}"
+  }
+}
+
+// Sessions are only in memory, and all of them share it.
+fn check_room() {
+  if not config.has_memory_for_growth() { fail Rejection.full }
+}
+
+// Other connections are served while this runs.
+fn calculate(network: Frozen<Network>, max_rounds: Int) -> Frozen<Airflow> {
+  cores.compute(() => Frozen.of(Airflow.of(network, max_rounds))) else fail Rejection.busy
+}

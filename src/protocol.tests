@@ -1,0 +1,48 @@
+import ./samples { curve_of }
+
+fn edit_in(line: Str) -> Edit? {
+  if parse(line) is some(:in_session(:change(change))) { change } else { none }
+}
+
+test "each edit is read" {
+  expect edit_in("  TUNNEL 7-east  a B.2\t0.25 # new") == :tunnel("7-east", "a", "B.2", 0.25)
+  expect edit_in("DOOR d 50") == :fit_door("d", 50)
+  expect edit_in("DOOR d open") == :set_door("d", false)
+  expect edit_in("DOOR d shut") == :set_door("d", true)
+  expect edit_in("FAN f 0:900 7.5:0.5") == :fit_fan("f", curve_of([(0, 900), (7.5, 0.5)]))
+  expect edit_in("FAN f on") == :set_fan("f", true)
+  expect edit_in("FAN f off") == :set_fan("f", false)
+  expect edit_in("AREA crew t 12.5") == :area("crew", Area { airway: "t", need: 12.5 })
+  expect edit_in("DROP TUNNEL t") == :drop_tunnel("t")
+  expect edit_in("DROP DOOR t") == :drop_door("t")
+  expect edit_in("DROP FAN t") == :drop_fan("t")
+  expect edit_in("DROP AREA crew") == :drop_area("crew")
+}
+
+test "a number is refused, and not rounded, if it's out of range or too precise" {
+  number = each("0", "-1", "0.0000001", "1000000.000001", "99999999999999999999", "nan", "1,5")
+  expect parse("TUNNEL t a b {number}") fails :bad(_)
+  expect parse("DOOR t {number}") fails :bad(_)
+  expect parse("AREA c t {number}") fails :bad(_)
+}
+
+test "a command with the wrong words is refused" {
+  line = each(
+    "BEGIN now",
+    "TUNNEL t a b",
+    "TUNNEL é a b 1",
+    "DROP t",
+    "FAN t 0:900",
+    "FAN t 0:900 50",
+    "FAN t 0:900 50:901",
+    "FAN t -1:900 50:0",
+  )
+  expect parse(line) fails :bad(_)
+}
+
+expect parse("begin") fails :unknown
+expect parse("POST / HTTP/1.1") fails :unknown
+
+test "no line causes a panic" (verb: Verb, rest: List<u8>) {
+  _ = parse(concat(["{verb.name.upper_ascii()} ", rest])) catch _ { return }
+}
