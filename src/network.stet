@@ -40,6 +40,14 @@ pub Network is Bytes
 
 pub fn Network.empty() -> Network { Network {} }
 
+pub fn Network.of(take airways: Map<Name, Airway>, take areas: Map<Name, Area>) -> Network {
+  proved require every _, area in areas { airways.has(area.airway) }
+
+  if airways.size > max_airways { fail Rejection.too_many("airways") }
+  if areas.size > max_areas { fail Rejection.too_many("areas") }
+  Network { airways, areas }
+}
+
 pub type Edit =
   | tunnel(name: Name, from: Name, to: Name, resistance: Resistance)
   | fit_door(airway: Name, resistance: Resistance)

@@ -9,6 +9,7 @@ pub type Rejection =
   | occupied(area: Name)
   | unsettled
   | off_curve(airway: Name)
+  | conflict(kind: Text, name: Name)
   | no_session
   | in_session
   | full
@@ -24,6 +25,7 @@ pub fn Rejection.reply(self) -> Text {
     :occupied(area) => "occupied the area {area} is in that airway"
     :unsettled => "unsettled the flows didn't settle"
     :off_curve(airway) => "off-curve the fan in {airway} would run outside its curve"
+    :conflict(kind, name) => "conflict another planner has changed the {kind} {name}"
     :no_session => "no-session send BEGIN first"
     :in_session => "in-session send COMMIT or ROLLBACK first"
     :full => "full the server has no room"
