@@ -1,5 +1,6 @@
 // These tests run the real main on a simulated network, disk and clock.
-import server/scenarios { write_bytes }
+import tasks
+import server/scenarios { close, power_loss, send_sigterm, set_disk_fault, start, write_bytes }
 
 with scenarios
 
@@ -29,6 +30,13 @@ const mine = """
   AREA east-crew east 15
   AREA west-crew west 9
   """
+
+fn with_mine(scenario: fn()) {
+  with_server(() => {
+    accept("loader", "BEGIN\n{mine}\nCOMMIT")
+    scenario()
+  })
+}
 
 test "a new mine is at revision 0, and blank lines and comments get no reply" {
   with_server(() => {
@@ -67,5 +75,125 @@ test "edits need a session, and a rollback ends it" {
     expect send("ann", "TUNNEL t") == "ERR bad write TUNNEL name from to resistance"
     expect send("ann", "ROLLBACK\nROLLBACK") == "OK\nERR no-session send BEGIN first"
     expect send("ann", "BEGIN\nDROP TUNNEL t") == "OK revision=0\nERR missing there's no airway t"
+  })
+}
+
+// ## Commits
+
+test "a plan that starves an area doesn't commit, and its session stays open to mend it" {
+  with_mine(() => {
+    accept("ann", "BEGIN\nDOOR crosscut open")
+    expect send("ann", "COMMIT") == "ERR starved east-crew and 1 more would be short of air"
+    expect send("bo", "REVISION") == "OK revision=1"
+    expect send("ann", "DOOR crosscut 500\nCOMMIT") == "OK\nOK revision=2"
+    expect send("ann", "COMMIT") == "ERR no-session send BEGIN first"
+  })
+}
+
+test "a plan that doesn't settle doesn't commit" {
+  scenarios.run(main, settings: ["--port", "8090", "--max-rounds", "2"], () => {
+    accept("ann", "BEGIN\n{mine}")
+    expect send("ann", "CHECK") == "ERR unsettled the flows didn't settle"
+    expect send("ann", "COMMIT\nREVISION") == "ERR unsettled the flows didn't settle\nOK revision=0"
+  })
+}
+
+test "a plan whose fan would stall doesn't commit" {
+  with_mine(() => {
+    accept("ann", "BEGIN\nFAN raise 60:1500 100:600")
+    expect send("ann", "COMMIT") == "ERR off-curve the fan in raise would run outside its curve"
+  })
+}
+
+// Either one leaves the west crew enough air, but the two together don't.
+const bypasses = ["TUNNEL north foot top 30", "TUNNEL south foot top 30"]
+
+test "a plan is checked together with what others have committed since it began" {
+  with_mine(() => {
+    expect send("ann", "BEGIN\n{bypasses[0]}\nCHECK") == "OK revision=1\nOK\nOK starved=0"
+    accept("bo", "BEGIN\n{bypasses[1]}\nCOMMIT")
+    expect send("ann", "COMMIT") == "ERR starved west-crew would be short of air"
+  })
+}
+
+test "a plan is checked against an area that it never saw" {
+  with_mine(() => {
+    accept("ann", "BEGIN\n{bypasses[0]}")
+    accept("bo", "BEGIN\nAREA new-crew east 19.9\nCOMMIT")
+    expect send("ann", "COMMIT") == "ERR starved new-crew would be short of air"
+  })
+}
+
+test "of plans that commit at once and are only safe alone, just one gets through" {
+  with_mine(() => {
+    for i, bypass in bypasses { accept("planner-{i}", "BEGIN\n{bypass}") }
+    replies = simulate(only: [], () => tasks.map_index(2, i => send("planner-{i}", "COMMIT")))
+    expect replies.sorted() == ["ERR starved west-crew would be short of air", "OK revision=2"]
+  })
+}
+
+test "plans that commit at once and don't interfere are all kept" {
+  with_mine(() => {
+    for i in 0..3 {
+      accept("planner-{i}", "BEGIN\nTUNNEL heading-{i} foot face-{i} 1")
+    }
+
+    replies = simulate(only: [], () => tasks.map_index(3, i => send("planner-{i}", "COMMIT")))
+    expect replies.sorted() == ["OK revision=2", "OK revision=3", "OK revision=4"]
+    accept("reader", "BEGIN\nDROP TUNNEL heading-0\nDROP TUNNEL heading-1\nDROP TUNNEL heading-2")
+  })
+}
+
+test "a plan can't overwrite another planner's change" {
+  with_mine(() => {
+    accept("ann", "BEGIN\nDOOR crosscut 800")
+    accept("bo", "BEGIN\nDOOR crosscut 900\nCOMMIT")
+    expect send("ann", "COMMIT") == "ERR conflict another planner has changed the airway crosscut"
+  })
+}
+
+// ## Failures
+
+test "a commit survives a power failure, and an open session doesn't" {
+  with_mine(() => {
+    accept("ann", "BEGIN\nDROP DOOR crosscut")
+    power_loss()
+    start([])
+    expect send("bo", "BEGIN\nCHECK\nDOOR crosscut open\nCHECK")
+      == "OK revision=1\nOK starved=0\nOK\nOK starved=2"
+  })
+}
+
+test "a session that's cut off, or open at a shutdown, commits nothing" {
+  with_mine(() => {
+    for planner in ["ann", "bo"] { accept(planner, "BEGIN\nDROP AREA west-crew") }
+    close("ann")
+    send_sigterm()
+    start([])
+    expect send("cy", "BEGIN\nDROP AREA west-crew") == "OK revision=1\nOK"
+  })
+}
+
+test "a commit that can't be saved isn't seen, and can be sent again" {
+  with_mine(() => {
+    accept("ann", "BEGIN\n{bypasses[0]}")
+    set_disk_fault(:full)
+    expect send("ann", "COMMIT") == "ERR unsaved the plan couldn't be saved"
+    expect send("bo", "REVISION") == "OK revision=1"
+    set_disk_fault(:ok)
+    expect send("ann", "COMMIT") == "OK revision=2"
+  })
+}
+
+test "whatever fails, a plan commits whole or not at all, and a confirmed one is kept" {
+  with_mine(() => {
+    accept("ann", "BEGIN\n{bypasses[0]}\nAREA north-crew north 1")
+    reply = simulate(() => send("ann", "COMMIT"))
+
+    seen = send("reader", "BEGIN\nDROP AREA north-crew\nDROP TUNNEL north")
+    was_saved = seen == "OK revision=2\nOK\nOK"
+    was_dropped = seen
+      == "OK revision=1\nERR missing there's no area north-crew\nERR missing there's no airway north"
+    expect was_saved or (was_dropped and not reply.starts_with("OK"))
   })
 }

@@ -1,6 +1,8 @@
 // What one connection holds, and how it carries out each request.
 import cores
 import server/config
+import server/rules
+import server/slots
 import ./airflow { Airflow }
 import ./network { Network }
 import ./protocol { Command, Request }
@@ -23,6 +25,11 @@ pub fn Planner.respond(edit self, request: Request) -> Text {
       @session = session
       "OK revision={session.base.number}"
     }
+    :commit => {
+      number = commit(@session else fail Rejection.no_session, @max_rounds)
+      @session = none
+      "OK revision={number}"
+    }
     :rollback => {
       _ = @session.take() else fail Rejection.no_session
       "OK"
@@ -43,6 +50,25 @@ fn run(edit session: Session, command: Command, max_rounds: Int) -> Text {
     }
     :check_plan => "OK starved={calculate(session.plan, max_rounds).starved().size}"
   }
+}
+
+// Returns the new revision's number once it's on disk. Commits take turns, so that a calculation
+// isn't wasted on a revision that's out of date by the time it ends.
+fn commit(session: Session, max_rounds: Int) -> Int {
+  number = slots.run_when_free("commit", () => 1, 5m, () => {
+    latest = database.state().latest
+    next =
+      cores.compute(() => Frozen.of(session.propose(latest, max_rounds))) else fail Rejection.busy
+    is_published = database.change(rules.no_caller(), (state, _) => state.publish(next)) catch e {
+      Log.line("can't save a commit: {e}")
+      fail if e.had_no_effect() { Rejection.unsaved } else { Rejection.uncertain }
+    }
+
+    if not is_published { fail Rejection.busy }
+    next.number
+  })
+
+  number else fail Rejection.busy
 }
 
 // Sessions are only in memory, and all of them share it.

@@ -4,7 +4,7 @@ import ./network { Area, Edit }
 import ./rejection { Rejection }
 import ./units { FanFlow, FanPressure, Flow, Name, Need, Pascals, Resistance, SquareLaw }
 
-pub type Request = revision | quit | begin | rollback | in_session(Command)
+pub type Request = revision | quit | begin | commit | rollback | in_session(Command)
 
 pub type Command = change(Edit) | check_plan
 
@@ -19,6 +19,7 @@ table Verb | usage: Str {
   area     | "AREA name airway need"
   drop     | "DROP TUNNEL|DOOR|FAN|AREA name"
   check    | "CHECK"
+  commit   | "COMMIT"
   rollback | "ROLLBACK"
 }
 
@@ -32,6 +33,7 @@ pub fn parse(line: [u8]) -> Request? {
     (:revision, []) => :revision
     (:quit, []) => :quit
     (:begin, []) => :begin
+    (:commit, []) => :commit
     (:rollback, []) => :rollback
     (:check, []) => :in_session(:check_plan)
     else => :in_session(:change(parse_edit(verb, words[1..])))

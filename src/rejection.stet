@@ -9,11 +9,14 @@ pub type Rejection =
   | occupied(area: Name)
   | unsettled
   | off_curve(airway: Name)
+  | starved(area: Name, others: Int)
   | conflict(kind: Text, name: Name)
   | no_session
   | in_session
   | full
   | busy
+  | unsaved
+  | uncertain
 
 // The client gets this after "ERR". Its first word is for programs, and the rest is for people.
 pub fn Rejection.reply(self) -> Text {
@@ -25,10 +28,14 @@ pub fn Rejection.reply(self) -> Text {
     :occupied(area) => "occupied the area {area} is in that airway"
     :unsettled => "unsettled the flows didn't settle"
     :off_curve(airway) => "off-curve the fan in {airway} would run outside its curve"
+    :starved(area, 0) => "starved {area} would be short of air"
+    :starved(area, others) => "starved {area} and {others} more would be short of air"
     :conflict(kind, name) => "conflict another planner has changed the {kind} {name}"
     :no_session => "no-session send BEGIN first"
     :in_session => "in-session send COMMIT or ROLLBACK first"
     :full => "full the server has no room"
     :busy => "busy try again later"
+    :unsaved => "unsaved the plan couldn't be saved"
+    :uncertain => "uncertain the plan may or may not have been saved"
   }
 }

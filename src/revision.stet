@@ -1,10 +1,49 @@
-// A committed version of the mine.
+// A committed version of the mine. After the first, each one is made from a settled Airflow.
 import bytes { Bytes }
+import ./airflow { Airflow }
+import ./laws { Flows }
 import ./network { Network }
+import ./rejection { Rejection }
 
-pub type Revision { pub readonly number: Int, pub readonly network: Frozen<Network> }
+pub type Revision {
+  pub readonly number: Int,
+  pub readonly network: Frozen<Network>,
+  pub readonly flows: Flows,  // By airway.
+  pub readonly fresh: Flows,  // By area.
+}
+  // No crew is short of air. This is tested again when a revision is read from the disk.
+  claim every name, area in @network.areas {
+    @flows.get(area.airway) is some(flow)
+      and flow >= area.need
+      and @fresh.get(name) is some(air)
+      and air >= area.need
+  }
 
 pub Revision is Bytes
 
 // The mine before anything has been committed.
-pub fn Revision.empty() -> Revision { Revision { number: 0, network: Frozen.of(Network.empty()) } }
+pub fn Revision.empty() -> Revision {
+  Revision { number: 0, network: Frozen.of(Network.empty()), flows: Flows(), fresh: Flows() }
+}
+
+pub fn Revision.next(self, airflow: Airflow) -> Revision fails Rejection {
+  claim succeeds == every name, area in airflow.network.areas {
+    airflow.flows[area.airway] >= area.need and airflow.fresh[name] >= area.need
+  }
+
+  claim if succeeds {
+    result.number == @number + 1
+      and identical(result.network, airflow.network)
+      and identical(result.flows, airflow.flows)
+      and identical(result.fresh, airflow.fresh)
+  }
+
+  starved = airflow.starved()
+  if starved.first() is some(area) { fail Rejection.starved(area, starved.size - 1) }
+  Revision {
+    number: @number + 1,
+    network: airflow.network,
+    flows: airflow.flows,
+    fresh: airflow.fresh,
+  }
+}
