@@ -1,0 +1,36 @@
+import ./network { Edit }
+import ./samples { curve_of, edited, two_crews }
+
+// Commits the first edits, and returns what the second ones then reverse.
+fn reversed_by(committed: [Edit], planned: [Edit]) -> List<Name> {
+  network = edited(two_crews(), committed)
+  base = Revision.empty().next(Airflow.of(Frozen.of(network), 1_000))
+  since(base, Airflow.of(Frozen.of(edited(network, planned)), 1_000))
+}
+
+fn booster() -> Edit { :fit_fan("east", curve_of([(0, 3000), (100, 2000)])) }
+
+test "a booster fan drives air back through the airway beside it" {
+  expect reversed_by([], []) == []
+  expect reversed_by([], [booster()]) == ["west"]
+}
+
+test "an airway that was declared against its flow is listed only when that flow turns" {
+  backward: List<Edit> = [:drop_area("west-crew"), :tunnel("west", "top", "foot", 4)]
+  expect reversed_by(backward, []) == []
+  expect reversed_by(backward, [booster()]) == ["west"]
+}
+
+test "swapping an airway's ends doesn't reverse its air, or hide a reversal" {
+  expect reversed_by([], [:tunnel("west", "top", "foot", 4)]) == []
+  expect reversed_by([], [:tunnel("west", "top", "foot", 4), booster()]) == ["west"]
+}
+
+test "a new, moved or still airway is listed if it runs against its declared direction" {
+  expect reversed_by([], [:tunnel("a", "top", "foot", 9), :tunnel("b", "foot", "top", 9)]) == ["a"]
+  expect reversed_by([], [:tunnel("west", "foot", "surface", 4)]) == ["west"]
+  expect reversed_by([:tunnel("a", "top", "end", 9)], [:tunnel("b", "foot", "end", 9)]) == ["a"]
+}
+
+expect not is_reversed(5, -0.01) and is_reversed(5, -0.010001)
+expect not is_reversed(-0.01, 5) and is_reversed(-0.010001, 5)
