@@ -62,8 +62,9 @@ test "QUIT and a line that's too long each close the connection" {
 test "opening a door starves crews elsewhere, but only in the session that opened it" {
   with_server(() => {
     for planner in ["ann", "bo"] { accept(planner, "BEGIN\n{mine}") }
-    expect send("ann", "CHECK\nDOOR crosscut open\nCHECK") == "OK starved=0\nOK\nOK starved=2"
-    expect send("bo", "CHECK") == "OK starved=0"
+    expect send("ann", "CHECK\nDOOR crosscut open\nCHECK")
+      == "OK starved=0 reversed=0\nOK\nOK starved=2 reversed=0"
+    expect send("bo", "CHECK") == "OK starved=0 reversed=0"
   })
 }
 
@@ -75,6 +76,64 @@ test "edits need a session, and a rollback ends it" {
     expect send("ann", "TUNNEL t") == "ERR bad write TUNNEL name from to resistance"
     expect send("ann", "ROLLBACK\nROLLBACK") == "OK\nERR no-session send BEGIN first"
     expect send("ann", "BEGIN\nDROP TUNNEL t") == "OK revision=0\nERR missing there's no airway t"
+  })
+}
+
+// ## Cursors
+
+// Returns all the rows of a view.
+fn list(connection: Str, view: Str) -> List<Text> {
+  accept(connection, "CURSOR all {view}")
+  send(connection, "FETCH all 1000").lines()[1..].map(row => Text(row))
+}
+
+test "cursors list the settings as they were typed" {
+  with_mine(() => {
+    accept(
+      "ann",
+      "BEGIN\nFAN crosscut 0:20.5 7.25:0\nFAN crosscut off\nDOOR raise 70\nDOOR raise open",
+    )
+    expect list("ann", "areas") == ["east-crew east 15", "west-crew west 9"]
+    expect list("ann", "airways") == [
+      "crosscut foot top 0.1 door=shut,1000000 fan=off,0:20.5,7.25:0",
+      "east foot top 1",
+      "raise top surface 0.5 door=open,70 fan=on,0:1600,100:600",
+      "shaft surface foot 0.5",
+      "west foot top 4",
+    ]
+  })
+}
+
+test "cursors list the flows, the starved areas and the reversals" {
+  with_mine(() => {
+    accept("ann", "BEGIN\nDROP TUNNEL crosscut\nCOMMIT\nBEGIN")
+    expect list("ann", "supply") == ["east-crew east 15 20.000000", "west-crew west 9 10.000000"]
+    expect list("ann", "starved") == [] and list("ann", "reversed") == []
+
+    // With 40 m³/s in the shaft, the foot is 400 Pa below the top, which drives 10 back.
+    accept("ann", "FAN east 0:2900 100:2900")
+    expect send("ann", "CHECK") == "OK starved=1 reversed=1"
+    expect list("ann", "starved") == ["west-crew west 9 0.000000"]
+    expect list("ann", "reversed") == ["west foot top -10.000000 was=10.000000"]
+    expect list("ann", "supply")[0] == "east-crew east 15 40.000000"
+    expect list("ann", "flows") == [
+      "east foot top 50.000000",
+      "raise top surface 40.000000",
+      "shaft surface foot 40.000000",
+      "west foot top -10.000000",
+    ]
+  })
+}
+
+test "a cursor keeps its rows through later edits, and ends with its session" {
+  with_mine(() => {
+    expect send("ann", "BEGIN\nCURSOR c areas") == "OK revision=1\nOK rows=2"
+    expect send("ann", "FETCH c 1") == "OK rows=1 left=1\neast-crew east 15"
+    accept("ann", "DROP AREA west-crew")
+    expect send("ann", "FETCH c 5\nFETCH c 5")
+      == "OK rows=1 left=0\nwest-crew west 9\nOK rows=0 left=0"
+    accept("ann", "{each("CLOSE c", "ROLLBACK\nBEGIN", "COMMIT\nBEGIN")}")
+    expect send("ann", "FETCH c 1") == "ERR missing there's no cursor c"
   })
 }
 
@@ -110,7 +169,8 @@ const bypasses = ["TUNNEL north foot top 30", "TUNNEL south foot top 30"]
 
 test "a plan is checked together with what others have committed since it began" {
   with_mine(() => {
-    expect send("ann", "BEGIN\n{bypasses[0]}\nCHECK") == "OK revision=1\nOK\nOK starved=0"
+    expect send("ann", "BEGIN\n{bypasses[0]}\nCHECK")
+      == "OK revision=1\nOK\nOK starved=0 reversed=0"
     accept("bo", "BEGIN\n{bypasses[1]}\nCOMMIT")
     expect send("ann", "COMMIT") == "ERR starved west-crew would be short of air"
   })
@@ -160,7 +220,7 @@ test "a commit survives a power failure, and an open session doesn't" {
     power_loss()
     start([])
     expect send("bo", "BEGIN\nCHECK\nDOOR crosscut open\nCHECK")
-      == "OK revision=1\nOK starved=0\nOK\nOK starved=2"
+      == "OK revision=1\nOK starved=0 reversed=0\nOK\nOK starved=2 reversed=0"
   })
 }
 

@@ -4,13 +4,15 @@ import server/config
 import server/rules
 import server/slots
 import ./airflow { Airflow }
+import ./cursors { Cursors }
 import ./network { Network }
 import ./protocol { Command, Request }
 import ./rejection { Rejection }
+import ./reversals
 import ./session { Session }
 import ./state { database }
 
-pub type Planner { max_rounds: Int, session: Session? = none }
+pub type Planner { max_rounds: Int, session: Session? = none, cursors: Cursors = Cursors() }
 
 pub fn Planner.new(max_rounds: Int) -> Planner { Planner { max_rounds } }
 
@@ -27,28 +29,56 @@ pub fn Planner.respond(edit self, request: Request) -> Text {
     }
     :commit => {
       number = commit(@session else fail Rejection.no_session, @max_rounds)
-      @session = none
+      @end_session()
       "OK revision={number}"
     }
     :rollback => {
-      _ = @session.take() else fail Rejection.no_session
+      if @session is none { fail Rejection.no_session }
+      @end_session()
       "OK"
     }
-    :in_session(command) => {
-      edit session = @session else fail Rejection.no_session
-      run(edit session, command, @max_rounds)
-    }
+    :in_session(command) => @run(command)
   }
 }
 
-fn run(edit session: Session, command: Command, max_rounds: Int) -> Text {
+fn Planner.end_session(edit self) {
+  @session = none
+  @cursors = Cursors()
+}
+
+fn Planner.run(edit self, command: Command) -> Text {
+  edit session = @session else fail Rejection.no_session
   match command {
     :change(change) => {
       check_room()
       session.apply(change)
       "OK"
     }
-    :check_plan => "OK starved={calculate(session.plan, max_rounds).starved().size}"
+    :check_plan => {
+      airflow = calculate(session.plan, @max_rounds)
+      "OK starved={airflow.starved().size} reversed={reversals.since(session.base, airflow).size}"
+    }
+    :open_cursor(name, view) => {
+      check_room()
+      rows = match view {
+        :settings(settings) => settings.rows(session.plan)
+        :results(results) => results.rows(session.base, calculate(session.plan, @max_rounds))
+      }
+
+      count = rows.size
+      @cursors.open(name, rows)
+      "OK rows={count}"
+    }
+    :fetch(name, size) => {
+      page = @cursors.fetch(name, size)
+      var reply = "OK rows={page.rows.size} left={page.left}"
+      for row in page.rows { reply.add("\n{row}") }
+      reply
+    }
+    :close_cursor(name) => {
+      @cursors.close(name)
+      "OK"
+    }
   }
 }
 

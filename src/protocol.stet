@@ -1,12 +1,19 @@
 // Parses a line into a request. README.md lists the commands.
+import ./cursors { FetchSize }
 import ./curve { Curve, Point }
 import ./network { Area, Edit }
 import ./rejection { Rejection }
 import ./units { FanFlow, FanPressure, Flow, Name, Need, Pascals, Resistance, SquareLaw }
+import ./views { View }
 
 pub type Request = revision | quit | begin | commit | rollback | in_session(Command)
 
-pub type Command = change(Edit) | check_plan
+pub type Command =
+  | change(Edit)
+  | check_plan
+  | open_cursor(Name, View)
+  | fetch(Name, FetchSize)
+  | close_cursor(Name)
 
 // A request's first word is one of these, in capitals.
 table Verb | usage: Str {
@@ -19,6 +26,9 @@ table Verb | usage: Str {
   area     | "AREA name airway need"
   drop     | "DROP TUNNEL|DOOR|FAN|AREA name"
   check    | "CHECK"
+  cursor   | "CURSOR name airways|areas|flows|supply|starved|reversed"
+  fetch    | "FETCH cursor count, with a count from 1 to 1000"
+  close    | "CLOSE cursor"
   commit   | "COMMIT"
   rollback | "ROLLBACK"
 }
@@ -35,8 +45,19 @@ pub fn parse(line: [u8]) -> Request? {
     (:begin, []) => :begin
     (:commit, []) => :commit
     (:rollback, []) => :rollback
-    (:check, []) => :in_session(:check_plan)
-    else => :in_session(:change(parse_edit(verb, words[1..])))
+    else => :in_session(parse_command(verb, words[1..]))
+  }
+}
+
+fn parse_command(verb: Verb, words: [Str]) -> Command {
+  match (verb, words) {
+    (:check, []) => :check_plan
+    (:cursor, [name, word]) if View.named(word) is some(view) =>
+      :open_cursor(parse_name(name), view)
+    (:fetch, [name, word]) if word.parse_digits(10) is some(n) and FetchSize.of(n) is some(size) =>
+      :fetch(parse_name(name), size)
+    (:close, [name]) => :close_cursor(parse_name(name))
+    else => :change(parse_edit(verb, words))
   }
 }
 

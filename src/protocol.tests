@@ -32,6 +32,9 @@ test "a command with the wrong words is refused" {
     "TUNNEL t a b",
     "TUNNEL é a b 1",
     "DROP t",
+    "CURSOR c everything",
+    "FETCH c 0",
+    "FETCH c 1001",
     "FAN t 0:900",
     "FAN t 0:900 50",
     "FAN t 0:900 50:901",

@@ -1,0 +1,69 @@
+// The rows that a cursor lists. They're in order of name.
+import ./airflow { Airflow }
+import ./network { Airway, Network }
+import ./reversals
+import ./revision { Revision }
+import ./units { Name }
+
+// Settings can be listed even if the flows don't settle.
+pub type View = settings(Settings) | results(Results)
+pub type Settings = airways | areas
+pub type Results = flows | supply | starved | reversed
+
+pub fn View.named(word: Str) -> View? {
+  if Settings.from_name(word) is some(view) { return :settings(view) }
+  :results(try Results.from_name(word))
+}
+
+pub fn Settings.rows(self, network: Network) -> List<Text> {
+  match self {
+    :airways => network.airways.keys().sorted().map(name => airway_row(name, network.airways[name]))
+    :areas => network.areas.keys().sorted().map(name => area_row(network, name))
+  }
+}
+
+pub fn Results.rows(self, base: Revision, airflow: Airflow) -> List<Text> {
+  match self {
+    :flows => airflow.network.airways.keys().sorted().map(name => flow_row(airflow, name))
+    :supply => airflow.network.areas.keys().sorted().map(name => supply_row(airflow, name))
+    :starved => airflow.starved().map(name => supply_row(airflow, name))
+    :reversed => reversals.since(base, airflow).map(name => reversal_row(base, airflow, name))
+  }
+}
+
+fn airway_row(name: Name, airway: Airway) -> Text {
+  var row = "{name} {airway.from} {airway.to} {as_typed(airway.resistance)}"
+  if airway.door is some(door) {
+    row.add(" door={if door.is_shut { "shut" } else { "open" }},{as_typed(door.resistance)}")
+  }
+
+  if airway.fan is some(fan) {
+    row.add(" fan={if fan.is_on { "on" } else { "off" }}")
+    for point in fan.curve.points {
+      row.add(",{as_typed(point.flow)}:{as_typed(point.pressure)}")
+    }
+  }
+
+  row
+}
+
+fn area_row(network: Network, name: Name) -> Text {
+  area = network.areas[name]
+  "{name} {area.airway} {as_typed(area.need)}"
+}
+
+fn supply_row(airflow: Airflow, name: Name) -> Text {
+  "{area_row(airflow.network, name)} {airflow.fresh[name]}"
+}
+
+fn flow_row(airflow: Airflow, name: Name) -> Text {
+  airway = airflow.network.airways[name]
+  "{name} {airway.from} {airway.to} {airflow.flows[name]}"
+}
+
+fn reversal_row(base: Revision, airflow: Airflow, name: Name) -> Text {
+  was = reversals.earlier_flow(base, name, airflow.network.airways[name])
+  "{flow_row(airflow, name)} was={was?.text() else "new"}"
+}
+
+fn as_typed<D: Decimal>(number: D) -> Text { number.text().without_trailing_zeros() }
