@@ -137,6 +137,47 @@ test "a cursor keeps its rows through later edits, and ends with its session" {
   })
 }
 
+// ## Rolling back
+
+fn everything(connection: Str) -> List<Text> {
+  list(connection, "airways") + list(connection, "areas") + list(connection, "flows")
+}
+
+const upheaval = """
+  DOOR crosscut open
+  FAN raise 0:2000 200:0
+  DROP AREA west-crew
+  DROP TUNNEL west
+  TUNNEL east foot top 1.000001
+  TUNNEL new foot top 7
+  AREA east-crew new 1
+  """
+
+test "a rollback restores every airway and setting" {
+  with_mine(() => {
+    accept("ann", "BEGIN")
+    before = everything("ann")
+    accept("ann", "{upheaval}\nROLLBACK\nBEGIN")
+    expect everything("ann") == before
+  })
+}
+
+test "a planner can go back and forth between savepoints, whatever others commit" {
+  with_mine(() => {
+    accept("ann", "BEGIN\nDOOR crosscut 500\nSAVEPOINT calm")
+    calm = everything("ann")
+    accept("ann", "{upheaval}\nSAVEPOINT wild")
+    wild = everything("ann")
+    accept("bo", "BEGIN\nTUNNEL heading foot face 1\nCOMMIT")
+
+    accept("ann", "ROLLBACK TO calm")
+    expect everything("ann") == calm
+    accept("ann", "ROLLBACK TO wild\nRELEASE calm")
+    expect everything("ann") == wild and wild != calm
+    expect send("ann", "ROLLBACK TO calm") == "ERR missing there's no savepoint calm"
+  })
+}
+
 // ## Commits
 
 test "a plan that starves an area doesn't commit, and its session stays open to mend it" {

@@ -25,7 +25,7 @@ pub fn Planner.respond(edit self, request: Request) -> Text {
       if @session is not none { fail Rejection.in_session }
       session = Session.begin(database.state().latest)
       @session = session
-      "OK revision={session.base.number}"
+      "OK revision={session.draft.base.number}"
     }
     :commit => {
       number = commit(@session else fail Rejection.no_session, @max_rounds)
@@ -54,15 +54,28 @@ fn Planner.run(edit self, command: Command) -> Text {
       session.apply(change)
       "OK"
     }
+    :save(name) => {
+      session.save(name)
+      "OK"
+    }
+    :roll_back_to(name) => {
+      session.roll_back_to(name)
+      "OK"
+    }
+    :release(name) => {
+      session.release(name)
+      "OK"
+    }
     :check_plan => {
-      airflow = calculate(session.plan, @max_rounds)
-      "OK starved={airflow.starved().size} reversed={reversals.since(session.base, airflow).size}"
+      airflow = calculate(session.draft.plan, @max_rounds)
+      "OK starved={airflow.starved().size} reversed={reversals.since(session.draft.base, airflow).size}"
     }
     :open_cursor(name, view) => {
       check_room()
       rows = match view {
-        :settings(settings) => settings.rows(session.plan)
-        :results(results) => results.rows(session.base, calculate(session.plan, @max_rounds))
+        :settings(settings) => settings.rows(session.draft.plan)
+        :results(results) =>
+          results.rows(session.draft.base, calculate(session.draft.plan, @max_rounds))
       }
 
       count = rows.size

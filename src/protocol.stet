@@ -10,27 +10,32 @@ pub type Request = revision | quit | begin | commit | rollback | in_session(Comm
 
 pub type Command =
   | change(Edit)
+  | save(Name)
+  | roll_back_to(Name)
+  | release(Name)
   | check_plan
   | open_cursor(Name, View)
   | fetch(Name, FetchSize)
   | close_cursor(Name)
 
 // A request's first word is one of these, in capitals.
-table Verb | usage: Str {
-  revision | "REVISION"
-  quit     | "QUIT"
-  begin    | "BEGIN"
-  tunnel   | "TUNNEL name from to resistance"
-  door     | "DOOR airway resistance|open|shut"
-  fan      | "FAN airway on|off, or FAN airway flow:pressure flow:pressure ..."
-  area     | "AREA name airway need"
-  drop     | "DROP TUNNEL|DOOR|FAN|AREA name"
-  check    | "CHECK"
-  cursor   | "CURSOR name airways|areas|flows|supply|starved|reversed"
-  fetch    | "FETCH cursor count, with a count from 1 to 1000"
-  close    | "CLOSE cursor"
-  commit   | "COMMIT"
-  rollback | "ROLLBACK"
+table Verb  | usage: Str {
+  revision  | "REVISION"
+  quit      | "QUIT"
+  begin     | "BEGIN"
+  tunnel    | "TUNNEL name from to resistance"
+  door      | "DOOR airway resistance|open|shut"
+  fan       | "FAN airway on|off, or FAN airway flow:pressure flow:pressure ..."
+  area      | "AREA name airway need"
+  drop      | "DROP TUNNEL|DOOR|FAN|AREA name"
+  savepoint | "SAVEPOINT name"
+  release   | "RELEASE savepoint"
+  check     | "CHECK"
+  cursor    | "CURSOR name airways|areas|flows|supply|starved|reversed"
+  fetch     | "FETCH cursor count, with a count from 1 to 1000"
+  close     | "CLOSE cursor"
+  commit    | "COMMIT"
+  rollback  | "ROLLBACK, or ROLLBACK TO savepoint"
 }
 
 // Returns none for a blank line or a comment, so that a file of commands can have both.
@@ -51,6 +56,9 @@ pub fn parse(line: [u8]) -> Request? {
 
 fn parse_command(verb: Verb, words: [Str]) -> Command {
   match (verb, words) {
+    (:savepoint, [name]) => :save(parse_name(name))
+    (:rollback, ["TO", name]) => :roll_back_to(parse_name(name))
+    (:release, [name]) => :release(parse_name(name))
     (:check, []) => :check_plan
     (:cursor, [name, word]) if View.named(word) is some(view) =>
       :open_cursor(parse_name(name), view)

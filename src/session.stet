@@ -1,32 +1,72 @@
-// A planner's private copy of the mine.
+// A planner's private copy of the mine, and the savepoints that they can roll it back to.
 import ./airflow { Airflow }
 import ./laws
 import ./merge
 import ./network { Edit, Network }
 import ./rejection { Rejection }
 import ./revision { Revision }
+import ./units { Name }
 
-pub type Session {
-  pub readonly base: Frozen<Revision>,  // The revision that the plan is built on.
-  pub readonly plan: Frozen<Network>,
-}
+const max_savepoints = 16
+
+// A plan, and the revision that it's built on.
+pub data Draft { base: Frozen<Revision>, plan: Frozen<Network> }
+
+pub type Session { pub readonly draft: Draft, savepoints: Map<Name, Draft> = Map() }
+  // Nothing else that a planner does can disturb a savepoint.
+  claim every method except [save, release] { identical(@savepoints, old @savepoints) }
 
 pub fn Session.begin(latest: Frozen<Revision>) -> Session {
-  Session { base: latest, plan: latest.network }
+  Session { draft: Draft { base: latest, plan: latest.network } }
 }
 
 pub fn Session.apply(edit self, change: Edit) fails Rejection {
-  @plan.edit_value(plan => plan.apply(change))
+  claim if fails { identical(@draft, old @draft) }
+
+  @draft.plan.edit_value(plan => plan.apply(change))
 }
 
 // Returns the revision that committing would publish after `latest`.
 pub fn Session.propose(self, latest: Revision, max_rounds: Int) -> Revision fails Rejection {
   claim if succeeds {
     result.number == latest.number + 1
-      and merge.has_both(result.network, @base.network, @plan, latest.network)
+      and merge.has_both(result.network, @draft.base.network, @draft.plan, latest.network)
       and laws.is_balanced(result.network, result.flows)
   }
 
-  merged = merge.networks(@base.network, @plan, latest.network)
+  merged = merge.networks(@draft.base.network, @draft.plan, latest.network)
   latest.next(Airflow.of(Frozen.of(merged), max_rounds))
+}
+
+// ## Savepoints
+
+// This replaces any savepoint that has the same name.
+pub fn Session.save(edit self, name: Name) fails Rejection {
+  claim succeeds == (old @savepoints.has(name) or old @savepoints.size < 16)
+  claim if succeeds { identical(@savepoints.get(name), some(old @draft)) }
+  claim every other: Name {
+    (succeeds and other == name) or identical(@savepoints.get(other), (old @savepoints).get(other))
+  }
+
+  if not @savepoints.has(name) and @savepoints.size >= max_savepoints {
+    fail Rejection.too_many("savepoints")
+  }
+
+  @savepoints[name] = @draft
+}
+
+// Later savepoints are kept, so that a planner can go back and forth between two ideas.
+pub fn Session.roll_back_to(edit self, name: Name) fails Rejection {
+  claim succeeds == @savepoints.has(name)
+  claim identical(@draft, @savepoints.get(name) else old @draft)
+
+  @draft = @savepoints.get(name) else fail Rejection.missing("savepoint", name)
+}
+
+pub fn Session.release(edit self, name: Name) fails Rejection {
+  claim every other: Name {
+    other == name or identical(@savepoints.get(other), (old @savepoints).get(other))
+  }
+
+  if @savepoints.swap_remove(name) is none { fail Rejection.missing("savepoint", name) }
 }
