@@ -253,6 +253,32 @@ test "a plan can't overwrite another planner's change" {
   })
 }
 
+test "REFRESH shows why a commit was refused, and a savepoint still goes back to before it" {
+  with_mine(() => {
+    accept("ann", "BEGIN\n{bypasses[0]}\nSAVEPOINT alone")
+    alone = everything("ann")
+    accept("bo", "BEGIN\n{bypasses[1]}\nCOMMIT")
+    expect everything("ann") == alone
+
+    expect send("ann", "REFRESH") == "OK revision=2"
+    expect list("ann", "starved").map(row => row.starts_with("west-crew west 9 8.")) == [true]
+    accept("ann", "ROLLBACK TO alone")
+    expect everything("ann") == alone
+    expect send("ann", "COMMIT") == "ERR starved west-crew would be short of air"
+    expect send("ann", "REFRESH\nDROP TUNNEL south\nCOMMIT") == "OK revision=2\nOK\nOK revision=3"
+  })
+}
+
+test "a conflict stops a REFRESH until the planner puts their own change back" {
+  with_mine(() => {
+    accept("ann", "BEGIN\nDOOR crosscut 800")
+    accept("bo", "BEGIN\nDOOR crosscut 900\nCOMMIT")
+    expect send("ann", "REFRESH") == "ERR conflict another planner has changed the airway crosscut"
+    accept("ann", "DOOR crosscut 1000000\nREFRESH")
+    expect list("ann", "airways")[0] == "crosscut foot top 0.1 door=shut,900"
+  })
+}
+
 // ## Failures
 
 test "a commit survives a power failure, and an open session doesn't" {

@@ -66,6 +66,11 @@ fn Planner.run(edit self, command: Command) -> Text {
       session.release(name)
       "OK"
     }
+    :refresh => {
+      check_room()
+      session.refresh(database.state().latest)
+      "OK revision={session.draft.base.number}"
+    }
     :check_plan => {
       airflow = calculate(session.draft.plan, @max_rounds)
       "OK starved={airflow.starved().size} reversed={reversals.since(session.draft.base, airflow).size}"

@@ -13,6 +13,7 @@ pub type Command =
   | save(Name)
   | roll_back_to(Name)
   | release(Name)
+  | refresh
   | check_plan
   | open_cursor(Name, View)
   | fetch(Name, FetchSize)
@@ -30,6 +31,7 @@ table Verb  | usage: Str {
   drop      | "DROP TUNNEL|DOOR|FAN|AREA name"
   savepoint | "SAVEPOINT name"
   release   | "RELEASE savepoint"
+  refresh   | "REFRESH"
   check     | "CHECK"
   cursor    | "CURSOR name airways|areas|flows|supply|starved|reversed"
   fetch     | "FETCH cursor count, with a count from 1 to 1000"
@@ -59,6 +61,7 @@ fn parse_command(verb: Verb, words: [Str]) -> Command {
     (:savepoint, [name]) => :save(parse_name(name))
     (:rollback, ["TO", name]) => :roll_back_to(parse_name(name))
     (:release, [name]) => :release(parse_name(name))
+    (:refresh, []) => :refresh
     (:check, []) => :check_plan
     (:cursor, [name, word]) if View.named(word) is some(view) =>
       :open_cursor(parse_name(name), view)

@@ -26,6 +26,18 @@ pub fn Session.apply(edit self, change: Edit) fails Rejection {
   @draft.plan.edit_value(plan => plan.apply(change))
 }
 
+// Takes in what others have committed, and keeps this session's own changes.
+pub fn Session.refresh(edit self, latest: Frozen<Revision>) fails Rejection {
+  claim if fails { identical(@draft, old @draft) }
+  claim if succeeds {
+    identical(@draft.base, latest)
+      and merge.has_both(@draft.plan, old @draft.base.network, old @draft.plan, latest.network)
+  }
+
+  @draft.plan = Frozen.of(merge.networks(@draft.base.network, @draft.plan, latest.network))
+  @draft.base = latest
+}
+
 // Returns the revision that committing would publish after `latest`.
 pub fn Session.propose(self, latest: Revision, max_rounds: Int) -> Revision fails Rejection {
   claim if succeeds {
