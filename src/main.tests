@@ -205,6 +205,24 @@ test "a plan whose fan would stall doesn't commit" {
   })
 }
 
+const incomplete = "ERR incomplete an earlier request was refused: send DISMISS to go on without it"
+
+test "a script with a refused edit doesn't commit the rest, until that's dismissed" {
+  with_mine(() => {
+    slip = each("AREA crew east 1,5", "AREA crew eest 15", "ROLLBACK TO nowhere", "BEGIN")
+    replies = send("ann", "BEGIN\n{slip}\nDOOR crosscut 500\nCHECK\nREFRESH\nCOMMIT").lines()
+    expect replies.last() == incomplete
+    expect send("ann", "DISMISS\nCOMMIT") == "OK\nOK revision=2"
+  })
+}
+
+test "a refused question, or a refused edit that was rolled back, doesn't stop a commit" {
+  with_mine(() => {
+    lines = "BEGIN\nSAVEPOINT s\nDOOR nowhere 5\nROLLBACK TO s\nFETCH nothing 1\nCOMMIT"
+    expect send("ann", lines).lines().last() == "OK revision=2"
+  })
+}
+
 // Either one leaves the west crew enough air, but the two together don't.
 const bypasses = ["TUNNEL north foot top 30", "TUNNEL south foot top 30"]
 

@@ -41,6 +41,10 @@ pub fn Planner.respond(edit self, request: Request) -> Text {
   }
 }
 
+pub fn Planner.note_refused_change(edit self) {
+  if edit @session is some(session) { session.set_incomplete(true) }
+}
+
 fn Planner.end_session(edit self) {
   @session = none
   @cursors = Cursors()
@@ -70,6 +74,10 @@ fn Planner.run(edit self, command: Command) -> Text {
       check_room()
       session.refresh(database.state().latest)
       "OK revision={session.draft.base.number}"
+    }
+    :dismiss => {
+      session.set_incomplete(false)
+      "OK"
     }
     :check_plan => {
       airflow = calculate(session.draft.plan, @max_rounds)

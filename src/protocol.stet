@@ -14,38 +14,38 @@ pub type Command =
   | roll_back_to(Name)
   | release(Name)
   | refresh
+  | dismiss
   | check_plan
   | open_cursor(Name, View)
   | fetch(Name, FetchSize)
   | close_cursor(Name)
 
 // A request's first word is one of these, in capitals.
-table Verb  | usage: Str {
-  revision  | "REVISION"
-  quit      | "QUIT"
-  begin     | "BEGIN"
-  tunnel    | "TUNNEL name from to resistance"
-  door      | "DOOR airway resistance|open|shut"
-  fan       | "FAN airway on|off, or FAN airway flow:pressure flow:pressure ..."
-  area      | "AREA name airway need"
-  drop      | "DROP TUNNEL|DOOR|FAN|AREA name"
-  savepoint | "SAVEPOINT name"
-  release   | "RELEASE savepoint"
-  refresh   | "REFRESH"
-  check     | "CHECK"
-  cursor    | "CURSOR name airways|areas|flows|supply|starved|reversed"
-  fetch     | "FETCH cursor count, with a count from 1 to 1000"
-  close     | "CLOSE cursor"
-  commit    | "COMMIT"
-  rollback  | "ROLLBACK, or ROLLBACK TO savepoint"
+table Verb  | shapes_plan: Bool | usage: Str {
+  revision  | false             | "REVISION"
+  quit      | false             | "QUIT"
+  begin     | true              | "BEGIN"
+  tunnel    | true              | "TUNNEL name from to resistance"
+  door      | true              | "DOOR airway resistance|open|shut"
+  fan       | true              | "FAN airway on|off, or FAN airway flow:pressure flow:pressure ..."
+  area      | true              | "AREA name airway need"
+  drop      | true              | "DROP TUNNEL|DOOR|FAN|AREA name"
+  savepoint | true              | "SAVEPOINT name"
+  release   | false             | "RELEASE savepoint"
+  refresh   | false             | "REFRESH"
+  check     | false             | "CHECK"
+  cursor    | false             | "CURSOR name airways|areas|flows|supply|starved|reversed"
+  fetch     | false             | "FETCH cursor count, with a count from 1 to 1000"
+  close     | false             | "CLOSE cursor"
+  dismiss   | false             | "DISMISS"
+  commit    | false             | "COMMIT"
+  rollback  | true              | "ROLLBACK, or ROLLBACK TO savepoint"
 }
 
 // Returns none for a blank line or a comment, so that a file of commands can have both.
 pub fn parse(line: [u8]) -> Request? {
-  (command, _) = line.cut('#')
-  words = (command.utf8() else fail Rejection.unknown).words().list()
-  first = try words.first()
-  verb = Verb.all.first_where(it => it.name.upper_ascii() == first) else fail Rejection.unknown
+  words = words_of(line) else fail Rejection.unknown
+  verb = verb_named(try words.first()) else fail Rejection.unknown
   match (verb, words[1..]) {
     (:revision, []) => :revision
     (:quit, []) => :quit
@@ -56,12 +56,27 @@ pub fn parse(line: [u8]) -> Request? {
   }
 }
 
+// Whether a plan would differ for want of this line, even if the rest of it can't be parsed.
+pub fn shapes_plan(line: [u8]) -> Bool {
+  words_of(line) is some([first, ..]) and verb_named(first) is some(verb) and verb.shapes_plan
+}
+
+fn words_of(line: [u8]) -> List<Str>? {
+  (command, _) = line.cut('#')
+  (try command.utf8()).words().list()
+}
+
+fn verb_named(word: Str) -> Verb? {
+  Verb.all.first_where(verb => verb.name.upper_ascii() == word)
+}
+
 fn parse_command(verb: Verb, words: [Str]) -> Command {
   match (verb, words) {
     (:savepoint, [name]) => :save(parse_name(name))
     (:rollback, ["TO", name]) => :roll_back_to(parse_name(name))
     (:release, [name]) => :release(parse_name(name))
     (:refresh, []) => :refresh
+    (:dismiss, []) => :dismiss
     (:check, []) => :check_plan
     (:cursor, [name, word]) if View.named(word) is some(view) =>
       :open_cursor(parse_name(name), view)

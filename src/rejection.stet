@@ -11,6 +11,7 @@ pub type Rejection =
   | off_curve(airway: Name)
   | starved(area: Name, others: Int)
   | conflict(kind: Text, name: Name)
+  | incomplete
   | no_session
   | in_session
   | full
@@ -31,6 +32,7 @@ pub fn Rejection.reply(self) -> Text {
     :starved(area, 0) => "starved {area} would be short of air"
     :starved(area, others) => "starved {area} and {others} more would be short of air"
     :conflict(kind, name) => "conflict another planner has changed the {kind} {name}"
+    :incomplete => "incomplete an earlier request was refused: send DISMISS to go on without it"
     :no_session => "no-session send BEGIN first"
     :in_session => "in-session send COMMIT or ROLLBACK first"
     :full => "full the server has no room"

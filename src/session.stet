@@ -9,8 +9,9 @@ import ./units { Name }
 
 const max_savepoints = 16
 
-// A plan, and the revision that it's built on.
-pub data Draft { base: Frozen<Revision>, plan: Frozen<Network> }
+// A plan, and the revision that it's built on. It's incomplete if a request to change it was
+// refused. A script would go on to commit it, perhaps without the area that it had mistyped.
+pub data Draft { base: Frozen<Revision>, plan: Frozen<Network>, is_incomplete: Bool = false }
 
 pub type Session { pub readonly draft: Draft, savepoints: Map<Name, Draft> = Map() }
   // Nothing else that a planner does can disturb a savepoint.
@@ -24,6 +25,10 @@ pub fn Session.apply(edit self, change: Edit) fails Rejection {
   claim if fails { identical(@draft, old @draft) }
 
   @draft.plan.edit_value(plan => plan.apply(change))
+}
+
+pub fn Session.set_incomplete(edit self, is_incomplete: Bool) {
+  @draft.is_incomplete = is_incomplete
 }
 
 // Takes in what others have committed, and keeps this session's own changes.
@@ -46,6 +51,7 @@ pub fn Session.propose(self, latest: Revision, max_rounds: Int) -> Revision fail
       and laws.is_balanced(result.network, result.flows)
   }
 
+  if @draft.is_incomplete { fail Rejection.incomplete }
   merged = merge.networks(@draft.base.network, @draft.plan, latest.network)
   latest.next(Airflow.of(Frozen.of(merged), max_rounds))
 }

@@ -30,6 +30,8 @@ fn answer(edit planner: Planner, line: [u8]) -> (Text, Bool)? {
     request = try protocol.parse(line)
     (planner.respond(request), request is :quit)
   } catch reason {
+    if protocol.shapes_plan(line) { planner.note_refused_change() }
+
     // After an unknown command, the client may be speaking another protocol.
     ("ERR {reason.reply()}", reason is :unknown)
   }
