@@ -23,6 +23,7 @@ pub fn Planner.respond(edit self, request: Request) -> Text {
     :quit => "OK"
     :begin => {
       if @session is not none { fail Rejection.in_session }
+      check_room()
       session = Session.begin(database.state().latest)
       @session = session
       "OK revision={session.draft.base.number}"
@@ -59,6 +60,7 @@ fn Planner.run(edit self, command: Command) -> Text {
       "OK"
     }
     :save(name) => {
+      check_room()
       session.save(name)
       "OK"
     }
@@ -133,6 +135,7 @@ fn check_room() {
 }
 
 // Other connections are served while this runs.
-fn calculate(network: Frozen<Network>, max_rounds: Int) -> Frozen<Airflow> {
-  cores.compute(() => Frozen.of(Airflow.of(network, max_rounds))) else fail Rejection.busy
+fn calculate(network: Network, max_rounds: Int) -> Frozen<Airflow> {
+  cores.compute(() => Frozen.of(Airflow.of(Frozen.of(network), max_rounds)))
+    else fail Rejection.busy
 }

@@ -11,20 +11,20 @@ const max_savepoints = 16
 
 // A plan, and the revision that it's built on. It's incomplete if a request to change it was
 // refused. A script would go on to commit it, perhaps without the area that it had mistyped.
-pub data Draft { base: Frozen<Revision>, plan: Frozen<Network>, is_incomplete: Bool = false }
+pub data Draft { base: Frozen<Revision>, plan: Network, is_incomplete: Bool = false }
 
 pub type Session { pub readonly draft: Draft, savepoints: Map<Name, Draft> = Map() }
   // Nothing else that a planner does can disturb a savepoint.
   claim every method except [save, release] { identical(@savepoints, old @savepoints) }
 
 pub fn Session.begin(latest: Frozen<Revision>) -> Session {
-  Session { draft: Draft { base: latest, plan: latest.network } }
+  Session { draft: Draft { base: latest, plan: latest.network.value } }
 }
 
 pub fn Session.apply(edit self, change: Edit) fails Rejection {
   claim if fails { identical(@draft, old @draft) }
 
-  @draft.plan.edit_value(plan => plan.apply(change))
+  @draft.plan.apply(change)
 }
 
 pub fn Session.set_incomplete(edit self, is_incomplete: Bool) {
@@ -39,7 +39,7 @@ pub fn Session.refresh(edit self, latest: Frozen<Revision>) fails Rejection {
       and merge.has_both(@draft.plan, old @draft.base.network, old @draft.plan, latest.network)
   }
 
-  @draft.plan = Frozen.of(merge.networks(@draft.base.network, @draft.plan, latest.network))
+  @draft.plan = merge.networks(@draft.base.network, @draft.plan, latest.network)
   @draft.base = latest
 }
 

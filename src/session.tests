@@ -35,7 +35,7 @@ test "rolling back gives what replaying the edits up to the savepoint gives" (st
       :back(mark) => {
         log = logs.get(mark) else continue
         session.roll_back_to(mark.name)
-        expect session.draft.plan.value == edited(two_crews(), log)
+        expect session.draft.plan == edited(two_crews(), log)
         continue
       }
     }

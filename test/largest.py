@@ -1,0 +1,166 @@
+#!/usr/bin/env python3
+"""Runs the largest mines through the built server, and checks its flows with separate arithmetic.
+
+The test runner sets PROGRAM and PORT.
+"""
+import collections, os, random, socket, subprocess, threading, time
+
+PORT = int(os.environ["PORT"])
+MAX_AIRWAYS, MAX_AREAS = 10_000, 1_000
+MAIN_FAN = [(0, 4000), (300, 3000), (900, 0)]
+Airway = collections.namedtuple("Airway", "start end resistance fan", defaults=[None])
+
+
+def start_server(folder):
+    command = [os.environ["PROGRAM"], "--port", str(PORT), "--data", folder]
+    server = subprocess.Popen(command, stdout=subprocess.PIPE)
+    assert server.stdout.readline().startswith(b"listening"), "the server didn't start"
+    return server
+
+
+class Client:
+    def __init__(self):
+        self.socket = socket.create_connection(("127.0.0.1", PORT), timeout=200)
+        self.replies = self.socket.makefile()
+
+    def ask(self, line):
+        self.socket.sendall(f"{line}\n".encode())
+        return self.replies.readline().strip()
+
+    def accept(self, lines):
+        for at in range(0, len(lines), 200):
+            batch = lines[at : at + 200]
+            self.socket.sendall("".join(f"{line}\n" for line in batch).encode())
+            for line in batch:
+                reply = self.replies.readline()
+                assert reply.startswith("OK"), f"{line} gave {reply}"
+
+    def rows(self, view):
+        count = int(self.ask(f"CURSOR c {view}").removeprefix("OK rows="))
+        rows = []
+        while len(rows) < count:
+            size = int(self.ask("FETCH c 1000").split()[1].removeprefix("rows="))
+            rows += [self.replies.readline().split() for _ in range(size)]
+        return rows
+
+
+def name_of(index):
+    return f"{index:032}"
+
+
+def mesh():
+    rng, side = random.Random(1), 71
+    airways = [Airway("surface", 0, 0.01), Airway(side * side - 1, "surface", 0.01, MAIN_FAN)]
+    for at in range(side * side):
+        if at % side:
+            airways.append(Airway(at - 1, at, round(10 ** rng.uniform(-3, 1), 6)))
+        if at >= side:
+            airways.append(Airway(at - side, at, round(10 ** rng.uniform(-3, 1), 6)))
+    return airways
+
+
+def ladder(booster=None):
+    """An intake and a return, which leak into each other through a door at every step."""
+    airways = [Airway("surface", "in0", 0.01), Airway("out0", "surface", 0.01, MAIN_FAN)]
+    steps = MAX_AIRWAYS // 3 - 1
+    for at in range(steps):
+        airways.append(Airway(f"in{at}", f"in{at + 1}", 0.0001))
+        airways.append(Airway(f"out{at + 1}", f"out{at}", 0.0001))
+        airways.append(Airway(f"in{at + 1}", f"out{at + 1}", 100_000))
+    return airways + [Airway(f"in{steps}", f"out{steps}", 0.5, booster)]
+
+
+def recirculating_ladder():
+    return ladder(booster=[(0, 60_000), (2000, 0)])
+
+
+def all_fans():
+    """Every airway but one has the longest curve, and all of them meet at two junctions."""
+    curve = [(round(at * 1000.000001, 6), round(99_999.999 - at * 3000.001, 3)) for at in range(32)]
+    return [Airway("foot", "surface", 0.000001)] + [Airway("surface", "foot", 1000, curve)] * (MAX_AIRWAYS - 1)
+
+
+def pressure_lost(airway, flow):
+    lost = airway.resistance * flow * abs(flow)
+    for (low, high_pressure), (high, low_pressure) in zip(airway.fan or [], (airway.fan or [])[1:]):
+        if low <= flow <= high:
+            return lost - high_pressure - (low_pressure - high_pressure) * (flow - low) / (high - low)
+    assert not airway.fan, "a fan is off its curve"
+    return lost
+
+
+def check_laws(airways, flows):
+    surplus, exits = collections.Counter(), collections.defaultdict(list)
+    for airway, flow in zip(airways, flows):
+        surplus[airway.start] -= flow
+        surplus[airway.end] += flow
+        lost = pressure_lost(airway, flow)
+        rounding = abs(pressure_lost(airway, flow + 1e-6) - lost)
+        exits[airway.start].append((airway.end, lost, rounding))
+        exits[airway.end].append((airway.start, -lost, rounding))
+    assert max(map(abs, surplus.values())) <= 0.01, "a junction doesn't balance"
+
+    # Every path to a junction has to give it the same pressure, but for the rounding of its flows.
+    found, queue = {"surface": (0, 0)}, ["surface"]
+    for junction in queue:
+        pressure, error = found[junction]
+        for other, lost, rounding in exits[junction]:
+            if other not in found:
+                found[other] = (pressure - lost, error + rounding)
+                queue.append(other)
+            allowed = 0.01 + error + rounding + found[other][1]
+            assert abs(pressure - lost - found[other][0]) <= allowed, "a loop hasn't settled"
+
+
+def try_mine(make):
+    airways, lines = make(), ["BEGIN"]
+    for index, airway in enumerate(airways):
+        lines.append(f"TUNNEL {name_of(index)} {airway.start} {airway.end} {airway.resistance:.6f}")
+        if airway.fan:
+            lines.append(f"FAN {name_of(index)} " + " ".join(f"{q}:{p}" for q, p in airway.fan))
+
+    server = start_server(make.__name__)
+    try:
+        planner, other = Client(), Client()
+        planner.accept(lines)
+        flows = [float(row[3]) for row in planner.rows("flows")]
+        check_laws(airways, flows)
+
+        served = [index for index, flow in enumerate(flows) if flow > 0.05]
+        served = served[:: len(served) // MAX_AREAS][:MAX_AREAS]
+        planner.accept([f"AREA {name_of(index)} {name_of(index)} 0.001" for index in served])
+        settings = planner.rows("airways")
+        planner.accept(["SAVEPOINT s", f"DROP AREA {name_of(0)}", f"DROP TUNNEL {name_of(0)}"])
+        planner.accept(["REFRESH", "ROLLBACK TO s"])
+        assert planner.rows("starved") == []
+
+        # Another planner is served while the commit is worked out.
+        began, replies, longest_wait = time.time(), [], 0
+        commit = threading.Thread(target=lambda: replies.append(planner.ask("COMMIT")))
+        commit.start()
+        while commit.is_alive():
+            asked = time.time()
+            assert other.ask("REVISION").startswith("OK")
+            longest_wait = max(longest_wait, time.time() - asked)
+            time.sleep(0.01)
+        assert replies == ["OK revision=1"], replies
+        print(f"{make.__name__}: commit {time.time() - began:.2f} s, longest wait {longest_wait:.2f} s")
+
+        server.kill()
+        server.wait()
+        server = start_server(make.__name__)
+        planner = Client()
+        assert planner.ask("BEGIN") == "OK revision=1"
+        assert planner.rows("airways") == settings
+        assert len(planner.rows("areas")) == MAX_AREAS
+        assert planner.rows("reversed") == []
+
+        server.terminate()
+        assert server.wait(20) == 0, "the server didn't stop cleanly"
+    finally:
+        server.kill()
+        server.wait()
+
+
+for mine in [mesh, ladder, recirculating_ladder, all_fans]:
+    try_mine(mine)
