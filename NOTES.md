@@ -14,3 +14,18 @@
 4. What flows into a junction flows out of it, within the tolerance.
 5. Rolling back gives me exactly the airways and settings that I had.
 6. Nobody sees my edits until I commit them, and a commit that was confirmed is never lost.
+
+## Other rules
+- An area whose airway flows backward gets no air. Several areas in one airway each get all of its air.
+- Streams mix evenly at a junction. Where nearly all of the air recirculates (over about 95%), fresh air may be undercounted, but never overcounted.
+- A flow of 0.01 m³/s or less is still air, and isn't a reversal. Swapping an airway's ends isn't one either, and an airway that's moved to other junctions counts as new.
+- Air has one density, there's no natural draft, and an open door or a stopped fan adds no resistance.
+- A fan's curve has 2 to 32 points, joined by straight lines. Its pressure may not rise with flow, so the stall region has to be left out.
+- Names have 1 to 32 letters, digits, dots, hyphens or underscores, and case matters. A resistance is from 0.000001 to 1,000,000, and a need from 0.000001 to 100,000. A curve's flows and pressures are from 0 to 100,000. Pressures have up to 3 decimal places, and the rest up to 6. Anything else is refused, and not rounded.
+- A tunnel joins two different junctions. Declaring it again keeps its door and fan, and dropping it drops them. It can't be dropped while an area is in it.
+- An airway, its door and its fan are one item when plans conflict. Two planners who make the same change don't conflict. A new area conflicts with the dropping of its airway.
+- A refused edit, `SAVEPOINT`, `ROLLBACK` or `BEGIN` makes a plan incomplete. Rolling back to a savepoint from before it clears that, as `DISMISS` does.
+- Rolling back to a savepoint also undoes a later `REFRESH`, and keeps all the other savepoints.
+- Every commit makes a new revision, even if it changes nothing. Only the latest is kept. A commit waits up to 5 minutes for its turn.
+- A session may have 16 savepoints and 16 cursors, and using a name again replaces the old one. They end with the session. A fetch gives up to 1,000 rows. If memory is short, a request that needs more gets `ERR full`.
+- The connection closes, and its session is lost, after a line that isn't a command or has over 4,096 bytes, after an hour of silence, and at a shutdown.
