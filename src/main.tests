@@ -330,6 +330,14 @@ test "a commit that can't be saved isn't seen, and can be sent again" {
   })
 }
 
+test "a script gets its earlier replies while its commit is still being saved" {
+  with_mine(() => {
+    set_disk_fault(:slow(5s))
+    expect send("ann", "BEGIN\nCOMMIT") == "OK revision=1"
+    expect send("ann", "") == "OK revision=2"
+  })
+}
+
 test "whatever fails, a plan commits whole or not at all, and a confirmed one is kept" {
   with_mine(() => {
     accept("ann", "BEGIN\n{bypasses[0]}\nAREA north-crew north 1")

@@ -20,6 +20,7 @@ pub fn handle_connection(edit connection: listener.Connection, max_rounds: Int) 
     line = connection.read_line(max_line_size)
     (reply, is_last) = answer(edit planner, line) else continue
     connection.send("{reply}\n")
+    connection.flush()  // Or it would be held back while a script's next request is worked out.
     if is_last { return }
   }
 }
