@@ -27,5 +27,5 @@
 - A refused edit, `SAVEPOINT`, `ROLLBACK` or `BEGIN` makes a plan incomplete. Rolling back to a savepoint from before it clears that, as `DISMISS` does.
 - Rolling back to a savepoint also undoes a later `REFRESH`, and keeps all the other savepoints.
 - Every commit makes a new revision, even if it changes nothing. Only the latest is kept. A commit waits up to 5 minutes for its turn.
-- A session may have 16 savepoints and 16 cursors, and using a name again replaces the old one. They end with the session. A fetch gives up to 1,000 rows. If memory is short, `BEGIN`, an edit, `SAVEPOINT`, `REFRESH` or `CURSOR` gets `ERR full`.
-- The connection closes, and its session is lost, after a line that isn't a command or has over 4,096 bytes, after an hour of silence, and at a shutdown.
+- A session may have 16 savepoints and 16 cursors, and using a name again replaces the old one. They end with the session. A fetch gives up to 1,000 rows.
+- The connection closes, and its session is lost, after a line that isn't a command or has over 4,096 bytes, after an hour of silence, at a shutdown, and if it needs more memory than the server has left.

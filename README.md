@@ -80,7 +80,7 @@ A request is one line of words, and `#` begins a comment. The reply is `OK …`,
 | `busy`, `unsaved` | Nothing was saved, so try again. |
 | `uncertain` | It may have been saved. Sending the same commit again is safe. |
 
-A mine may have 10,000 airways and 1,000 areas. At that size a commit takes a second or two, or about ten seconds if most of the air recirculates. One that never settles can take a minute or two to be refused, and other commits wait for it.
+A mine may have 10,000 airways and 1,000 areas. At that size a session and each of its savepoints hold a few megabytes, and a commit takes a second or two, or about ten seconds if most of the air recirculates. One that never settles can take a minute or two to be refused, and other commits wait for it.
 
 ## What's proved
 

@@ -1,6 +1,5 @@
 // What one connection holds, and how it carries out each request.
 import cores
-import server/config
 import server/rules
 import server/slots
 import ./airflow { Airflow }
@@ -23,7 +22,6 @@ pub fn Planner.respond(edit self, request: Request) -> Text {
     :quit => "OK"
     :begin => {
       if @session is not none { fail Rejection.in_session }
-      check_room()
       session = Session.begin(database.state().latest)
       @session = session
       "OK revision={session.draft.base.number}"
@@ -55,12 +53,10 @@ fn Planner.run(edit self, command: Command) -> Text {
   edit session = @session else fail Rejection.no_session
   match command {
     :change(change) => {
-      check_room()
       session.apply(change)
       "OK"
     }
     :save(name) => {
-      check_room()
       session.save(name)
       "OK"
     }
@@ -73,7 +69,6 @@ fn Planner.run(edit self, command: Command) -> Text {
       "OK"
     }
     :refresh => {
-      check_room()
       session.refresh(database.state().latest)
       "OK revision={session.draft.base.number}"
     }
@@ -86,7 +81,6 @@ fn Planner.run(edit self, command: Command) -> Text {
       "OK starved={airflow.starved().size} reversed={reversals.since(session.draft.base, airflow).size}"
     }
     :open_cursor(name, view) => {
-      check_room()
       rows = match view {
         :settings(settings) => settings.rows(session.draft.plan)
         :results(results) =>
@@ -127,11 +121,6 @@ fn commit(session: Session, max_rounds: Int) -> Int {
   })
 
   number else fail Rejection.busy
-}
-
-// Sessions are only in memory, and all of them share it.
-fn check_room() {
-  if not config.has_memory_for_growth() { fail Rejection.full }
 }
 
 // Other connections are served while this runs.

@@ -14,7 +14,6 @@ pub type Rejection =
   | incomplete
   | no_session
   | in_session
-  | full
   | busy
   | unsaved
   | uncertain
@@ -35,7 +34,6 @@ pub fn Rejection.reply(self) -> Text {
     :incomplete => "incomplete an earlier request was refused: send DISMISS to go on without it"
     :no_session => "no-session send BEGIN first"
     :in_session => "in-session send COMMIT or ROLLBACK first"
-    :full => "full the server has no room"
     :busy => "busy try again later"
     :unsaved => "unsaved the plan couldn't be saved"
     :uncertain => "uncertain the plan may or may not have been saved"
