@@ -132,6 +132,56 @@ test "a fan at a sharp bend in its curve doesn't hold up the other loops" {
   expect solve(network, 300) is not none
 }
 
+test "two strong fans that almost cancel out settle" {
+  network = edited(Network.empty(), [
+    :tunnel("t0", "j3", "j0", 0.000001),
+    :tunnel("t1", "j1", "j2", 0.000001),
+    :tunnel("t2", "j1", "j0", 0.000001),
+    :tunnel("t3", "j2", "j0", 0.00001),
+    :fit_fan("t1", curve_of([(0, 99_806.644), (4_634.281974, 99_679.111)])),
+    :fit_fan("t2", curve_of([(0, 99_807.728), (0.000001, 99_807.728)])),
+  ])
+  expect solve(network, 300) is not none
+}
+
+test "a fan doesn't settle on the brink of a cliff when its flow belongs further back" {
+  // Each tunnel's ends, and its resistance in millionths.
+  rows = [
+    (4, 0, 1),
+    (0, 1, 1),
+    (3, 2, 1),
+    (3, 1, 1),
+    (0, 1, 100),
+    (0, 2, 1),
+    (1, 0, 10),
+    (1, 0, 10),
+    (2, 0, 1),
+    (1, 0, 1),
+    (2, 0, 1),
+    (0, 2, 1),
+    (2, 0, 1),
+    (2, 0, 1),
+    (2, 0, 10),
+    (0, 1, 10),
+    (0, 2, 100),
+    (2, 1, 1),
+    (1, 2, 1),
+    (0, 1, 1),
+    (1, 4, 1),
+    (2, 0, 10),
+  ]
+  var network = Network.empty()
+  for i, (from, to, units) in rows {
+    resistance = Resistance.of(SquareLaw.units(units)) else panic("that's in range")
+    network.apply(:tunnel("t{i}", "j{from}", "j{to}", resistance))
+  }
+
+  network.apply(:fit_fan("t14", curve_of([(99_999.999997, 99_977.901), (100_000, 0)])))
+  network.apply(:fit_fan("t18", curve_of([(0, 76_152.178), (0.000002, 0)])))
+  (flows, pressures) = solve(network, 10_000) else panic("it didn't settle")
+  expect laws.pressures_match(network, flows, pressures)
+}
+
 test "a knot of fans with cliffs in their curves doesn't settle, and is refused" {
   rows: List<(Name, Name, Name, Resistance, List<(FanFlow, FanPressure)>)> = [
     ("t0", "j0", "j4", 0.000001, [(60955.254539, 40283.422), (60955.254568, 3108.526)]),

@@ -7,7 +7,7 @@
 // each round carries on part of the last one's push, and the push is scaled to the best length.
 import math { dot }
 import ./curve { Curve }
-import ./forest { Ends, Forest }
+import ./forest { Ends, Forest, Loop }
 
 // The flows have settled once every loop is within both of these.
 const settled_pressure = 1e-4    // Pa
@@ -80,8 +80,13 @@ fn Round.new(
   slopes: [F64],
   pressures: [F64],
 ) -> Round {
-  excesses =
-    forest.loops.map(it => excess(pressures[it.ends.from], pressures[it.ends.to], losses[it.chord]))
+  swings = forest.loop_totals(losses.map(loss => loss.drop.abs()))
+  excesses = List.filled_by(forest.loops.size, i => {
+    Loop { chord, ends, .. } = forest.loops[i]
+    (start, end) = (pressures[ends.from], pressures[ends.to])
+    excess(branches[chord], losses[chord], start - end, start.abs() + end.abs() + swings[i])
+  })
+
   loop_slopes = forest.loop_totals(slopes)
   resistances = forest.loop_totals(branches.map(branch => branch.resistance))
   corrections =
@@ -89,12 +94,15 @@ fn Round.new(
   Round { excesses, corrections, pushes: corrections }
 }
 
-// What's only rounding error counts as zero, or the rounds would chase it forever. It comes from
-// the pressures, and on a steep fan curve from the last digits of the flow too.
-fn excess(start: F64, end: F64, chord: Loss) -> F64 {
-  left = start - end - chord.drop
-  rounding = 1e-15 + 1e-13 * (start.abs() + end.abs() + chord.slope * chord.flow.abs())
-  if left.abs() <= rounding { 0.0 } else { left }
+// Returns what's left of `across`, the pressure between a chord's ends, after the chord's loss.
+// What's only rounding error counts as zero, or the rounds would chase it forever. That comes from
+// pressures as large as `magnitude`, and on a steep fan curve from the last digits of the flow.
+fn excess(chord: Branch, loss: Loss, across: F64, magnitude: F64) -> F64 {
+  flow_error = 1e-13 * loss.flow.abs()
+  pressure_error = 1e-13 * magnitude + 1e-15
+  least = chord.loss(loss.flow - flow_error).drop - pressure_error
+  most = chord.loss(loss.flow + flow_error).drop + pressure_error
+  if least <= across <= most { 0.0 } else { across - loss.drop }
 }
 
 // Hardy Cross's correction is excess / slope, which divides by zero in still air. This one solves
