@@ -60,8 +60,80 @@ pub type Edit =
   | drop_fan(airway: Name)
   | drop_area(name: Name)
 
+// Whether an edit makes sense in this network, and there's room for it.
+pub spec fn Network.allows(self, change: Edit) -> Bool {
+  match change {
+    :tunnel(name, from, to, _) => from != to and (@airways.has(name) or @airways.size < 10_000)
+    :fit_door(name, _) | :fit_fan(name, _) => @airways.has(name)
+    :set_door(name, _) | :drop_door(name) => @airways.get(name)?.door is not none
+    :set_fan(name, _) | :drop_fan(name) => @airways.get(name)?.fan is not none
+    :area(name, area) => @airways.has(area.airway) and (@areas.has(name) or @areas.size < 1_000)
+    :drop_tunnel(name) => @airways.has(name) and every _, area in @areas { area.airway != name }
+    :drop_area(name) => @areas.has(name)
+  }
+}
+
+// This network is `before`, but for the one item that the edit names, which is as the edit says.
+pub spec fn Network.is_edit_of(self, before: Network, change: Edit) -> Bool {
+  (every name: Name {
+    @airways.get(name) == airway_after(change, name, before.airways.get(name))
+  })
+    and every name: Name {
+      @areas.get(name) == area_after(change, name, before.areas.get(name))
+    }
+}
+
+spec fn airway_after(change: Edit, name: Name, before: Airway?) -> Airway? {
+  match (change, before) {
+    (:tunnel(named, from, to, resistance), _) if named == name => Airway {
+      from,
+      to,
+      resistance,
+      door: before?.door,
+      fan: before?.fan,
+    }
+    (:fit_door(named, resistance), some(was)) if named == name => Airway {
+      ..was,
+      door: Door { resistance, is_shut: true },
+    }
+    (:set_door(named, is_shut), some(was)) if named == name and was.door is some(door) => Airway {
+      ..was,
+      door: Door { ..door, is_shut },
+    }
+    (:fit_fan(named, curve), some(was)) if named == name => Airway {
+      ..was,
+      fan: Fan { curve, is_on: true },
+    }
+    (:set_fan(named, is_on), some(was)) if named == name and was.fan is some(fan) => Airway {
+      ..was,
+      fan: Fan { ..fan, is_on },
+    }
+    (:drop_door(named), some(was)) if named == name => Airway { ..was, door: none }
+    (:drop_fan(named), some(was)) if named == name => Airway { ..was, fan: none }
+    (:drop_tunnel(named), _) if named == name => none
+    else => before
+  }
+}
+
+spec fn area_after(change: Edit, name: Name, before: Area?) -> Area? {
+  match change {
+    :area(named, area) if named == name => area
+    :drop_area(named) if named == name => none
+    else => before
+  }
+}
+
 pub fn Network.apply(edit self, change: Edit) fails Rejection {
+  claim succeeds == (old self).allows(change)
+  claim if succeeds { @is_edit_of(old self, change) }
   claim if fails { identical(self, old self) }
+
+  // No crew is forgotten, moved or given less by an edit that doesn't name it.
+  claim every name, area in old @areas {
+    @areas.get(name) == area
+      or change == :drop_area(name)
+      or (change is :area(it, _) and it == name)
+  }
 
   match change {
     :tunnel(name, from, to, resistance) => {

@@ -16,24 +16,43 @@ pub data Draft { base: Frozen<Revision>, plan: Network, is_incomplete: Bool = fa
 pub type Session { pub readonly draft: Draft, savepoints: Map<Name, Draft> = Map() }
   // Nothing else that a planner does can disturb a savepoint.
   claim every method except [save, release] { identical(@savepoints, old @savepoints) }
+  claim every method except [apply, set_incomplete, refresh, roll_back_to] {
+    identical(@draft, old @draft)
+  }
+
+// The session has exactly that revision's airways and areas, and nothing of its own.
+pub spec fn Session.is_new_on(self, latest: Frozen<Revision>) -> Bool {
+  identical(@draft.base, latest)
+    and identical(@draft.plan, latest.network.value)
+    and not @draft.is_incomplete
+    and @savepoints.is_empty()
+}
 
 pub fn Session.begin(latest: Frozen<Revision>) -> Session {
+  claim result.is_new_on(latest)
+
   Session { draft: Draft { base: latest, plan: latest.network.value } }
 }
 
 pub fn Session.apply(edit self, change: Edit) fails Rejection {
+  claim succeeds == (old @draft.plan).allows(change)
+  claim if succeeds { @draft.plan.is_edit_of(old @draft.plan, change) }
+  claim identical(@draft, Draft { ..old @draft, plan: @draft.plan })
   claim if fails { identical(@draft, old @draft) }
 
   @draft.plan.apply(change)
 }
 
 pub fn Session.set_incomplete(edit self, is_incomplete: Bool) {
+  claim identical(@draft, Draft { ..old @draft, is_incomplete })
+
   @draft.is_incomplete = is_incomplete
 }
 
 // Takes in what others have committed, and keeps this session's own changes.
 pub fn Session.refresh(edit self, latest: Frozen<Revision>) fails Rejection {
   claim if fails { identical(@draft, old @draft) }
+  claim @draft.is_incomplete == old @draft.is_incomplete
   claim if succeeds {
     identical(@draft.base, latest)
       and merge.has_both(@draft.plan, old @draft.base.network, old @draft.plan, latest.network)
@@ -82,6 +101,7 @@ pub fn Session.roll_back_to(edit self, name: Name) fails Rejection {
 }
 
 pub fn Session.release(edit self, name: Name) fails Rejection {
+  claim succeeds == old @savepoints.has(name) and not @savepoints.has(name)
   claim every other: Name {
     other == name or identical(@savepoints.get(other), (old @savepoints).get(other))
   }
