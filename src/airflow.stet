@@ -5,7 +5,7 @@ import ./hardy_cross { Branch }
 import ./laws { Flows, Pressures }
 import ./network { Area, Network }
 import ./rejection { Rejection }
-import ./units { Flow, Name }
+import ./units { Flow, Name, Pressure }
 
 pub type Airflow {
   pub readonly network: Frozen<Network>,
@@ -15,10 +15,8 @@ pub type Airflow {
 }
   // There's no way to make an Airflow from a calculation that didn't settle.
   claim laws.is_balanced(@network.value, @flows)
-  claim laws.pressures_match(@network.value, @flows, @pressures)
-  claim every name, airway in @network.airways {
-    if airway.running_curve() is some(curve) { curve.covers(@flows[name]) }
-  }
+  claim laws.is_settled(@network.value, @flows, @pressures)
+  claim laws.fans_are_on_curves(@network.value, @flows)
   claim every name, _ in @network.areas { @fresh.has(name) }
 
 pub fn Airflow.of(network: Frozen<Network>, max_rounds: Int) -> Airflow fails Rejection {
@@ -75,6 +73,10 @@ fn solve(network: Network, max_rounds: Int) -> (Flows, Pressures)? {
     flows[name] = Flow.from_float(solution.flows[i], :half_even) else panic("fans have limits")
   }
 
-  for i, pressure in solution.pressures { pressures[junctions.key_at(i)] = pressure }
+  for i, pressure in solution.pressures {
+    pressures[junctions.key_at(i)] =
+      Pressure.from_float(pressure, :half_even) else panic("fans have limits")
+  }
+
   (flows, pressures)
 }

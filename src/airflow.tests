@@ -57,16 +57,39 @@ type Magnitude = Int where 0 <= it <= 12
 
 data Drawn { from: Junction, to: Junction, magnitude: Magnitude, fan: List<Point> }
 
+// What's done to a drawn tunnel afterward.
+type Setting = shut_door(Magnitude) | open_door(Magnitude) | stopped_fan
+
+fn resistance_of(magnitude: Magnitude) -> Resistance {
+  Resistance.of(SquareLaw.units(10.pow(magnitude))) else panic("that's in range")
+}
+
 fn network_of(tunnels: [Drawn]) -> Network {
   var network = Network.empty()
   for i, it in tunnels {
     if it.from == it.to { continue }
-    resistance = Resistance.of(SquareLaw.units(10.pow(it.magnitude))) else panic("that's in range")
-    network.apply(:tunnel("t{i}", "j{it.from}", "j{it.to}", resistance))
+    network.apply(:tunnel("t{i}", "j{it.from}", "j{it.to}", resistance_of(it.magnitude)))
     flows = it.fan.map(point => point.flow).sorted()
     pressures = it.fan.map(point => point.pressure).sorted().reversed()
     points = List.filled_by(flows.size, at => Point { flow: flows[at], pressure: pressures[at] })
     if Curve.through(points) is some(curve) { network.apply(:fit_fan("t{i}", curve)) }
+  }
+
+  network
+}
+
+fn with_settings(take network: Network, settings: [Setting?]) -> Network {
+  for i, name in network.airways.keys() {
+    some(some(setting)) = settings.get(i) else continue
+    match setting {
+      :shut_door(magnitude) | :open_door(magnitude) => {
+        network.apply(:fit_door(name, resistance_of(magnitude)))
+        network.apply(:set_door(name, setting is :shut_door(_)))
+      }
+      :stopped_fan => if network.airways[name].fan is not none {
+        network.apply(:set_fan(name, false))
+      }
+    }
   }
 
   network
@@ -82,8 +105,9 @@ fn has_cliff(network: Network) -> Bool {
 
 test "a small network settles within both laws, unless cliffs in its fan curves stop it settling" (
   tunnels: List<Drawn>,
+  settings: List<Setting?>,
 ) {
-  network = network_of(tunnels)
+  network = with_settings(network_of(tunnels), settings)
   solution = solve(network, 10_000)
   expect solution is not none or has_cliff(network)
 

@@ -15,6 +15,9 @@ pub type Resistance = SquareLaw where 0 < it <= 1_000_000
 pub type Pascals = Decimal(3)
 pub type FanPressure = Pascals where 0 <= it <= 100_000
 
+// A junction's pressure in pascals. Only the difference between two of them means anything.
+pub type Pressure = Decimal(6)
+
 fn is_name(text: Str) -> Bool {
   1 <= text.size <= 32
     and text.bytes.all(c => c is 'a'..='z' | 'A'..='Z' | '0'..='9' | '-' | '_' | '.')
