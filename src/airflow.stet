@@ -11,13 +11,16 @@ pub type Airflow {
   pub readonly network: Frozen<Network>,
   pub readonly flows: Flows,
   pub readonly fresh: Flows,  // The fresh air that each working area gets.
-  pressures: Pressures,
+  pub readonly pressures: Pressures,
 }
   // There's no way to make an Airflow from a calculation that didn't settle.
   claim laws.is_balanced(@network.value, @flows)
   claim laws.is_settled(@network.value, @flows, @pressures)
   claim laws.fans_are_on_curves(@network.value, @flows)
   claim every name, _ in @network.areas { @fresh.has(name) }
+
+  // This is the first claim again, in the form that a Revision's reader can test.
+  claim laws.junctions_balance(@network.value, @flows)
 
 pub fn Airflow.of(network: Frozen<Network>, max_rounds: Int) -> Airflow fails Rejection {
   claim if succeeds { identical(result.network, network) }

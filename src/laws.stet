@@ -34,22 +34,25 @@ pub spec fn is_balanced(network: Network, flows: Flows) -> Bool {
 // Whether every airway has a flow, and what enters each junction leaves it.
 pub fn junctions_balance(network: Network, flows: Flows) -> Bool {
   claim result == is_balanced(network, flows)
+  claim never panics
 
-  var surpluses = Map<Name, Flow>()
+  var surpluses = Map<Name, i128>()
   airways = network.airways.entry_list()
   for done, it in airways {
     invariant every i in 0..done { flows.has(airways[i].key) }
+    invariant surpluses.size <= 2 * done
+    invariant every _, left in surpluses { -(done << 64) <= left <= done << 64 }
     invariant every junction: Name {
-      (surpluses.get(junction) else 0).units
+      (surpluses.get(junction) else 0)
         == airways[..done].sum(each => delivered(each.value, flows.get(each.key), junction))
     }
 
     flow = flows.get(it.key) else return false
-    surpluses.get_or_insert(it.value.to, 0) += flow
-    surpluses.get_or_insert(it.value.from, 0) -= flow
+    surpluses.get_or_insert(it.value.to, 0) += flow.units
+    surpluses.get_or_insert(it.value.from, 0) -= flow.units
   }
 
-  surpluses.all((_, left) => -flow_tolerance <= left <= flow_tolerance)
+  surpluses.all((_, left) => -flow_tolerance.units <= left <= flow_tolerance.units)
 }
 
 // ## Pressures

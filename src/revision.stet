@@ -1,7 +1,7 @@
 // A committed version of the mine. After the first, each one is made from a settled Airflow.
 import bytes { Bytes }
 import ./airflow { Airflow }
-import ./laws { Flows }
+import ./laws { Flows, Pressures }
 import ./network { Network }
 import ./rejection { Rejection }
 
@@ -10,8 +10,17 @@ pub type Revision {
   pub readonly network: Frozen<Network>,
   pub readonly flows: Flows,  // By airway.
   pub readonly fresh: Flows,  // By area.
+
+  // By junction. They show that the flows settled. A revision that was saved before they were kept
+  // has none, but State.rules lets no other be published without them.
+  pub readonly pressures: Pressures? = none,
 }
-  // No crew is short of air. This is tested again when a revision is read from the disk.
+  // These are all tested again when a revision is read from the disk.
+  claim @network.airways.is_empty() or laws.junctions_balance(@network.value, @flows)
+  claim laws.fans_are_on_curves(@network.value, @flows)
+  claim if @pressures is some(found) { laws.pressures_match(@network.value, @flows, found) }
+
+  // No crew is short of air.
   claim every name, area in @network.areas {
     @flows.get(area.airway) is some(flow)
       and flow >= area.need
@@ -36,6 +45,7 @@ pub fn Revision.next(self, airflow: Airflow) -> Revision fails Rejection {
       and identical(result.network, airflow.network)
       and identical(result.flows, airflow.flows)
       and identical(result.fresh, airflow.fresh)
+      and result.pressures is not none
   }
 
   starved = airflow.starved()
@@ -45,5 +55,6 @@ pub fn Revision.next(self, airflow: Airflow) -> Revision fails Rejection {
     network: airflow.network,
     flows: airflow.flows,
     fresh: airflow.fresh,
+    pressures: airflow.pressures,
   }
 }

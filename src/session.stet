@@ -68,7 +68,12 @@ pub fn Session.propose(self, latest: Revision, max_rounds: Int) -> Revision fail
     result.number == latest.number + 1
       and merge.has_both(result.network, @draft.base.network, @draft.plan, latest.network)
       and laws.is_balanced(result.network, result.flows)
+      and laws.fans_are_on_curves(result.network, result.flows)
+      and result.pressures is some(pressures)
+      and laws.is_settled(result.network, result.flows, pressures)
   }
+
+  claim if @draft.is_incomplete { fails }
 
   if @draft.is_incomplete { fail Rejection.incomplete }
   merged = merge.networks(@draft.base.network, @draft.plan, latest.network)
