@@ -1,15 +1,17 @@
 // What one connection holds, and how it carries out each request.
 import cores
 import server/rules
+import server/saved_state
 import server/slots
 import ./airflow { Airflow }
 import ./cursors { Cursors }
+import ./merge
 import ./network { Network }
 import ./protocol { Command, Request }
 import ./rejection { Rejection }
 import ./reversals
 import ./session { Session }
-import ./state { database }
+import ./state { State, database }
 
 pub type Planner { max_rounds: Int, session: Session? = none, cursors: Cursors = Cursors() }
 
@@ -107,6 +109,24 @@ fn Planner.run(edit self, command: Command) -> Text {
 // Returns the new revision's number once it's on disk. Commits take turns, so that a calculation
 // isn't wasted on a revision that's out of date by the time it ends.
 fn commit(session: Session, max_rounds: Int) -> Int {
+  // What's published is this plan, merged with the very revision that it replaces.
+  claim before State.publish(_, next) {
+    any saved_state.Database<State>.state(_) returned seen {
+      next.number == seen.latest.number + 1
+        and merge.has_both(
+          next.network, session.draft.base.network, session.draft.plan, seen.latest.network,
+        )
+        and next.pressures is not none
+        and not session.draft.is_incomplete
+    }
+  }
+
+  // A commit is only confirmed once the store has said that it's on disk.
+  claim if succeeds { saved_state.Database<State>.change<Bool>(_, _) returned true }
+  claim if succeeds {
+    any State.publish(_, next) returned true { next.number == result }
+  }
+
   number = slots.run_when_free("commit", () => 1, 5m, () => {
     latest = database.state().latest
     next =

@@ -1,5 +1,5 @@
 import bytes
-import ./samples { curve_of, edited, two_crews }
+import ./samples { curve_of, saved_without_pressures, two_crews }
 
 // What's on the disk, with none of a Revision's rules.
 data Saved { number: Int, network: Network, flows: Flows, fresh: Flows, pressures: Pressures? }
@@ -40,12 +40,8 @@ test "a saved revision that breaks a rule isn't read" {
   expect not is_read(saved)
 }
 
-data SavedEarlier { number: Int, network: Network, flows: Flows, fresh: Flows }
-SavedEarlier is Bytes
-
 test "a revision that was saved before pressures were kept is still read" {
-  Saved { number, network, flows, fresh, .. } = sound()
-  saved = bytes.encode(SavedEarlier { number, network, flows, fresh })
-  revision = bytes.try_decode<Revision>(saved) else panic("it wasn't read")
+  revision =
+    saved_without_pressures(Revision.empty().next(Airflow.of(Frozen.of(two_crews()), 1_000)))
   expect revision.network.value == two_crews() and revision.pressures is none
 }

@@ -1,6 +1,9 @@
 // Networks for the tests.
+import bytes { Bytes }
 import ./curve { Curve, Point }
+import ./laws { Flows }
 import ./network { Area, Edit, Network }
+import ./revision { Revision }
 import ./units { FanFlow, FanPressure }
 
 pub fn curve_of(points: [(FanFlow, FanPressure)]) -> Curve {
@@ -24,4 +27,19 @@ pub fn two_crews() -> Network {
     :area("east-crew", Area { airway: "east", need: 15 }),
     :area("west-crew", Area { airway: "west", need: 9 }),
   ])
+}
+
+data SavedEarlier { number: Int, network: Network, flows: Flows, fresh: Flows }
+SavedEarlier is Bytes
+
+// Returns a revision as it's read from a file that was written before pressures were kept.
+pub fn saved_without_pressures(it: Revision) -> Revision {
+  saved = SavedEarlier {
+    number: it.number,
+    network: it.network.value,
+    flows: it.flows,
+    fresh: it.fresh,
+  }
+
+  bytes.try_decode<Revision>(bytes.encode(saved)) else panic("it wasn't read")
 }
