@@ -14,6 +14,8 @@ pub data Page { rows: List<Text>, left: Size }
 
 pub fn Cursors.new() -> Cursors { Cursors {} }
 
+pub spec fn Cursors.is_empty(self) -> Bool { @unread.is_empty() }
+
 // This replaces any cursor that has the same name.
 pub fn Cursors.open(edit self, name: Name, take rows: List<Text>) {
   if not @unread.has(name) and @unread.size == max_cursors { fail Rejection.too_many("cursors") }

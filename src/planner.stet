@@ -10,15 +10,38 @@ import ./network { Network }
 import ./protocol { Command, Request }
 import ./rejection { Rejection }
 import ./reversals
-import ./session { Session }
+import ./session { Draft, Session }
+import ./units { Name }
 import ./state { State, database }
 
 pub type Planner { max_rounds: Int, session: Session? = none, cursors: Cursors = Cursors() }
+  claim @session is not none or @cursors.is_empty()
 
 pub fn Planner.new(max_rounds: Int) -> Planner { Planner { max_rounds } }
 
 // Returns the reply.
 pub fn Planner.respond(edit self, request: Request) -> Text {
+  claim if fails or request is :revision | :quit { identical(@session, old @session) }
+
+  // A rollback leaves nothing of a session, and the next one has just what's committed.
+  claim if request is :rollback { @session is none and succeeds == (old @session is not none) }
+  claim if request is :begin { succeeds == (old @session is none) }
+  claim if request is :begin and succeeds {
+    any saved_state.Database<State>.state(_) returned seen {
+      @session is some(session) and session.is_new_on(seen.latest)
+    }
+  }
+
+  claim before commit(session, _) {
+    request is :commit and identical(some(session), old @session)
+  }
+
+  claim if request is :commit and succeeds { @session is none and commit returned _ }
+
+  claim if request is :in_session(command) and succeeds {
+    old @session is some(before) and @session is some(after) and obeys(after, before, command)
+  }
+
   match request {
     :revision => "OK revision={database.state().latest.number}"
     :quit => "OK"
@@ -42,7 +65,36 @@ pub fn Planner.respond(edit self, request: Request) -> Text {
   }
 }
 
+// Whether a session has changed as the command asks, and in no other way.
+spec fn obeys(after: Session, before: Session, command: Command) -> Bool {
+  (was, now) = (before.draft, after.draft)
+  is_draft_right = match command {
+    :change(change) =>
+      now.plan.is_edit_of(was.plan, change) and identical(now, Draft { ..was, plan: now.plan })
+    :roll_back_to(name) => identical(some(now), before.savepoint(name))
+    :refresh => merge.has_both(now.plan, was.base.network, was.plan, now.base.network)
+      and now.is_incomplete == was.is_incomplete
+    :dismiss => identical(now, Draft { ..was, is_incomplete: false })
+    :save(_) | :release(_) | :check_plan | :open_cursor(_, _) | :fetch(_, _) | :close_cursor(_) =>
+      identical(now, was)
+  }
+
+  is_draft_right and every name: Name {
+    match command {
+      :save(named) if named == name => identical(after.savepoint(name), some(was))
+      :release(named) if named == name => after.savepoint(name) is none
+      else => identical(after.savepoint(name), before.savepoint(name))
+    }
+  }
+}
+
 pub fn Planner.note_refused_change(edit self) {
+  claim match (old @session, @session) {
+    (some(before), some(after)) =>
+      identical(after.draft, Draft { ..before.draft, is_incomplete: true })
+    (before, after) => before is none and after is none
+  }
+
   if edit @session is some(session) { session.set_incomplete(true) }
 }
 

@@ -82,6 +82,8 @@ pub fn Session.propose(self, latest: Revision, max_rounds: Int) -> Revision fail
 
 // ## Savepoints
 
+pub spec fn Session.savepoint(self, name: Name) -> Draft? { @savepoints.get(name) }
+
 // This replaces any savepoint that has the same name.
 pub fn Session.save(edit self, name: Name) fails Rejection {
   claim succeeds == (old @savepoints.has(name) or old @savepoints.size < 16)
