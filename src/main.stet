@@ -7,8 +7,12 @@ import system
 import tasks
 import server/listener
 import server/saved_state
+import ./planner
 import ./state { database }
 import ./talk
+
+// Only a commit changes what's saved, so its claims are about every change.
+claim never uses saved_state.Database.change except [planner.commit]
 
 type Rounds = Int where it >= 1
 

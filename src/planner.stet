@@ -179,6 +179,8 @@ fn commit(session: Session, max_rounds: Int) -> Int {
     any State.publish(_, next) returned true { next.number == result }
   }
 
+  claim saved_state.Database.change.calls.size <= 1
+
   number = slots.run_when_free("commit", () => 1, 5m, () => {
     latest = database.state().latest
     next =

@@ -80,6 +80,20 @@ pub fn Session.propose(self, latest: Revision, max_rounds: Int) -> Revision fail
   latest.next(Airflow.of(Frozen.of(merged), max_rounds))
 }
 
+// So a commit tells other planners nothing of the savepoints that its session had.
+pub proof fn proposal_ignores_savepoints(
+  a: Session,
+  b: Session,
+  latest: Revision,
+  max_rounds: Int,
+) {
+  require identical(a.draft, b.draft)
+
+  claim if a.propose(latest, max_rounds) returns proposed {
+    b.propose(latest, max_rounds) returns other and identical(other, proposed)
+  }
+}
+
 // ## Savepoints
 
 pub spec fn Session.savepoint(self, name: Name) -> Draft? { @savepoints.get(name) }

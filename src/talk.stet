@@ -1,6 +1,8 @@
 // Handles one connection: it reads each line, carries it out, and sends the reply.
 import net
 import server/listener
+import server/saved_state
+import server/slots
 import ./planner { Planner }
 import ./protocol
 
@@ -13,7 +15,15 @@ pub const options: listener.Options = listener.Options {
 }
 
 // A session belongs to its connection, so one that's cut off is rolled back.
-pub fn handle_connection(edit connection: listener.Connection, max_rounds: Int) {
+pub fn handle_connection(edit connection: listener.Connection, max_rounds: Int)
+    uses saved_state.Store, slots.Slots, network.io, tasks, Clock, Log, Random {
+  // Of those ports, planners share the store and the turn to commit. Outside a commit, a connection
+  // only reads what's committed, so it can't learn of another's session. A new port could change
+  // that.
+  claim never uses saved_state.Store except [saved_state.Database.state, planner.commit]
+  claim never uses slots.Slots except [planner.commit]
+  claim never uses Planner.respond except [answer]
+
   var planner = Planner(max_rounds)
   loop {
     connection.mark_idle()  // A shutdown doesn't wait for a connection that is between requests.
@@ -27,6 +37,11 @@ pub fn handle_connection(edit connection: listener.Connection, max_rounds: Int) 
 
 // Returns the reply to a line, if it gets one, and whether to close the connection after it.
 fn answer(edit planner: Planner, line: [u8]) -> (Text, Bool)? {
+  // Only what the planner sent is carried out, so nothing commits a plan for them.
+  claim before Planner.respond(_, request) {
+    any protocol.parse(sent) returned parsed { sent == line and parsed == request }
+  }
+
   {
     request = try protocol.parse(line)
     (planner.respond(request), request is :quit)
