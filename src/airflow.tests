@@ -1,4 +1,5 @@
 import ./curve { Curve, Point }
+import ./exact_air { legs_of, share_reaching_surface, without_dead_ends }
 import ./network { Edit }
 import ./samples { curve_of, edited, two_crews }
 import ./units { FanFlow, FanPressure, Resistance, SquareLaw }
@@ -114,6 +115,52 @@ test "a small network settles within both laws, unless cliffs in its fan curves 
   (flows, pressures) = solution else return
   expect laws.junctions_balance(network, flows)
   expect laws.pressures_match(network, flows, pressures)
+}
+
+// A tunnel with a crew in it. A fan's pressure is the same at any flow
+// that it covers.
+data Working { from: Junction, to: Junction, magnitude: Magnitude, fan: FanPressure? }
+
+const places: List<Name> = ["surface", "a", "b", "c", "d", "e"]
+
+type Workings = List<Working> where it.size <= 14
+
+test "each crew is credited with its own airway's fresh air, and no more" (workings: Workings) {
+  set_time_limit(120s)
+  var network = Network.empty()
+  for i, it in workings {
+    if it.from == it.to { continue }
+    network.apply(:tunnel("t{i}", places[it.from], places[it.to], resistance_of(it.magnitude)))
+    network.apply(:area("crew-{i}", Area { airway: "t{i}", need: 1 }))
+    if it.fan is some(pressure) {
+      network.apply(:fit_fan("t{i}", curve_of([(0, pressure), (100_000, pressure)])))
+    }
+  }
+
+  airflow = Airflow.of(Frozen.of(network), 10_000) catch :off_curve(_) { return }
+  legs = without_dead_ends(legs_of(network, airflow.flows))
+  for name, area in network.areas {
+    flow = max(airflow.flows[area.airway], 0)
+    expect airflow.fresh[name] <= share_reaching_surface(legs, area.airway).of(flow, trillionths: 2)
+  }
+}
+
+test "a crew that's sealed off from the surface is starved, even by a trickle that's rounded away" {
+  // A millionth of a m³/s leaves the ring by `out`. It comes back in thirds, which round to
+  // nothing.
+  ring: List<Edit> = [
+    :tunnel("blow", "near", "far", 1),
+    :tunnel("back", "far", "near", 0.000001),
+    :fit_fan("blow", curve_of([(0, 1), (100, 1)])),
+    :tunnel("out", "far", "face", 1_000_000),
+    :tunnel("crack-1", "face", "near", 1),
+    :tunnel("crack-2", "face", "near", 1),
+    :tunnel("crack-3", "face", "near", 1),
+    :area("ring-crew", Area { airway: "blow", need: 0.000001 }),
+    :area("face-crew", Area { airway: "out", need: 0.000001 }),
+  ]
+  expect flows_after(ring)["out"] == 0.000001 and flows_after(ring)["crack-1"] == 0
+  expect starved_after(ring) == ["face-crew", "ring-crew"]
 }
 
 // ## Cases that random networks found

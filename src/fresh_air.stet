@@ -12,14 +12,18 @@ const surface = "surface"
 // Air that's still circling after this many passes isn't counted as fresh.
 const max_passes = 200
 
+// A share is given this much for the floats' error, or one that's exact could be rounded down.
+const float_error = 1e-12
+
 // An airway's air, between junctions that go by number. `share` is its part of all that leaves
 // `from`.
 data Stream { from: Size, to: Size, flow: Flow, share: F64 = 0.0 }
 
 pub type Currents {
   streams: List<Stream>,
-  forward: Map<Name, Size>,  // The stream of each airway that flows the way it was declared.
-  exits: List<List<Size>>,   // The streams that leave each junction. Air ends at the surface.
+  // The stream of each airway that flows as declared, and on to the surface.
+  forward: Map<Name, Size>,
+  exits: List<List<Size>>,  // The streams that leave each junction. Air ends at the surface.
   routes: Graph,
   districts: List<u32>,  // Junctions have the same number here if air circles between them.
 }
@@ -36,13 +40,18 @@ pub fn Currents.new(network: Network, flows: Flows) -> Currents {
     streams.push(Stream { from, to: junctions.position_or_insert(target, []), flow: flow.abs() })
   }
 
-  exits = junctions.values()
-  for leaving in exits {
+  // A trickle can seem to end where the flows that carry it on were rounded to nothing. It isn't
+  // followed, or air that left a sealed ring that way would be taken to have reached the surface.
+  var exits = junctions.values()
+  has_way_out = routes_of(exits, streams).ancestors(junctions.keys().map(name => name == surface))
+  forward.retain((_, index) => has_way_out[streams[index].to])
+  for edit leaving in exits {
+    leaving.retain(exit => has_way_out[streams[exit].to])
     total = leaving.sum(exit => streams[exit].flow)
     for exit in leaving { streams[exit].share = F64(streams[exit].flow) / F64(total) }
   }
 
-  routes = Graph.of_lists(exits.map(leaving => leaving.map(exit => Int(streams[exit].to))))
+  routes = routes_of(exits, streams)
   Currents {
     streams,
     forward,
@@ -52,13 +61,19 @@ pub fn Currents.new(network: Network, flows: Flows) -> Currents {
   }
 }
 
-// Returns the fresh air that runs along an airway, which is 0 if it flows backward.
+fn routes_of(exits: [List<Size>], streams: [Stream]) -> Graph {
+  Graph.of_lists(exits.map(leaving => leaving.map(exit => Int(streams[exit].to))))
+}
+
+// Returns the fresh air that runs along an airway, rounded down. It's 0 if the airway flows
+// backward.
 pub fn Currents.fresh_flow(self, airway: Name) -> Flow {
   index = @forward.get(airway) else return 0
   stream = @streams[index]
   if @districts[stream.from] != @districts[stream.to] { return stream.flow }
-  Flow.from_float(F64(stream.flow) * @escaping_share(index), :half_even)
-    else panic("a share of a flow is a flow")
+  share = min(@escaping_share(index) + float_error, 1.0)
+  units = (F64(stream.flow.units) * share).floor().to_int(0, stream.flow.units)
+  Flow.units(units else panic("a share of a flow is a flow"))
 }
 
 // Follows a puff of air from the end of a stream, and returns how much of it leaves the district

@@ -1,3 +1,4 @@
+import ./exact_air { Leg, legs_of, share_reaching_surface }
 import ./samples { edited }
 
 // Takes each airway's ends and flow. An airway is named by its ends, as in "a-b".
@@ -56,4 +57,105 @@ test "air that circles almost forever is undercounted, and never overcounted" {
     ("b", "surface", 1),
   ])
   expect 0 < currents.fresh_flow("a-c") < 0.5  // With endless passes, it would be just over 0.5.
+}
+
+test "a share is rounded down, so a crew isn't given a millionth that it doesn't get" {
+  currents =
+    currents_of([("surface", "a", 10), ("a", "b", 30), ("b", "a", 20), ("b", "surface", 10)])
+  expect currents.fresh_flow("b-a") == 6.666666
+  expect currents.fresh_flow("a-b") == 10
+}
+
+test "a trickle that seems to end takes nothing from the air that goes on" {
+  currents = currents_of([("surface", "a", 30), ("a", "end", 0.000001), ("a", "surface", 30)])
+  expect currents.fresh_flow("surface-a") == 30 and currents.fresh_flow("a-end") == 0
+}
+
+test "with 90% of the air recirculating, none is lost" {
+  currents = currents_of([
+    ("surface", "a", 1),
+    ("a", "c", 1),
+    ("c", "b", 1),
+    ("a", "b", 9),
+    ("b", "a", 9),
+    ("b", "surface", 1),
+  ])
+  expect currents.fresh_flow("a-c") == 0.526315  // 10/19
+}
+
+// ## Drawn networks
+
+type Place = surface | a | b | c | d | e
+type Digits = Int where 1 <= it <= 999
+type Magnitude = Int where 0 <= it <= 8
+
+// Air that goes round through some junctions. Any sum of these balances exactly. Those that miss
+// the surface recirculate.
+data Circuit { through: List<Place>, digits: Digits, magnitude: Magnitude, is_apart: Bool }
+
+// Circuits share an airway where they can, unless one is apart, so some airways run backward.
+fn mine_of(circuits: [Circuit]) -> (Network, Flows) {
+  var network = Network.empty(), flows = Flows()
+  for number, it in circuits {
+    amount = Flow.units(it.digits * 10.pow(it.magnitude))
+    for i, place in it.through {
+      (from, to) = (place.name, it.through[(i + 1) % it.through.size].name)
+      if from == to { continue }
+      suffix = if it.is_apart { "-{number}" } else { "" }
+      if flows.has("{to}-{from}{suffix}") {
+        flows["{to}-{from}{suffix}"] -= amount
+      } else {
+        network.apply(:tunnel("{from}-{to}{suffix}", from, to, 1))
+        flows.get_or_insert("{from}-{to}{suffix}", 0) += amount
+      }
+    }
+  }
+
+  (network, flows)
+}
+
+// The share of a leg's air that's at the surface within 200 airways, and hasn't been in it again.
+fn share_out_soon(legs: [Leg], watched: Leg) -> F64 {
+  var shares = Map<Name, F64>.of_pairs([("surface", 1.0)])
+  totals =
+    Map.of(legs, leg => (leg.from, F64(legs.filter(it => it.from == leg.from).sum(it => it.flow))))
+  for _ in 0..200 {
+    var next = Map<Name, F64>.of_pairs([("surface", 1.0)])
+    for leg in legs {
+      if leg.from == "surface" or leg == watched { continue }
+      next.get_or_insert(leg.from, 0.0) += F64(leg.flow) / totals[leg.from]
+        * (shares.get(leg.to) else 0.0)
+    }
+
+    shares = next
+  }
+
+  shares.get(watched.to) else 0.0
+}
+
+type Circuits = List<Circuit> where it.size <= 6
+
+test "fresh air is never more than comes from the surface, and is short only of air that lingers" (
+  circuits: Circuits,
+) {
+  set_time_limit(120s)
+  (network, flows) = mine_of(circuits)
+  currents = Currents.new(network, flows)
+  legs = legs_of(network, flows)
+
+  // The code follows the air on to the surface. This traces it back to where it came in.
+  upstream = legs.map(leg => Leg { ..leg, from: leg.to, to: leg.from })
+  for name, flow in flows {
+    fresh = currents.fresh_flow(name)
+    if flow <= 0 {
+      expect fresh == 0
+      continue
+    }
+
+    expect fresh <= share_reaching_surface(upstream, name).of(flow, trillionths: 2)
+    expect fresh <= legs.filter(leg => leg.from == "surface").sum(leg => leg.flow)
+
+    leg = legs.first_where(it => it.airway == name) else panic("it has a flow")
+    expect F64(fresh) >= F64(flow) * share_out_soon(legs, leg) - 0.000_001
+  }
 }
