@@ -17,34 +17,47 @@ pub type Airflow {
   claim laws.is_balanced(@network.value, @flows)
   claim laws.is_settled(@network.value, @flows, @pressures)
   claim laws.fans_are_on_curves(@network.value, @flows)
-  claim every name, _ in @network.areas { @fresh.has(name) }
+
+  // An area gets no more fresh air than runs along its airway, and none if that runs backward.
+  claim every name, area in @network.areas {
+    @fresh.get(name) is some(air) and 0 <= air <= max(@flows.get(area.airway) else 0, 0)
+  }
 
   // This is the first claim again, in the form that a Revision's reader can test.
   claim laws.junctions_balance(@network.value, @flows)
 
 pub fn Airflow.of(network: Frozen<Network>, max_rounds: Int) -> Airflow fails Rejection {
   claim if succeeds { identical(result.network, network) }
+  claim if succeeds {
+    identical(result.fresh, fresh_by_area(network.value, result.flows))
+  }
 
   (flows, pressures) = solve(network.value, max_rounds) else fail Rejection.unsettled
   if not laws.junctions_balance(network.value, flows) { fail Rejection.unsettled }
   if not laws.pressures_match(network.value, flows, pressures) { fail Rejection.unsettled }
-  for name, airway in network.airways {
-    if airway.running_curve() is some(curve) and not curve.covers(flows[name]) {
-      fail Rejection.off_curve(name)
-    }
+  if laws.fan_off_curve(network.value, flows) is some(name) { fail Rejection.off_curve(name) }
+  Airflow { network, flows, fresh: fresh_by_area(network.value, flows), pressures }
+}
+
+fn fresh_by_area(network: Network, flows: Flows) -> Flows {
+  claim every name, area in network.areas {
+    result.get(name) == Currents.new(network, flows).fresh_flow(area.airway)
   }
 
-  currents = Currents.new(network.value, flows)
+  claim every name, area in network.areas {
+    result.get(name) is some(air) and 0 <= air <= max(flows.get(area.airway) else 0, 0)
+  }
+
+  currents = Currents.new(network, flows)
   var fresh = Flows()
   for name, area in network.areas { fresh[name] = currents.fresh_flow(area.airway) }
-
-  Airflow { network, flows, fresh, pressures }
+  fresh
 }
 
 // Returns the working areas that are short of air, in order of name.
 pub fn Airflow.starved(self) -> List<Name> {
   claim every name: Name {
-    result.has(name) == (@network.areas.get(name) is some(area) and @is_short(name, area))
+    result.has(name) == (@network.areas.get(name) is some(area) and @fresh[name] < area.need)
   }
 
   @network.areas.filter((name, area) => @is_short(name, area)).keys().sorted()

@@ -24,6 +24,8 @@ pub fn Curve.through(take points: List<Point>) -> Curve? {
 
 // Whether the points say what the fan does at this flow.
 pub fn Curve.covers(self, flow: Flow) -> Bool {
+  claim result == (@points.any(it => it.flow <= flow) and @points.any(it => it.flow >= flow))
+
   @points[0].flow <= flow <= @points[@points.size - 1].flow
 }
 

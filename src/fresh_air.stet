@@ -28,9 +28,20 @@ pub type Currents {
   districts: List<u32>,  // Junctions have the same number here if air circles between them.
 }
 
+// The most that could count as fresh in an airway.
+pub spec fn Currents.carried(self, airway: Name) -> Flow {
+  if @forward.get(airway) is some(index) and @streams.get(index) is some(it) { it.flow } else { 0 }
+}
+
 pub fn Currents.new(network: Network, flows: Flows) -> Currents {
+  claim every name: Name { 0 <= result.carried(name) <= max(flows.get(name) else 0, 0) }
+
   var junctions = Map<Name, List<Size>>(), streams = List<Stream>(), forward = Map<Name, Size>()
   for name in network.airways.keys().sorted() {
+    invariant every it, index in forward {
+      streams.get(index) is some(stream) and stream.flow > 0 and flows.get(it) == stream.flow
+    }
+
     (airway, flow) = (network.airways[name], flows[name])
     if flow == 0 { continue }
     (source, target) = if flow > 0 { (airway.from, airway.to) } else { (airway.to, airway.from) }
@@ -46,9 +57,19 @@ pub fn Currents.new(network: Network, flows: Flows) -> Currents {
   has_way_out = routes_of(exits, streams).ancestors(junctions.keys().map(name => name == surface))
   forward.retain((_, index) => has_way_out[streams[index].to])
   for edit leaving in exits {
+    invariant every it, index in forward {
+      streams.get(index) is some(stream) and stream.flow > 0 and flows.get(it) == stream.flow
+    }
+
     leaving.retain(exit => has_way_out[streams[exit].to])
     total = leaving.sum(exit => streams[exit].flow)
-    for exit in leaving { streams[exit].share = F64(streams[exit].flow) / F64(total) }
+    for exit in leaving {
+      invariant every it, index in forward {
+        streams.get(index) is some(stream) and stream.flow > 0 and flows.get(it) == stream.flow
+      }
+
+      streams[exit].share = F64(streams[exit].flow) / F64(total)
+    }
   }
 
   routes = routes_of(exits, streams)
@@ -68,6 +89,8 @@ fn routes_of(exits: [List<Size>], streams: [Stream]) -> Graph {
 // Returns the fresh air that runs along an airway, rounded down. It's 0 if the airway flows
 // backward.
 pub fn Currents.fresh_flow(self, airway: Name) -> Flow {
+  claim min(@carried(airway), 0) <= result <= @carried(airway)
+
   index = @forward.get(airway) else return 0
   stream = @streams[index]
   if @districts[stream.from] != @districts[stream.to] { return stream.flow }

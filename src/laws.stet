@@ -165,3 +165,17 @@ pub spec fn fans_are_on_curves(network: Network, flows: Flows) -> Bool {
     }
   }
 }
+
+// Returns the airway of a running fan that's off its curve.
+pub fn fan_off_curve(network: Network, flows: Flows) -> Name? {
+  claim (result is none) == fans_are_on_curves(network, flows)
+
+  for name, airway in network.airways {
+    if airway.fan is some(fan) and fan.is_on {
+      flow = flows.get(name) else return name
+      if not fan.curve.covers(flow) { return name }
+    }
+  }
+
+  none
+}
