@@ -30,8 +30,29 @@ spec fn keeps_changes<V: Exact + Equal>(merged: V?, base: V?, mine: V?, theirs: 
     and (mine != base or theirs != base or merged == base)
 }
 
+// Both sides changed an item, in different ways.
+spec fn clashes<V: Exact + Equal>(base: V?, mine: V?, theirs: V?) -> Bool {
+  mine != base and theirs != base and mine != theirs
+}
+
+// One side has an area in this airway, and the other has dropped the airway.
+spec fn strands(airway: Name, base: Network, staffed: Network, dropped: Network) -> Bool {
+  base.airways.has(airway)
+    and not dropped.airways.has(airway)
+    and any _, area in staffed.areas { area.airway == airway }
+}
+
 pub fn networks(base: Network, mine: Network, theirs: Network) -> Network fails Rejection {
   claim if succeeds { has_both(result, base, mine, theirs) }
+
+  // Nothing is refused but a real conflict, or a mine that's too large.
+  claim succeeds or fails :conflict(_, _) or fails :too_many(_)
+  claim if fails :conflict(_, name) {
+    clashes(base.airways.get(name), mine.airways.get(name), theirs.airways.get(name))
+      or clashes(base.areas.get(name), mine.areas.get(name), theirs.areas.get(name))
+      or strands(name, base, mine, theirs)
+      or strands(name, base, theirs, mine)
+  }
 
   airways = items("airway", base.airways, mine.airways, theirs.airways)
   areas = items("area", base.areas, mine.areas, theirs.areas)
@@ -54,6 +75,10 @@ fn items<V: Equal + Copy + Owned>(
     every name: Name {
       keeps_changes(result.get(name), base.get(name), mine.get(name), theirs.get(name))
     }
+  }
+
+  claim if fails {
+    fails :conflict(_, name) and clashes(base.get(name), mine.get(name), theirs.get(name))
   }
 
   var merged = copy theirs

@@ -43,6 +43,8 @@ pub fn Network.empty() -> Network { Network {} }
 pub fn Network.of(take airways: Map<Name, Airway>, take areas: Map<Name, Area>) -> Network {
   proved require every _, area in areas { airways.has(area.airway) }
 
+  claim succeeds == (airways.size <= 10_000 and areas.size <= 1_000)
+
   if airways.size > max_airways { fail Rejection.too_many("airways") }
   if areas.size > max_areas { fail Rejection.too_many("areas") }
   Network { airways, areas }
