@@ -1,6 +1,7 @@
 // These tests run the real main on a simulated network, disk and clock.
 import tasks
 import server/scenarios { close, power_loss, send_sigterm, set_disk_fault, start, write_bytes }
+import ./plain_server { Action, Item, Level, PlainServer, rows_of }
 
 with scenarios
 
@@ -389,6 +390,55 @@ test "no request of Bo's shows Ann's edits, her refused commit, or that she's at
   expect_bo_sees_no_difference(script)
 }
 
+// ## A plain model
+
+// Edits and commits are drawn more often than the rest, so that plans meet.
+type Event = act(Who, Action) | set(Who, Item, Level) | commit(Who) | hang_up(Who) | power_cut
+
+fn expect_settings(connection: Str, plan: plain_server.Plan) {
+  expect list(connection, "airways") + list(connection, "areas") == rows_of(plan)
+}
+
+fn act(edit model: PlainServer, who: Who, action: Action) {
+  if not model.sessions.has(who.name) {
+    expect send(who.name, "BEGIN") == "OK revision={model.revision}"
+    model.begin(who.name)
+  }
+
+  expect send(who.name, action.line()).words().list().first_items(2).join(" ")
+    == model.answer(who.name, action)
+  for name, session in model.sessions { expect_settings(name, session.plan) }
+}
+
+fn hang_up(edit model: PlainServer, who: Who) {
+  _ = send(who.name, "REVISION")  // Only a connection that has been opened can be closed.
+  close(who.name)
+  model.sessions.swap_remove(who.name)
+}
+
+test "the server accepts, refuses and keeps just what a plain model does" (events: List<Event>) {
+  set_time_limit(120s)
+  with_mine(() => {
+    var model = PlainServer {}
+    for event in events {
+      match event {
+        :act(who, action) => act(edit model, who, action)
+        :set(who, item, level) => act(edit model, who, :set(item, level))
+        :commit(who) => act(edit model, who, :commit)
+        :hang_up(who) => hang_up(edit model, who)
+        :power_cut => {
+          power_loss()
+          start([])
+          for who in Who.all { hang_up(edit model, who) }
+        }
+      }
+    }
+
+    expect send("reader", "BEGIN") == "OK revision={model.revision}"
+    expect_settings("reader", model.committed)
+  })
+}
+
 // ## Failures
 
 test "a commit survives a power failure, and an open session doesn't" {
@@ -440,5 +490,25 @@ test "whatever fails, a plan commits whole or not at all, and a confirmed one is
     was_dropped = seen
       == "OK revision=1\nERR missing there's no area north-crew\nERR missing there's no airway north"
     expect was_saved or (was_dropped and not reply.starts_with("OK"))
+  })
+}
+
+test "whatever fails as two plans race, they aren't both kept, and a confirmed one is" {
+  with_mine(() => {
+    for i, bypass in bypasses { accept("planner-{i}", "BEGIN\n{bypass}") }
+    replies = simulate(() => tasks.map_index(2, i => send("planner-{i}", "COMMIT")))
+    power_loss()
+    start([])
+
+    accept("reader", "BEGIN")
+    airways = list("reader", "airways")
+    is_kept = bypasses.map(bypass => airways.has(bypass.trim_prefix("TUNNEL ")))
+    expect not (is_kept[0] and is_kept[1])
+    for i, reply in replies {
+      if reply.starts_with("OK") { expect is_kept[i] }
+      if reply.starts_with("ERR") and not reply.starts_with("ERR uncertain") {
+        expect not is_kept[i]
+      }
+    }
   })
 }

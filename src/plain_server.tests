@@ -1,0 +1,122 @@
+// A plain model of the server, written from NOTES.md, for the mine in main.tests. Its airways all
+// run side by side between two junctions, so its flows have a formula.
+
+pub type Item = north | south | crosscut | west_crew
+pub type Level = Int where 0 <= it <= 2
+
+// Each item's level.
+pub type Plan = [Level; 4]
+
+// By level. A bypass at level 0 isn't there.
+const bypass_resistances: [F64; 3] = [0.0, 30.0, 900.0]
+const door_resistances: [F64; 3] = [1_000_000.0, 500.0, 50.0]
+const west_needs: [F64; 3] = [9.0, 5.0, 9.7]
+
+fn is_safe(plan: Plan) -> Bool {
+  var conductance = 1.0 + 0.5 + 1.0 / (0.1 + door_resistances[plan[2]]).sqrt()
+  for level in plan[..2] {
+    if level > 0 { conductance += 1.0 / bypass_resistances[level].sqrt() }
+  }
+
+  // The fan gives 1600 - 10·Q, and the mine loses resistance·Q².
+  resistance = 1.0 + 1.0 / (conductance * conductance)
+  total = ((100.0 + 4.0 * resistance * 1600.0).sqrt() - 10.0) / (2.0 * resistance)
+  total / conductance >= 15.0 and total * 0.5 / conductance >= west_needs[plan[3]]
+}
+
+// What the views `airways` and `areas` list.
+pub fn rows_of(plan: Plan) -> List<Text> {
+  var rows: List<Text> = [
+    "crosscut foot top 0.1 door=shut,{door_resistances[plan[2]]}",
+    "east foot top 1",
+    "raise top surface 0.5 fan=on,0:1600,100:600",
+    "shaft surface foot 0.5",
+    "west foot top 4",
+  ]
+  for i, level in plan[..2] {
+    if level > 0 {
+      rows.push("{Item.all[i].name} foot top {bypass_resistances[level]}")
+    }
+  }
+
+  rows.sorted() + ["east-crew east 15", "west-crew west {west_needs[plan[3]]}"]
+}
+
+pub type Action = set(Item, Level) | save | go_back | refresh | dismiss | commit | rollback
+
+pub fn Action.line(self) -> Text {
+  match self {
+    :set(:crosscut, level) => "DOOR crosscut {door_resistances[level]}"
+    :set(:west_crew, level) => "AREA west-crew west {west_needs[level]}"
+    :set(bypass, 0) => "DROP TUNNEL {bypass.name}"
+    :set(bypass, level) => "TUNNEL {bypass.name} foot top {bypass_resistances[level]}"
+    :save => "SAVEPOINT s"
+    :go_back => "ROLLBACK TO s"
+    :refresh | :dismiss | :commit | :rollback => "{self}".upper_ascii()
+  }
+}
+
+pub data Sketch { base: Plan, plan: Plan, is_incomplete: Bool = false }
+
+pub data PlainServer {
+  revision: Int = 1,
+  committed: Plan = [0; 4],
+  sessions: Map<Text, Sketch> = Map(),
+  savepoints: Map<Text, Sketch> = Map(),
+}
+
+pub fn PlainServer.begin(edit self, who: Str) {
+  @sessions[who] = Sketch { base: @committed, plan: @committed }
+  @savepoints.swap_remove(who)
+}
+
+// Returns the first two words of the reply.
+pub fn PlainServer.answer(edit self, who: Str, action: Action) -> Text {
+  var mine = @sessions[who], reply: Text = "OK"
+  match action {
+    :set(item, 0) if item is :north | :south and mine.plan[Int(item)] == 0 => reply = "ERR missing"
+    :set(item, level) => mine.plan[Int(item)] = level
+    :save => @savepoints[who] = mine
+    :go_back => if @savepoints.get(who) is some(saved) {
+      mine = saved
+    } else {
+      reply = "ERR missing"
+    }
+    :dismiss => mine.is_incomplete = false
+    :refresh => {
+      mine.plan = @merged(mine) else return "ERR conflict"
+      mine.base = @committed
+      reply = "OK revision={@revision}"
+    }
+    :commit => return @commit(who)
+    :rollback => {
+      @sessions.swap_remove(who)
+      return "OK"
+    }
+  }
+
+  if reply == "ERR missing" { mine.is_incomplete = true }
+  @sessions[who] = mine
+  reply
+}
+
+fn PlainServer.commit(edit self, who: Str) -> Text {
+  if @sessions[who].is_incomplete { return "ERR incomplete" }
+  plan = @merged(@sessions[who]) else return "ERR conflict"
+  if not is_safe(plan) { return "ERR starved" }
+  @sessions.swap_remove(who)
+  @committed = plan
+  @revision += 1
+  "OK revision={@revision}"
+}
+
+fn PlainServer.merged(self, mine: Sketch) -> Plan? {
+  var plan = @committed
+  for i, level in mine.plan {
+    if level == mine.base[i] { continue }
+    if plan[i] != mine.base[i] and plan[i] != level { return none }
+    plan[i] = level
+  }
+
+  plan
+}
