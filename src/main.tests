@@ -126,6 +126,16 @@ test "cursors list the flows, the starved areas and the reversals" {
   })
 }
 
+test "a new airway that runs against its declared direction is listed as reversed" {
+  with_mine(() => {
+    accept(
+      "ann",
+      "BEGIN\nDROP TUNNEL crosscut\nDROP AREA west-crew\nDROP TUNNEL west\nTUNNEL new top foot 4",
+    )
+    expect list("ann", "reversed") == ["new top foot -10.000000 was=new"]
+  })
+}
+
 test "a cursor keeps its rows through later edits, and ends with its session" {
   with_mine(() => {
     expect send("ann", "BEGIN\nCURSOR c areas") == "OK revision=1\nOK rows=2"
@@ -477,6 +487,28 @@ test "a script gets its earlier replies while its commit is still being saved" {
     set_disk_fault(:slow(5s))
     expect send("ann", "BEGIN\nCOMMIT") == "OK revision=1"
     expect send("ann", "") == "OK revision=2"
+  })
+}
+
+test "a commit that waits over 5 minutes for its turn is refused, and can be sent again" {
+  with_mine(() => {
+    for i in 0..18 {
+      accept("planner-{i}", "BEGIN\nTUNNEL heading-{i} foot face-{i} 1")
+    }
+
+    // How many get a turn depends on how often the store syncs, but it can't be all of them.
+    set_disk_fault(:slow(19s))
+    began = Clock.now()
+    was_saved = tasks.map_index(18, i => {
+      reply = write_bytes("planner-{i}", "COMMIT\n", 10m).bytes().utf8_lossy()
+      is_saved = reply.starts_with("OK")
+      expect is_saved or (reply == "ERR busy try again later\n" and 5m <= Clock.now() - began < 6m)
+      is_saved
+    })
+
+    set_disk_fault(:ok)
+    late = was_saved.find(false) else panic("they all got a turn")
+    expect send("planner-{late}", "COMMIT") == "OK revision={was_saved.count(it => it) + 2}"
   })
 }
 

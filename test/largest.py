@@ -112,6 +112,43 @@ def check_laws(airways, flows):
             assert abs(pressure - lost - found[other][0]) <= allowed, "a loop hasn't settled"
 
 
+def fresh_air(airways, flows, watched):
+    """Traces an airway's air back to the surface, by taking the junctions out one at a time."""
+    sources, targets = collections.defaultdict(collections.Counter), collections.defaultdict(set)
+    for index, (airway, flow) in enumerate(zip(airways, flows)):
+        start, end = (airway.start, airway.end) if flow > 0 else (airway.end, airway.start)
+        if flow and end != "surface":
+            start = "(spent)" if index == watched else start
+            sources[end][start] += abs(flow)
+            targets[start].add(end)
+    junctions = list(sources)
+    sources["(crew)"][airways[watched].start] = 1
+    targets[airways[watched].start].add("(crew)")
+
+    for junction in junctions:
+        upstream = sources.pop(junction)
+        upstream.pop(junction, None)
+        for target in targets.pop(junction, set()) & sources.keys():
+            part = sources[target].pop(junction) / sum(upstream.values())
+            for source, amount in upstream.items():
+                sources[target][source] += part * amount
+                targets[source].add(target)
+    return flows[watched] * sources["(crew)"]["surface"]
+
+
+def check_supply(airways, flows, rows, recirculates):
+    supply = {int(row[1]): float(row[3]) for row in rows}
+    if not recirculates:
+        assert all(fresh == flows[index] for index, fresh in supply.items()), "fresh air was lost"
+        return
+
+    assert any(fresh < 0.9 * flows[index] for index, fresh in supply.items()), "none recirculates"
+    for index in list(supply)[::40]:
+        # It's rounded down to a millionth. The billionths are for this script's floats.
+        shortfall = fresh_air(airways, flows, index) - supply[index]
+        assert -1e-9 <= shortfall <= 1e-6 + 1e-9, f"airway {index} is out by {shortfall}"
+
+
 def try_mine(make):
     airways, lines = make(), ["BEGIN"]
     for index, airway in enumerate(airways):
@@ -133,6 +170,7 @@ def try_mine(make):
         planner.accept(["SAVEPOINT s", f"DROP AREA {name_of(0)}", f"DROP TUNNEL {name_of(0)}"])
         planner.accept(["REFRESH", "ROLLBACK TO s"])
         assert planner.rows("starved") == []
+        check_supply(airways, flows, planner.rows("supply"), make is recirculating_ladder)
 
         # Another planner is served while the commit is worked out.
         began, replies, longest_wait = time.time(), [], 0
