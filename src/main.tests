@@ -220,7 +220,17 @@ const incomplete = "ERR incomplete an earlier request was refused: send DISMISS 
 
 test "a script with a refused edit doesn't commit the rest, until that's dismissed" {
   with_mine(() => {
-    slip = each("AREA crew east 1,5", "AREA crew eest 15", "ROLLBACK TO nowhere", "BEGIN")
+    slip = each(
+      "AREA crew east 1,5",
+      "AREA crew eest 15",
+      "TUNNEL ring foot foot 1",
+      "DOOR east shut",
+      "FAN east 0:900",
+      "DROP TUNNEL east",
+      "SAVEPOINT",
+      "ROLLBACK TO nowhere",
+      "BEGIN",
+    )
     replies = send("ann", "BEGIN\n{slip}\nDOOR crosscut 500\nCHECK\nREFRESH\nCOMMIT").lines()
     expect replies.last() == incomplete
     expect send("ann", "DISMISS\nCOMMIT") == "OK\nOK revision=2"
@@ -229,7 +239,19 @@ test "a script with a refused edit doesn't commit the rest, until that's dismiss
 
 test "a refused question, or a refused edit that was rolled back, doesn't stop a commit" {
   with_mine(() => {
-    lines = "BEGIN\nSAVEPOINT s\nDOOR nowhere 5\nROLLBACK TO s\nFETCH nothing 1\nCOMMIT"
+    question = each(
+      "FETCH nothing 1",
+      "CURSOR c all",
+      "CLOSE c",
+      "RELEASE t",
+      "CHECK it",
+      "REFRESH it",
+      "REVISION 1",
+      "COMMIT it",
+      "DISMISS it",
+      "QUIT it",
+    )
+    lines = "BEGIN\nSAVEPOINT s\nDOOR nowhere 5\nROLLBACK TO s\n{question}\nCOMMIT"
     expect send("ann", lines).lines().last() == "OK revision=2"
   })
 }
