@@ -57,19 +57,9 @@ pub fn Currents.new(network: Network, flows: Flows) -> Currents {
   has_way_out = routes_of(exits, streams).ancestors(junctions.keys().map(name => name == surface))
   forward.retain((_, index) => has_way_out[streams[index].to])
   for edit leaving in exits {
-    invariant every it, index in forward {
-      streams.get(index) is some(stream) and stream.flow > 0 and flows.get(it) == stream.flow
-    }
-
     leaving.retain(exit => has_way_out[streams[exit].to])
     total = leaving.sum(exit => streams[exit].flow)
-    for exit in leaving {
-      invariant every it, index in forward {
-        streams.get(index) is some(stream) and stream.flow > 0 and flows.get(it) == stream.flow
-      }
-
-      streams[exit].share = F64(streams[exit].flow) / F64(total)
-    }
+    for exit in leaving { streams[exit].share = F64(streams[exit].flow) / F64(total) }
   }
 
   routes = routes_of(exits, streams)

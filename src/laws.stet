@@ -1,7 +1,7 @@
 // What makes a set of flows right for a network. These checks go by names, and on the very numbers
-// that a planner is shown, so nothing has to be taken on trust from the solver. Their
-// arithmetic is exact, and they read doors, fans and curves for themselves, since a slip in a
-// helper that the solver shared would pass unseen.
+// that a planner is shown, so nothing has to be taken on trust from the solver. Their arithmetic is
+// exact, and they read doors, fans and curves for themselves, since a slip in a helper that the
+// solver shared would pass unseen.
 import ./curve { Curve, Point }
 import ./network { Airway, Network }
 import ./units { Flow, Name, Pressure }

@@ -11,8 +11,8 @@ import ./protocol { Command, Request }
 import ./rejection { Rejection }
 import ./reversals
 import ./session { Draft, Session }
-import ./units { Name }
 import ./state { State, database }
+import ./units { Name }
 
 pub type Planner { max_rounds: Int, session: Session? = none, cursors: Cursors = Cursors() }
   claim @session is not none or @cursors.is_empty()
@@ -90,8 +90,10 @@ spec fn obeys(after: Session, before: Session, command: Command) -> Bool {
 
 pub fn Planner.note_refused_change(edit self) {
   claim match (old @session, @session) {
-    (some(before), some(after)) =>
-      identical(after.draft, Draft { ..before.draft, is_incomplete: true })
+    (some(before), some(after)) => identical(after.draft, Draft {
+      ..before.draft,
+      is_incomplete: true,
+    }) and every name: Name { identical(after.savepoint(name), before.savepoint(name)) }
     (before, after) => before is none and after is none
   }
 

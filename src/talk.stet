@@ -18,8 +18,7 @@ pub const options: listener.Options = listener.Options {
 pub fn handle_connection(edit connection: listener.Connection, max_rounds: Int)
     uses saved_state.Store, slots.Slots, network.io, tasks, Clock, Log, Random {
   // Of those ports, planners share the store and the turn to commit. Outside a commit, a connection
-  // only reads what's committed, so it can't learn of another's session. A new port could change
-  // that.
+  // only reads what's committed, so it can't learn of another's session. Another port might let it.
   claim never uses saved_state.Store except [saved_state.Database.state, planner.commit]
   claim never uses slots.Slots except [planner.commit]
   claim never uses Planner.respond except [answer]
