@@ -7,7 +7,7 @@ A server where mine planners try doors, fans and new tunnels in a private copy o
     stet build
     tmp/main --port 7000
 
-It listens on 127.0.0.1, and has no sign-in. `--data DIR` is where it keeps the committed mine (`data` by default), and `--max-rounds N` is how many rounds of corrections a calculation gets (10,000).
+It listens on 127.0.0.1, and has no sign-in. `--data DIR` is where it keeps the committed mine (`data` by default), and `--max-rounds N` is how many rounds of corrections a calculation gets (10,000). A revision is saved with its pressures. Older data without them is still read, but after a new commit, a build from before they were kept won't start until it's told to drop them, as its log explains.
 
 Any client that sends lines will do. In bash, this loads a sample mine, and then passes on what you type:
 
@@ -84,20 +84,43 @@ A mine may have 10,000 airways and 1,000 areas. At that size a session and each 
 
 ## What's proved
 
-- No revision can exist in which an area's calculated flow, or its calculated fresh air, is below its need. Balanced flows that meet every need are never refused as starved.
-- A merge keeps every change that either side made, and makes no others. That's so for a refresh, and for the revision that a commit proposes. A revision is published only if its number follows the latest one's.
-- Rolling back to a savepoint restores exactly the plan that was saved, and only replacing or releasing a savepoint can alter it. An edit that's refused leaves the airways and areas as they were.
-- Every area is in an airway that exists.
+The proofs start from a parsed request, and stop short of the reply's text. They take the store's word that what it confirms is on disk, and is what it gives back.
+
+**What's committed**
+- No revision can exist in which an area's calculated flow, or its calculated fresh air, is below its need. Balanced flows that meet every need are never refused as starved. How much of a flow is fresh is only tested.
+- Every revision that's published has passed the three checks below. A revision is only ever replaced by the one with the next number.
+- Only a `COMMIT` changes what's saved. It publishes that session's plan, merged with the revision that it replaces, and never an incomplete plan. It's confirmed only after the store has saved it.
+- A merge keeps every change that either side made, and makes no others. It's refused only if both changed one item in different ways, if one dropped an airway that the other has an area in, or for size. That's so for a refresh too.
+
+**A session**
+- `BEGIN` gives exactly the committed airways and areas. A full `ROLLBACK` leaves no plan, savepoint or cursor, and saves nothing.
+- An edit changes the one airway or area that it names, as it says, and no other. A well-formed edit is refused only if what it needs is missing, a tunnel's ends are the same, an area is in the way or the mine is full. Every area is in an airway that exists.
+- `ROLLBACK TO` restores exactly the plan that was saved, and only replacing or releasing a savepoint can alter it.
+- A refused request leaves the airways, areas and savepoints as they were, and so do `CHECK` and the cursors.
 - An airway that keeps its ends, and carried over 0.01 m³/s, is found to be reversed exactly when over 0.01 m³/s now runs the other way.
 
-## What's checked on every calculation
+**Privacy**
+- Outside a commit, all that a connection can reach of other planners' work is the committed mine. What a commit saves doesn't depend on the session's savepoints.
+- That leaves out time and memory, which planners share. A slow reply, `ERR busy` or a closed connection can show that someone else is at work.
 
-The solver isn't proved, so its answer is checked, and it's proved that no flows are accepted without passing these checks:
+## What's checked as it runs
 
-- Each junction balances within **0.01 m³/s**, on the flows as they're shown. This check is proved to mean just that.
-- Each airway loses the pressure between its ends within **0.01 Pa**, allowing for the rounding of its flow. This check is only tested.
+The solver isn't proved, so its answer is checked. It's proved that no flows are accepted without passing these checks, and that each one means just what's said here. They use exact arithmetic, and none of the solver's code.
+
+- Each junction balances within **0.01 m³/s**, on the flows as they're shown.
+- Each airway loses the pressure between its ends within **0.01 Pa**, at some flow within a millionth of the one that's shown. That's by the square law, with its door if that's shut and its fan if that's running.
 - Each running fan is within its curve.
+
+A revision is checked again when it's read from the disk, for those and for every area's need. One that was saved before pressures were kept skips the second check.
+
+An area's fresh air is checked to be no more than its own airway's flow, and is 0 if that runs backward.
 
 ## What's only tested
 
-That the solver settles, how much of the air is fresh, that a merge refuses only real conflicts, and the reversal of new or still airways. So are parsing, the text of the rows, and that each command calls the right function, which includes a full `ROLLBACK` and a commit's use of the latest revision. Simulations test commits that race, crashes and disk faults. test/largest.py runs the largest mines through the built server, and checks their flows with its own arithmetic.
+- **Fresh air.** On drawn networks of up to six junctions, it's never more than a separate, exact calculation gives, and leaves out only air that's still underground after 200 airways.
+- **That a safe plan commits,** which needs the solver to settle. Drawn networks do, unless their fan curves are nearly vertical. On drawn scripts for two planners, the server accepts, refuses and keeps just what a plain model does.
+- **That replies keep a session private.** Drawn scripts are played with and without the sessions that one planner didn't commit, and the other has to get the same bytes.
+- **Failures.** Simulations test commits that race, crashes and disk faults.
+- **The rest:** parsing, which refusals make a plan incomplete, the rows of cursors and the text of replies, and the reversal of new or still airways.
+
+test/largest.py runs the largest mines through the built server, and checks their flows and fresh air with its own arithmetic.
