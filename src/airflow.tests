@@ -163,6 +163,22 @@ test "a crew that's sealed off from the surface is starved, even by a trickle th
   expect starved_after(ring) == ["face-crew", "ring-crew"]
 }
 
+test "equal tunnels share a trickle equally, however little pressure it takes to pass them" {
+  var network = edited(Network.empty(), [
+    :tunnel("blower", "surface", "foot", 0.01),
+    :fit_fan("blower", curve_of([(0, 3000), (1000, 3000)])),
+    :tunnel("main", "foot", "surface", 1),
+    :tunnel("seal", "far", "surface", 1_000_000),
+  ])
+  for i in 0..8 { network.apply(:tunnel("drive-{i}", "foot", "far", 0.000001)) }
+  network.apply(:area("crew", Area { airway: "drive-0", need: 0.018 }))
+
+  airflow = Airflow.of(Frozen.of(network), 1_000)
+  expect airflow.flows["seal"] == 0.0545
+  for i in 0..8 { expect 0.006812 <= airflow.flows["drive-{i}"] <= 0.006813 }
+  expect airflow.starved() == ["crew"]
+}
+
 // ## Cases that random networks found
 
 // Returns the flow through a fan, which has some tunnels beside it to bring its air back.
