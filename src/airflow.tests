@@ -117,6 +117,58 @@ test "a small network settles within both laws, unless cliffs in its fan curves 
   expect laws.pressures_match(network, flows, pressures)
 }
 
+// Tunnels that are joined end to end or side by side have a formula for their flows.
+type Layout = tunnel(Magnitude) | series(Layout, Layout) | parallel(Layout, Layout)
+
+fn Layout.resistance(self) -> F64 {
+  match self {
+    :tunnel(magnitude) => F64(resistance_of(magnitude))
+    :series(a, b) => a.resistance() + b.resistance()
+    :parallel(a, b) => 1.0 / (1.0 / a.resistance().sqrt() + 1.0 / b.resistance().sqrt()).powi(2)
+  }
+}
+
+// A network, and the flow that each of its airways should have.
+data Known { network: Network, flows: Map<Name, F64> = Map(), junction_count: Int = 0 }
+
+fn Known.dig(edit self, layout: Layout, from: Name, to: Name, flow: F64) {
+  match layout {
+    :tunnel(magnitude) => {
+      name: Name = "t{@flows.size}"
+      @network.apply(:tunnel(name, from, to, resistance_of(magnitude)))
+      @flows[name] = flow
+    }
+    :series(a, b) => {
+      @junction_count += 1
+      middle: Name = "j{@junction_count}"
+      @dig(a, from, middle, flow)
+      @dig(b, middle, to, flow)
+    }
+    :parallel(a, b) => {
+      @dig(a, from, to, flow * (layout.resistance() / a.resistance()).sqrt())
+      @dig(b, from, to, flow * (layout.resistance() / b.resistance()).sqrt())
+    }
+  }
+}
+
+// The two laws allow a wide range of flows where there's little resistance, and this doesn't.
+test "flows that have a formula are within a millionth of it" (
+  parts: (Layout, Layout, Layout),
+  pressure: FanPressure,
+) {
+  var known = Known {
+    network: edited(Network.empty(), [
+      :tunnel("blower", "surface", "foot", 0.01),
+      :fit_fan("blower", curve_of([(0, pressure), (100_000, pressure)])),
+    ]),
+  }
+
+  layout = Layout.series(parts.0, :series(parts.1, parts.2))
+  known.dig(layout, "foot", "surface", (F64(pressure) / (0.01 + layout.resistance())).sqrt())
+  flows = Airflow.of(Frozen.of(known.network), 10_000).flows
+  for name, flow in known.flows { expect (F64(flows[name]) - flow).abs() <= 0.000_001 }
+}
+
 // A tunnel with a crew in it. A fan's pressure is the same at any flow
 // that it covers.
 data Working { from: Junction, to: Junction, magnitude: Magnitude, fan: FanPressure? }
