@@ -321,7 +321,7 @@ test "a fan doesn't settle on the brink of a cliff when its flow belongs further
   expect laws.pressures_match(network, flows, pressures)
 }
 
-test "a knot of fans with cliffs in their curves doesn't settle, and is refused" {
+test "a knot of fans with cliffs in their curves is slow to settle, and is refused" {
   rows: List<(Name, Name, Name, Resistance, List<(FanFlow, FanPressure)>)> = [
     ("t0", "j0", "j4", 0.000001, [(60955.254539, 40283.422), (60955.254568, 3108.526)]),
     ("t1", "j0", "j4", 0.000001, [(60955.254593, 40284.037), (60955.254595, 3105.445)]),
@@ -362,5 +362,6 @@ test "a knot of fans with cliffs in their curves doesn't settle, and is refused"
     if not points.is_empty() { network.apply(:fit_fan(name, curve_of(points))) }
   }
 
-  expect Airflow.of(Frozen.of(network), 10_000) fails :unsettled
+  expect Airflow.of(Frozen.of(network), 100) fails :unsettled
+  expect Airflow.of(Frozen.of(network), 10_000) fails :off_curve("t23")
 }

@@ -79,11 +79,25 @@ fn meeting_point(links: [Link], ends: Ends) -> Size {
   a
 }
 
+// A pressure with twice a float's digits. Two junctions may be thousands of pascals from their root
+// and a trillionth from each other, and that difference still decides how the air divides.
+pub type Level { pub readonly pascals: F64 = 0.0, rest: F64 = 0.0 }
+
+// What the addition rounds away is kept in `rest` (Knuth's two-sum).
+fn Level.plus(self, rise: F64) -> Level {
+  pascals = @pascals + rise
+  added = pascals - @pascals
+  Level { pascals, rest: @rest + ((@pascals - (pascals - added)) + (rise - added)) }
+}
+
+pub fn Level.above(self, other: Level) -> F64 { (@pascals - other.pascals) + (@rest - other.rest) }
+
 // Returns each junction's pressure relative to its root, given the pressure that each branch loses.
-pub fn Forest.pressures(self, drops: [F64]) -> List<F64> {
-  var pressures = List.filled(@junction_count, 0.0)
+pub fn Forest.pressures(self, drops: [F64]) -> List<Level> {
+  var pressures = List.filled(@junction_count, Level {})
   for link in @links {
-    pressures[link.junction] = pressures[link.parent] - link.down.sign * drops[link.down.branch]
+    pressures[link.junction] =
+      pressures[link.parent].plus(-link.down.sign * drops[link.down.branch])
   }
 
   pressures

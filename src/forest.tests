@@ -28,6 +28,6 @@ test "every loop is closed, has no branch heavier than its chord, and adds up" (
 
     expect inflows.all(inflow => inflow == 0.0)
     expect totals[index] == total
-    expect weights[it.chord] + pressures[it.ends.to] - pressures[it.ends.from] == drop
+    expect weights[it.chord] + pressures[it.ends.to].above(pressures[it.ends.from]) == drop
   }
 }

@@ -7,11 +7,14 @@
 // each round carries on part of the last one's push, and the push is scaled to the best length.
 import math { dot }
 import ./curve { Curve }
-import ./forest { Ends, Forest, Loop }
+import ./forest { Ends, Forest, Level, Loop }
 
 // The flows have settled once every loop is within both of these.
 const settled_pressure = 1e-4    // Pa
 const settled_correction = 1e-9  // m³/s
+
+// In pascals. It drives a ten-millionth of a m³/s through the least resistance that's allowed.
+const negligible_pressure = 1e-20
 
 pub data Branch { ends: Ends, resistance: F64, fan: Curve? }
 
@@ -38,7 +41,9 @@ pub fn balance(junction_count: Size, branches: [Branch], max_rounds: Int) -> Sol
     if round.has_settled() {
       // Remembered slopes understate the corrections, so the present ones have the last word.
       exact = Round.new(forest, branches, losses, losses.map(loss => loss.slope), pressures)
-      if exact.has_settled() { return Solution { flows, pressures } }
+      if exact.has_settled() {
+        return Solution { flows, pressures: pressures.map(it => it.pascals) }
+      }
     }
 
     if last is some(earlier) { round.carry_on(earlier) }
@@ -53,13 +58,19 @@ pub fn balance(junction_count: Size, branches: [Branch], max_rounds: Int) -> Sol
 }
 
 // The pressure that a branch loses at some flow, and how much more it loses for each further m³/s.
-data Loss { flow: F64, drop: F64, slope: F64 }
+// The drop is what's left after its fan's `boost`.
+data Loss { flow: F64, drop: F64, slope: F64, boost: F64 = 0.0 }
 
 fn Branch.loss(self, flow: F64) -> Loss {
   friction = @resistance * flow.abs()
   curve = @fan else return Loss { flow, drop: friction * flow, slope: 2.0 * friction }
   fan = curve.at(flow)
-  Loss { flow, drop: friction * flow - fan.pressure, slope: 2.0 * friction + fan.slope }
+  Loss {
+    flow,
+    drop: friction * flow - fan.pressure,
+    slope: 2.0 * friction + fan.slope,
+    boost: fan.pressure,
+  }
 }
 
 // Loops disturb each other least if they share only the branches whose losses change slowly. The
@@ -78,13 +89,17 @@ fn Round.new(
   branches: [Branch],
   losses: [Loss],
   slopes: [F64],
-  pressures: [F64],
+  pressures: [Level],
 ) -> Round {
-  swings = forest.loop_totals(losses.map(loss => loss.drop.abs()))
+  swings = forest.loop_totals(losses.map(loss => loss.drop.abs() + loss.boost))
   excesses = List.filled_by(forest.loops.size, i => {
     Loop { chord, ends, .. } = forest.loops[i]
-    (start, end) = (pressures[ends.from], pressures[ends.to])
-    excess(branches[chord], losses[chord], start - end, start.abs() + end.abs() + swings[i])
+    excess(
+      branches[chord],
+      losses[chord],
+      pressures[ends.from].above(pressures[ends.to]),
+      swings[i],
+    )
   })
 
   loop_slopes = forest.loop_totals(slopes)
@@ -96,10 +111,10 @@ fn Round.new(
 
 // Returns what's left of `across`, the pressure between a chord's ends, after the chord's loss.
 // What's only rounding error counts as zero, or the rounds would chase it forever. That comes from
-// pressures as large as `magnitude`, and on a steep fan curve from the last digits of the flow.
-fn excess(chord: Branch, loss: Loss, across: F64, magnitude: F64) -> F64 {
+// `swing`, the loop's own losses and boosts, and on a steep fan curve from the flow's last digits.
+fn excess(chord: Branch, loss: Loss, across: F64, swing: F64) -> F64 {
   flow_error = 1e-13 * loss.flow.abs()
-  pressure_error = 1e-13 * magnitude + 1e-15
+  pressure_error = 1e-13 * swing + negligible_pressure
   least = chord.loss(loss.flow - flow_error).drop - pressure_error
   most = chord.loss(loss.flow + flow_error).drop + pressure_error
   if least <= across <= most { 0.0 } else { across - loss.drop }
