@@ -189,6 +189,18 @@ test "a planner can go back and forth between savepoints, whatever others commit
   })
 }
 
+test "a name with a # in it isn't taken for a shorter one" {
+  with_mine(() => {
+    accept("ann", "BEGIN\nSAVEPOINT try")
+    before = everything("ann")
+    accept("ann", "DOOR crosscut 50")
+    expect send("ann", each("SAVEPOINT try#2", "DROP AREA west-crew#2")).starts_with("ERR bad ")
+    expect list("ann", "areas").size == 2 and send("ann", "COMMIT") == incomplete
+    accept("ann", "ROLLBACK TO try")
+    expect everything("ann") == before
+  })
+}
+
 // ## Commits
 
 test "a plan that starves an area doesn't commit, and its session stays open to mend it" {
