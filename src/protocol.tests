@@ -49,3 +49,25 @@ expect parse("POST / HTTP/1.1") fails :unknown
 test "no line causes a panic" (verb: Verb, rest: List<u8>) {
   _ = parse(concat(["{verb.name.upper_ascii()} ", rest])) catch _ { return }
 }
+
+type Visible = u8 where '!' <= it <= '~'
+
+// Only a line's last word can lose its end and leave the line with enough words.
+test "a line's last word is taken whole, or else refused" (ending: List<Visible>) {
+  word = "1" + ending.map(it => "{Char(it)}").join("")
+  if Name.of(word) is some(name) {
+    expect parse("SAVEPOINT {word}") == :in_session(:save(name))
+    expect parse("ROLLBACK TO {word} # why") == :in_session(:roll_back_to(name))
+    expect edit_in("DROP AREA {word}\t#why") == :drop_area(name)
+  } else {
+    for verb in ["SAVEPOINT", "ROLLBACK TO", "RELEASE", "CLOSE", "DROP AREA", "DROP TUNNEL"] {
+      expect parse("{verb} {word}") fails :bad(_)
+    }
+  }
+
+  if Flow.read(word) is none {
+    for start in ["AREA crew t ", "TUNNEL t a b ", "DOOR t ", "FAN t 0:900 5:", "FETCH c "] {
+      expect parse("{start}{word}") fails :bad(_)
+    }
+  }
+}
