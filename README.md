@@ -41,7 +41,7 @@ Type the lines that are marked `>`. Opening a door on the upper level starves th
 
 ## The protocol
 
-A request is one line of words, and `#` begins a comment. The reply is `OK …`, or `ERR word …` with an explanation. Blank lines get none. Flows are in m³/s, pressures in Pa, and resistances in N·s²/m⁸.
+A request is one line of words, and a `#` at its start or after a space begins a comment. The reply is `OK …`, or `ERR word …` with an explanation. Blank lines get none. Flows are in m³/s, pressures in Pa, and resistances in N·s²/m⁸.
 
 | Request | What it does |
 |-|-|

@@ -46,6 +46,10 @@ table Verb  | shapes_plan: Bool | usage: Str {
 pub fn parse(line: [u8]) -> Request? {
   words = words_of(line) else fail Rejection.unknown
   verb = verb_named(try words.first()) else fail Rejection.unknown
+  if has_hash_in_word(line) {
+    fail Rejection.bad("a # begins a comment, and needs a space before it")
+  }
+
   match (verb, words[1..]) {
     (:revision, []) => :revision
     (:quit, []) => :quit
@@ -64,6 +68,12 @@ pub fn shapes_plan(line: [u8]) -> Bool {
 fn words_of(line: [u8]) -> List<Str>? {
   (command, _) = line.cut('#')
   (try command.utf8()).words().list()
+}
+
+// Were that a comment, `try#1` and `try#2` would both name `try`.
+fn has_hash_in_word(line: [u8]) -> Bool {
+  (command, comment) = line.cut('#')
+  comment is not none and command.last() is some(last) and not last.is_space()
 }
 
 fn verb_named(word: Str) -> Verb? {
