@@ -83,6 +83,18 @@ test "with 90% of the air recirculating, none is lost" {
   expect currents.fresh_flow("a-c") == 0.526315  // 10/19
 }
 
+test "air that circles a little at each of many boosters still counts" {
+  // A fiftieth of the face's air leaks back to it. Each booster takes half of its air round again.
+  var rows: List<(Name, Name, Flow)> = [("surface", "face", 49), ("face", "j0", 50)]
+  for i in 0..400 {
+    rows.push(("j{i}", "j{i + 1}", 100))
+    rows.push(("j{i + 1}", "j{i}", 50))
+  }
+
+  rows.append([("j400", "face", 1), ("j400", "surface", 49)])
+  expect currents_of(rows).fresh_flow("face-j0") == 49
+}
+
 // ## Drawn networks
 
 type Place = surface | a | b | c | d | e
