@@ -126,30 +126,9 @@ fn mine_of(circuits: [Circuit]) -> (Network, Flows) {
   (network, flows)
 }
 
-// The share of a leg's air that's at the surface within 200 airways, and hasn't been in it again.
-fn share_out_soon(legs: [Leg], watched: Leg) -> F64 {
-  var shares = Map<Name, F64>.of_pairs([("surface", 1.0)])
-  totals =
-    Map.of(legs, leg => (leg.from, F64(legs.filter(it => it.from == leg.from).sum(it => it.flow))))
-  for _ in 0..200 {
-    var next = Map<Name, F64>.of_pairs([("surface", 1.0)])
-    for leg in legs {
-      if leg.from == "surface" or leg == watched { continue }
-      next.get_or_insert(leg.from, 0.0) += F64(leg.flow) / totals[leg.from]
-        * (shares.get(leg.to) else 0.0)
-    }
-
-    shares = next
-  }
-
-  shares.get(watched.to) else 0.0
-}
-
 type Circuits = List<Circuit> where it.size <= 6
 
-test "fresh air is never more than comes from the surface, and is short only of air that lingers" (
-  circuits: Circuits,
-) {
+test "fresh air is just what comes from the surface, however long it circles" (circuits: Circuits) {
   set_time_limit(120s)
   (network, flows) = mine_of(circuits)
   currents = Currents.new(network, flows)
@@ -164,10 +143,8 @@ test "fresh air is never more than comes from the surface, and is short only of 
       continue
     }
 
-    expect fresh <= share_reaching_surface(upstream, name).of(flow, trillionths: 2)
+    share = share_reaching_surface(upstream, name)
+    expect share.of(flow) <= fresh <= share.of(flow, trillionths: 2)
     expect fresh <= legs.filter(leg => leg.from == "surface").sum(leg => leg.flow)
-
-    leg = legs.first_where(it => it.airway == name) else panic("it has a flow")
-    expect F64(fresh) >= F64(flow) * share_out_soon(legs, leg) - 0.000_001
   }
 }
