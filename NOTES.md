@@ -17,7 +17,7 @@
 
 ## Other rules
 - An area whose airway flows backward gets no air. Several areas in one airway each get all of its air.
-- Streams mix evenly at a junction. Where nearly all of the air recirculates (over about 95%), fresh air may be undercounted, but never overcounted. It's rounded down to a millionth, after allowing a trillionth of the airway's flow for error in the arithmetic. Air that has no way on to the surface is never fresh.
+- Streams mix evenly at a junction. Fresh air is rounded down to a millionth, after allowing a trillionth of the airway's flow for error in the arithmetic. Air that has no way on to the surface is never fresh.
 - A flow of 0.01 m³/s or less is still air, and isn't a reversal. Swapping an airway's ends isn't one either, and an airway that's moved to other junctions counts as new.
 - Air has one density, there's no natural draft, and an open door or a stopped fan adds no resistance.
 - A fan's curve has 2 to 32 points, joined by straight lines. Its pressure may not rise with flow, so the stall region has to be left out.

@@ -80,7 +80,7 @@ A request is one line of words, and a `#` at its start or after a space begins a
 | `busy`, `unsaved` | Nothing was saved, so try again. |
 | `uncertain` | It may have been saved. Sending the same commit again is safe. |
 
-A mine may have 10,000 airways and 1,000 areas. At that size a session and each of its savepoints hold a few megabytes, and a commit takes a second or two, or about ten seconds if most of the air recirculates. One that never settles can take a minute or two to be refused, and other commits wait for it.
+A mine may have 10,000 airways and 1,000 areas. At that size a session and each of its savepoints hold a few megabytes, and a commit takes a second or two, or about ten seconds if its air recirculates through a dense tangle. One that never settles can take a minute or two to be refused, and other commits wait for it.
 
 ## What's proved
 
@@ -117,7 +117,7 @@ An area's fresh air is checked to be no more than its own airway's flow, and is 
 
 ## What's only tested
 
-- **Fresh air.** On drawn networks of up to six junctions, it's never more than a separate, exact calculation gives, and leaves out only air that's still underground after 200 airways.
+- **Fresh air.** On drawn networks of up to six junctions, it's what a separate, exact calculation gives.
 - **That a safe plan commits,** which needs the solver to settle. Drawn networks do, unless their fan curves are nearly vertical. On drawn scripts for two planners, the server accepts, refuses and keeps just what a plain model does.
 - **That replies keep a session private.** Drawn scripts are played with and without the sessions that one planner didn't commit, and the other has to get the same bytes.
 - **Failures.** Simulations test commits that race, crashes and disk faults.

@@ -2,6 +2,7 @@
 // and a crew gains nothing from the same air twice. So air counts only if it goes on to the surface
 // without passing through that airway again. Streams mix evenly at each junction.
 import graph { Graph }
+import ./circling { Circling, Passage }
 import ./laws { Flows }
 import ./network { Network }
 import ./units { Flow, Name }
@@ -9,23 +10,20 @@ import ./units { Flow, Name }
 // Every intake and exhaust meets the open air at the junction with this name.
 const surface = "surface"
 
-// Air that's still circling after this many passes isn't counted as fresh.
-const max_passes = 200
-
 // A share is given this much for the floats' error, or one that's exact could be rounded down.
 const float_error = 1e-12
 
-// An airway's air, between junctions that go by number. `share` is its part of all that leaves
-// `from`.
-data Stream { from: Size, to: Size, flow: Flow, share: F64 = 0.0 }
+// An airway's air, between junctions that go by number.
+data Stream { from: Size, to: Size, flow: Flow }
+
+fn Stream.passage(self) -> Passage { Passage { from: @from, to: @to, flow: F64(@flow.units) } }
 
 pub type Currents {
   streams: List<Stream>,
   // The stream of each airway that flows as declared, and on to the surface.
   forward: Map<Name, Size>,
-  exits: List<List<Size>>,  // The streams that leave each junction. Air ends at the surface.
-  routes: Graph,
   districts: List<u32>,  // Junctions have the same number here if air circles between them.
+  circling: Circling,
 }
 
 // The most that could count as fresh in an airway.
@@ -36,6 +34,7 @@ pub spec fn Currents.carried(self, airway: Name) -> Flow {
 pub fn Currents.new(network: Network, flows: Flows) -> Currents {
   claim every name: Name { 0 <= result.carried(name) <= max(flows.get(name) else 0, 0) }
 
+  // For each junction, the streams that leave it. Air ends at the surface.
   var junctions = Map<Name, List<Size>>(), streams = List<Stream>(), forward = Map<Name, Size>()
   for name in network.airways.keys().sorted() {
     invariant every it, index in forward {
@@ -56,20 +55,28 @@ pub fn Currents.new(network: Network, flows: Flows) -> Currents {
   var exits = junctions.values()
   has_way_out = routes_of(exits, streams).ancestors(junctions.keys().map(name => name == surface))
   forward.retain((_, index) => has_way_out[streams[index].to])
-  for edit leaving in exits {
-    leaving.retain(exit => has_way_out[streams[exit].to])
-    total = leaving.sum(exit => streams[exit].flow)
-    for exit in leaving { streams[exit].share = F64(streams[exit].flow) / F64(total) }
+  for edit leaving in exits { leaving.retain(exit => has_way_out[streams[exit].to]) }
+
+  districts = routes_of(exits, streams).strongly_connected_components().labels
+  circling = circling_of(exits, streams, districts)
+  Currents { streams, forward, districts, circling }
+}
+
+// Air that leaves its district never comes back.
+fn circling_of(exits: [List<Size>], streams: [Stream], districts: [u32]) -> Circling {
+  var escapes = List.filled(exits.size, 0.0), passages = List<Passage>()
+  for leaving in exits {
+    for exit in leaving {
+      it = streams[exit].passage()
+      if districts[it.from] == districts[it.to] {
+        passages.push(it)
+      } else {
+        escapes[it.from] += it.flow
+      }
+    }
   }
 
-  routes = routes_of(exits, streams)
-  Currents {
-    streams,
-    forward,
-    exits,
-    routes,
-    districts: routes.strongly_connected_components().labels,
-  }
+  Circling(escapes, passages)
 }
 
 fn routes_of(exits: [List<Size>], streams: [Stream]) -> Graph {
@@ -84,36 +91,12 @@ pub fn Currents.fresh_flow(self, airway: Name) -> Flow {
   index = @forward.get(airway) else return 0
   stream = @streams[index]
   if @districts[stream.from] != @districts[stream.to] { return stream.flow }
-  share = min(@escaping_share(index) + float_error, 1.0)
+  repeats = @circling.repeats(stream.passage())
+
+  // Flows that were rounded can make a trap that air never leaves.
+
+  // Flows that were rounded can make a trap that air never leaves.
+  share = if repeats.is_nan() { 0.0 } else { min(1.0 / (1.0 + repeats) + float_error, 1.0) }
   units = (F64(stream.flow.units) * share).floor().to_int(0, stream.flow.units)
   Flow.units(units else panic("a share of a flow is a flow"))
-}
-
-// Follows a puff of air from the end of a stream, and returns how much of it leaves the district
-// without coming back through that stream.
-fn Currents.escaping_share(self, watched: Size) -> F64 {
-  start = @streams[watched].to
-  district = @districts[start]
-
-  // allow(slow-guard): its loop is over the one start.
-  downstream = @routes.postorder([start]).filter(it => @districts[it] == district).reversed()
-
-  var puff = List.filled(@exits.size, 0.0), escaped = 0.0
-  puff[start] = 1.0
-  for _ in 0..max_passes {
-    var moved = 0.0
-    for junction in downstream {
-      here = replace(edit puff[junction], 0.0)
-      moved = max(moved, here)
-      for exit in @exits[junction] {
-        if exit == watched { continue }
-        Stream { to, share, .. } = @streams[exit]
-        if @districts[to] == district { puff[to] += here * share } else { escaped += here * share }
-      }
-    }
-
-    if moved < 1e-13 { break }
-  }
-
-  escaped
 }

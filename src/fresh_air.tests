@@ -47,7 +47,7 @@ test "a ring that's sealed off from the surface has no fresh air, however fast i
   expect currents.fresh_flow("a-b") == 0
 }
 
-test "air that circles almost forever is undercounted, and never overcounted" {
+test "air that circles almost forever is counted in full" {
   currents = currents_of([
     ("surface", "a", 1),
     ("a", "c", 1),
@@ -56,7 +56,7 @@ test "air that circles almost forever is undercounted, and never overcounted" {
     ("b", "a", 999),
     ("b", "surface", 1),
   ])
-  expect 0 < currents.fresh_flow("a-c") < 0.5  // With endless passes, it would be just over 0.5.
+  expect currents.fresh_flow("a-c") == 0.50025  // 1000/1999
 }
 
 test "a share is rounded down, so a crew isn't given a millionth that it doesn't get" {
@@ -93,6 +93,17 @@ test "air that circles a little at each of many boosters still counts" {
 
   rows.append([("j400", "face", 1), ("j400", "surface", 49)])
   expect currents_of(rows).fresh_flow("face-j0") == 49
+}
+
+test "a ring gets no fresh air by a trickle that its rounded flows keep sending back" {
+  var rows: List<(Name, Name, Flow)> = [("j0", "face", 5), ("face", "j0", 5)]
+  for i in 0..2_000 {
+    rows.push(("j{i}", "j{i + 1}", 0.000001))
+    rows.push(("j{i + 1}", "j{i}", 0.000002))
+  }
+
+  rows.push(("j2000", "surface", 0.000001))
+  expect currents_of(rows).fresh_flow("j0-face") == 0
 }
 
 // ## Drawn networks
