@@ -2,10 +2,13 @@
 
 ## Open questions
 - **Who may commit?** The spec names no sign-in, so there's none, and the server listens only on its own machine. Any planner may change anything, which includes lowering what an area needs or dropping the area.
-- **What is the stated tolerance?** The spec gives no number. It's 0.01 m³/s at a junction, and 0.01 Pa along an airway.
-- **Reversed from what?** A flow is reversed if it runs against its direction in the revision that the session is built on. If the airway is new, or its air was still, that's the direction in which it was declared. A reversal is listed, but doesn't stop a commit.
-- **Does recirculated air count?** No. The spec speaks of fresh air, so air that comes round to an area again without reaching the surface counts once.
+- **What is the stated tolerance?** The spec gives no number. It's 0.01 m³/s at a junction, and 0.01 Pa along an airway. There's none on a flow itself. The solver aims at a millionth, but fans with level curves, side by side in airways of almost no resistance, can share a trickle wrongly or be refused as off-curve. A limit on flows would need a higher least resistance.
+- **Reversed from what?** A flow is reversed if it runs against its direction in the revision that the session is built on. If the airway is new, or its air was still, that's the direction in which it was declared. A reversal is listed, but doesn't stop a commit. So two plans that each reverse nothing can reverse a flow together, and nobody is told. The alternative is to refuse such a commit until its planner has refreshed.
+- **Does recirculated air count?** No. The spec speaks of fresh air, so air that comes round to an area again without reaching the surface counts once. But air that another crew has used is still fresh, and the needs of areas in one airway aren't added up. Should they be?
 - **May a fan run off its curve?** No. Its pressure there is unknown, so such a plan is refused as one that doesn't settle is.
+- **Is restating a setting a change?** No, plans are merged by their values. If I declare an area just as it was, and someone else drops it, my commit succeeds without it. The alternative is a conflict on any item that I named.
+- **Should a mistyped command end a session?** It does, as `CHEKC` or `check` would, so that a client of another protocol can't go on. The plan is lost. The alternative is to close only a connection that has no session.
+- **Should planners have quotas?** They have none. A large plan that never settles holds up all commits for a minute or so, even if its planner has left. One session's cursors and savepoints can hold about 300 MB, and when memory runs short, a large session may be closed for another's sake.
 
 ## Rules that must always hold
 1. No plan commits if it leaves a working area short of air.
@@ -28,4 +31,4 @@
 - Rolling back to a savepoint also undoes a later `REFRESH`, and keeps all the other savepoints.
 - Every commit makes a new revision, even if it changes nothing. Only the latest is kept. A commit waits up to 5 minutes for its turn.
 - A session may have 16 savepoints and 16 cursors, and using a name again replaces the old one. They end with the session. A fetch gives up to 1,000 rows.
-- The connection closes, and its session is lost, after a line that isn't a command or has over 4,096 bytes, after an hour of silence, at a shutdown, and if it needs more memory than the server has left.
+- The connection closes, and its session is lost, after a line that isn't a command or has over 4,096 bytes, after a line that takes 30 seconds to arrive, after a minute of not reading replies, after an hour of silence, at a shutdown, and if it needs more memory than the server has left.

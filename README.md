@@ -78,9 +78,9 @@ A request is one line of words, and a `#` at its start or after a space begins a
 | `incomplete` | An earlier edit was refused. |
 | `limit` | With others' commits, the mine would be too large. |
 | `busy`, `unsaved` | Nothing was saved, so try again. |
-| `uncertain` | It may have been saved. Sending the same commit again is safe. |
+| `uncertain` | It may have been saved. Send the same commit again, before any other edit. |
 
-A mine may have 10,000 airways and 1,000 areas. At that size a session and each of its savepoints hold a few megabytes, and a commit takes a second or two, or about ten seconds if its air recirculates through a dense tangle. One that never settles can take a minute or two to be refused, and other commits wait for it.
+A mine may have 10,000 airways and 1,000 areas. At that size a session and each of its savepoints and cursors hold up to about ten megabytes, and a commit takes a second or two, or about ten seconds if its air recirculates through a dense tangle. One that never settles can take a minute or two to be refused, and other commits wait for it.
 
 ## What's proved
 
@@ -111,12 +111,15 @@ The solver isn't proved, so its answer is checked. It's proved that no flows are
 - Each airway loses the pressure between its ends within **0.01 Pa**, at some flow within a millionth of the one that's shown. That's by the square law, with its door if that's shut and its fan if that's running.
 - Each running fan is within its curve.
 
+Those checks bound a flow only loosely where there's little resistance: 0.01 Pa drives 1 m³/s through a resistance of 0.01. That flows are closer than that is only tested.
+
 A revision is checked again when it's read from the disk, for those and for every area's need. One that was saved before pressures were kept skips the second check.
 
 An area's fresh air is checked to be no more than its own airway's flow, and is 0 if that runs backward.
 
 ## What's only tested
 
+- **Flows.** On drawn networks of tunnels in series and in parallel, with one fan, each is within a millionth of its formula.
 - **Fresh air.** On drawn networks of up to six junctions, it's what a separate, exact calculation gives.
 - **That a safe plan commits,** which needs the solver to settle. Drawn networks do, unless their fan curves are nearly vertical. On drawn scripts for two planners, the server accepts, refuses and keeps just what a plain model does.
 - **That replies keep a session private.** Drawn scripts are played with and without the sessions that one planner didn't commit, and the other has to get the same bytes.
