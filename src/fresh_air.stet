@@ -94,8 +94,6 @@ pub fn Currents.fresh_flow(self, airway: Name) -> Flow {
   repeats = @circling.repeats(stream.passage())
 
   // Flows that were rounded can make a trap that air never leaves.
-
-  // Flows that were rounded can make a trap that air never leaves.
   share = if repeats.is_nan() { 0.0 } else { min(1.0 / (1.0 + repeats) + float_error, 1.0) }
   units = (F64(stream.flow.units) * share).floor().to_int(0, stream.flow.units)
   Flow.units(units else panic("a share of a flow is a flow"))
