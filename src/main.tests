@@ -228,6 +228,23 @@ test "a plan whose fan would stall doesn't commit" {
   })
 }
 
+test "equal fans with level curves get equal shares, and a crew is judged by its share" {
+  with_server(() => {
+    fans = ["d1", "d2", "d3"]
+    accept("ann", "BEGIN\nTUNNEL seal far surface 1000000")
+    for name in fans {
+      accept("ann", "TUNNEL {name} surface far 0.000001\nFAN {name} 0:3000 1000:3000")
+    }
+
+    expect list("ann", "flows")
+      == fans.map(name => "{name} surface far 0.018257") + ["seal far surface 0.054772"]
+    expect send("ann", "AREA crew d1 0.025\nCOMMIT") == "OK\nERR starved crew would be short of air"
+
+    for name in fans { accept("ann", "FAN {name} 0.01:3000 1000:3000") }
+    expect send("ann", "AREA crew d3 0.018\nCOMMIT") == "OK\nOK revision=1"
+  })
+}
+
 const incomplete = "ERR incomplete an earlier request was refused: send DISMISS to go on without it"
 
 test "a script with a refused edit doesn't commit the rest, until that's dismissed" {
