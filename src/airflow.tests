@@ -2,7 +2,7 @@ import ./curve { Curve, Point }
 import ./exact_air { legs_of, share_reaching_surface, without_dead_ends }
 import ./network { Edit }
 import ./samples { curve_of, edited, two_crews }
-import ./units { FanFlow, FanPressure, Resistance, SquareLaw }
+import ./units { FanFlow, FanPressure, Pascals, Resistance, SquareLaw }
 
 fn flows_after(edits: [Edit]) -> Flows {
   Airflow.of(Frozen.of(edited(two_crews(), edits)), 1_000).flows
@@ -229,6 +229,119 @@ test "equal tunnels share a trickle equally, however little pressure it takes to
   expect airflow.flows["seal"] == 0.0545
   for i in 0..8 { expect 0.006812 <= airflow.flows["drive-{i}"] <= 0.006813 }
   expect airflow.starved() == ["crew"]
+}
+
+// ## Fans side by side
+
+// In tenths of an equal share of the air.
+type Tenths = Int where 0 <= it <= 20
+
+// A fan's pressure changes by `height` over a flow of 10 to the power of `width`, in millionths.
+data Ramp { height: FanPressure, width: Width }
+type Width = Int where 0 <= it <= 9
+
+// A way in, whose fan has a level stretch in its curve. A second fan in line may give some of the
+// pressure that the first one would.
+data Intake {
+  magnitude: Magnitude,
+  level_from: Tenths,
+  level_for: Tenths,
+  before: Ramp?,
+  after: Ramp?,
+  second_fan: FanPressure?,
+}
+
+type Intakes = List<Intake> where 1 <= it.size <= 8
+
+fn Intake.curve(self, level: Pascals, share: Flow) -> Curve {
+  start = 1 + share.units * @level_from / 10
+  end = start + 1 + share.units * @level_for / 10
+  var points: List<(Int, Pascals)> = [(start, level), (end, level)]
+  if @before is some(it) {
+    points.insert(0, (max(start - 10.pow(it.width), 0), min(level + it.height, 100_000)))
+  }
+
+  if @after is some(it) {
+    points.push((end + 10.pow(it.width), max(level - it.height, 0)))
+  }
+
+  curve_of(points.map(((flow, pressure)) => (FanFlow(Flow.units(flow)), FanPressure(pressure))))
+}
+
+// An intake as it was built.
+data Way { resistance: F64, fan: Curve, level: Pascals }
+
+// How far the fan is below its level. That's exactly 0 along the level stretch.
+fn Way.shortfall(self, flow: F64) -> F64 {
+  next = @fan.points.find_where(it => flow < F64(it.flow)) else @fan.points.size
+  left = @fan.points[max(next - 1, 0)]
+  right = @fan.points.get(next) else left
+  part = if left == right { 0.0 } else { (flow - F64(left.flow)) / F64(right.flow - left.flow) }
+  F64(@level - left.pressure) * (1.0 - part) + F64(@level - right.pressure) * part
+}
+
+// Finds where a rising function is zero, by halving.
+fn root_of(rising: fn(F64) -> F64) -> F64 {
+  var low = -1e6, high = 1e6
+  loop {
+    middle = (low + high) / 2.0
+    if high - low < 1e-22 + 1e-15 * middle.abs() { return middle }
+    if rising(middle) < 0.0 { low = middle } else { high = middle }
+  }
+}
+
+fn Way.flow_losing(self, lost: F64) -> F64 {
+  root_of(flow => @resistance * flow * flow.abs() + @shortfall(flow) - lost)
+}
+
+// Every way falls short of the fans' level by the same pressure, and the seal loses the rest.
+fn pressure_lost(ways: [Way], seal: Resistance, level: Pascals) -> F64 {
+  root_of(lost => {
+    total = ways.sum(way => way.flow_losing(lost))
+    F64(seal) * total * total.abs() + lost - F64(level)
+  })
+}
+
+// The loss's whole millipascals are taken out first, which leaves a float's digits for the rest.
+fn true_shares(ways: [Way], seal: Resistance, level: Pascals) -> List<F64> {
+  whole =
+    Pascals.from_float(pressure_lost(ways, seal, level), :half_even) else panic("that's in range")
+  lowered = ways.map(way => Way { ..way, level: way.level - whole })
+  rest = pressure_lost(lowered, seal, level - whole)
+  lowered.map(way => way.flow_losing(rest))
+}
+
+test "fans side by side carry their true shares within a millionth, whatever their curves" (
+  intakes: Intakes,
+  pressure: FanPressure,
+  leak: Width,
+) {
+  set_time_limit(120s)
+  seal = resistance_of(12 - leak)
+  share = Flow.from_float((F64(pressure) / F64(seal)).sqrt() / F64(intakes.size), :half_even)
+    else panic("that's in range")
+  var network = edited(Network.empty(), [:tunnel("seal", "far", "surface", seal)])
+  var ways = List<Way>()
+  for i, it in intakes {
+    resistance = resistance_of(it.magnitude)
+    var level: Pascals = pressure, total = F64(resistance), end: Name = "far"
+    if it.second_fan is some(part) and part <= pressure {
+      end = "j{i}"
+      level -= part
+      total += F64(resistance)
+      network.apply(:tunnel("second-{i}", end, "far", resistance))
+      network.apply(:fit_fan("second-{i}", curve_of([(0, part), (100_000, part)])))
+    }
+
+    network.apply(:tunnel("t{i}", "surface", end, resistance))
+    network.apply(:fit_fan("t{i}", it.curve(level, share)))
+    ways.push(Way { resistance: total, fan: it.curve(level, share), level })
+  }
+
+  (flows, _) = solve(network, 10_000) else panic("it didn't settle")
+  for i, flow in true_shares(ways, seal, pressure) {
+    expect (F64(flows["t{i}"]) - flow).abs() <= 0.000_001
+  }
 }
 
 // ## Cases that random networks found
