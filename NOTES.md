@@ -2,7 +2,7 @@
 
 ## Open questions
 - **Who may commit?** The spec names no sign-in, so there's none, and the server listens only on its own machine. Any planner may change anything, which includes lowering what an area needs or dropping the area.
-- **What is the stated tolerance?** The spec gives no number. It's 0.01 m³/s at a junction, and 0.01 Pa along an airway. There's none on a flow itself. The solver aims at a millionth, but fans with level curves, side by side in airways of almost no resistance, can share a trickle wrongly or be refused as off-curve. A limit on flows would need a higher least resistance.
+- **What is the stated tolerance?** The spec gives no number. It's 0.01 m³/s at a junction, and 0.01 Pa along an airway. There's none on a flow itself. The solver aims at a millionth.
 - **Reversed from what?** A flow is reversed if it runs against its direction in the revision that the session is built on. If the airway is new, or its air was still, that's the direction in which it was declared. A reversal is listed, but doesn't stop a commit. So two plans that each reverse nothing can reverse a flow together, and nobody is told. The alternative is to refuse such a commit until its planner has refreshed.
 - **Does recirculated air count?** No. The spec speaks of fresh air, so air that comes round to an area again without reaching the surface counts once. But air that another crew has used is still fresh, and the needs of areas in one airway aren't added up. Should they be?
 - **May a fan run off its curve?** No. Its pressure there is unknown, so such a plan is refused as one that doesn't settle is.
@@ -11,7 +11,7 @@
 - **Should planners have quotas?** They have none. A large plan that never settles holds up all commits for a minute or so, even if its planner has left. One session's cursors and savepoints can hold about 300 MB, and when memory runs short, a large session may be closed for another's sake.
 
 ## Rules that must always hold
-1. No plan commits if it leaves a working area short of air.
+1. No plan commits if it leaves a working area short of air, whatever its fans' curves.
 2. No plan commits if its calculation didn't settle.
 3. A plan is judged together with all that others have committed, and never undoes their work unseen.
 4. What flows into a junction flows out of it, within the tolerance.

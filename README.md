@@ -119,7 +119,7 @@ An area's fresh air is checked to be no more than its own airway's flow, and is 
 
 ## What's only tested
 
-- **Flows.** On drawn networks of tunnels in series and in parallel, with one fan, each is within a millionth of its formula.
+- **Flows.** On drawn networks of tunnels in series and in parallel, with one fan, each is within a millionth of its formula. So are the shares of up to eight fans side by side, whose curves have level stretches, slopes and cliffs.
 - **Fresh air.** On drawn networks of up to six junctions, it's what a separate, exact calculation gives.
 - **That a safe plan commits,** which needs the solver to settle. Drawn networks do, unless their fan curves are nearly vertical. On drawn scripts for two planners, the server accepts, refuses and keeps just what a plain model does.
 - **That replies keep a session private.** Drawn scripts are played with and without the sessions that one planner didn't commit, and the other has to get the same bytes.

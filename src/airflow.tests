@@ -434,6 +434,62 @@ test "a fan doesn't settle on the brink of a cliff when its flow belongs further
   expect laws.pressures_match(network, flows, pressures)
 }
 
+test "equal fans get equal shares, though they meet a bend in their curves on the way" {
+  (count, share): (Int, Flow) = each((3, 0.018257), (9, 0.006086))
+  bend = share + each(0.000001, 0.000389, 0.01)
+  end = bend + each(0.000001, 50.0)
+  var network = edited(Network.empty(), [:tunnel("seal", "far", "surface", 1_000_000)])
+  for i in 0..count {
+    network.apply(:tunnel("d{i}", "surface", "far", 0.000001))
+    network.apply(:fit_fan("d{i}", curve_of([(0, 3000), (FanFlow(bend), 3000), (FanFlow(end), 0)])))
+  }
+
+  flows = Airflow.of(Frozen.of(network), 1_000).flows
+  for i in 0..count { expect flows["d{i}"] == share }
+}
+
+test "a knot of tiny fans that all run at the ends of their curves settles" {
+  rows: List<(Int, Junction, Junction, Resistance, List<(FanFlow, FanPressure)>)> = [
+    (0, 5, 0, 0.000001, []),
+    (1, 1, 0, 0.000001, []),
+    (2, 1, 0, 0.000001, [(0, 0.005), (0.00002, 0)]),
+    (3, 2, 0, 0.000001, []),
+    (4, 1, 4, 0.1, [(0, 0.006), (0.000016, 0)]),
+    (5, 4, 0, 0.2, []),
+    (6, 0, 1, 0.001, []),
+    (7, 0, 2, 0.1, []),
+    (8, 5, 1, 0.1, []),
+    (9, 0, 2, 0.000001, []),
+    (11, 4, 3, 0.1, []),
+    (12, 0, 3, 0.1, []),
+    (13, 0, 1, 0.01, [(0, 0.013), (0.00002, 0)]),
+    (14, 0, 4, 0.1, []),
+    (15, 0, 3, 0.1, [(0.000009, 0.013), (0.000016, 0)]),
+    (16, 4, 3, 0.000001, []),
+    (17, 0, 4, 0.1, []),
+    (18, 0, 4, 0.1, [(0.000001, 0.013), (0.000006, 0)]),
+    (20, 0, 4, 0.01, [(0.000001, 0.013), (0.000003, 0)]),
+    (21, 2, 0, 0.000001, []),
+    (22, 1, 0, 0.01, []),
+    (24, 2, 3, 0.1, [(0.000001, 0.013), (0.000019, 0)]),
+    (25, 2, 4, 0.1, [(0.000004, 0.013), (0.000015, 0)]),
+    (27, 0, 4, 0.1, [(0, 0.013), (0.00001, 0)]),
+    (28, 5, 3, 0.1, [(0.000001, 0.013), (0.000003, 0)]),
+    (29, 0, 4, 0.1, [(0.000015, 0.013), (0.000018, 0)]),
+    (30, 0, 4, 0.1, [(0.000007, 0.013), (0.00002, 0)]),
+    (31, 5, 4, 0.1, [(0.00001, 0.013), (0.000014, 0)]),
+    (32, 5, 3, 0.1, [(0.000001, 0.013), (0.000003, 0)]),
+    (33, 0, 4, 0.1, [(0.000003, 0.013), (0.00002, 0)]),
+  ]
+  var network = Network.empty()
+  for (i, from, to, resistance, points) in rows {
+    network.apply(:tunnel("t{i}", "j{from}", "j{to}", resistance))
+    if not points.is_empty() { network.apply(:fit_fan("t{i}", curve_of(points))) }
+  }
+
+  expect solve(network, 10_000) is not none
+}
+
 test "a knot of fans with cliffs in their curves is slow to settle, and is refused" {
   rows: List<(Name, Name, Name, Resistance, List<(FanFlow, FanPressure)>)> = [
     ("t0", "j0", "j4", 0.000001, [(60955.254539, 40283.422), (60955.254568, 3108.526)]),

@@ -29,18 +29,30 @@ pub fn Curve.covers(self, flow: Flow) -> Bool {
   @points[0].flow <= flow <= @points[@points.size - 1].flow
 }
 
-// A pressure in pascals, and how many it loses for each further m³/s.
-pub data Reading { pressure: F64, slope: F64 }
+// The share of a calculated flow or pressure that may be rounding error.
+pub const rounding = 1e-13
 
-// The curve is taken to be level beyond its ends, so that a calculation can pass through there.
+// A fan's pressure is `boost`, the nearest point's pressure in whole millipascals, less `fall`
+// pascals. It loses `slope` more for each further m³/s, which at a bend is the steeper side's.
+pub data Reading { boost: F64, fall: F64, slope: F64 }
+
 pub fn Curve.at(self, flow: F64) -> Reading {
   next = @points.partition_point(point => F64(point.flow) <= flow)
-  if next == 0 {
-    return Reading { pressure: F64(@points[0].pressure), slope: 0.0 }
+  (left, right) = (max(next - 1, 0), min(next, @points.size - 1))
+  nearest = if 2.0 * flow <= F64(@points[left].flow + @points[right].flow) { left } else { right }
+  past = flow - F64(@points[nearest].flow)
+  slope = @slope_before(next)
+  is_at_bend = past.abs() <= rounding * flow.abs()
+  Reading {
+    boost: F64(@points[nearest].pressure.units),
+    fall: slope * past,
+    slope: if is_at_bend { max(@slope_before(nearest), @slope_before(nearest + 1)) } else { slope },
   }
+}
 
-  left = @points[next - 1]
-  right = @points.get(next) else return Reading { pressure: F64(left.pressure), slope: 0.0 }
-  slope = F64(left.pressure - right.pressure) / F64(right.flow - left.flow)
-  Reading { pressure: F64(left.pressure) - slope * (flow - F64(left.flow)), slope }
+// The curve is taken to be level beyond its ends, so that a calculation can pass through there.
+fn Curve.slope_before(self, index: Size) -> F64 {
+  if index == 0 or index == @points.size { return 0.0 }
+  (left, right) = (@points[index - 1], @points[index])
+  F64(left.pressure - right.pressure) / F64(right.flow - left.flow)
 }

@@ -116,6 +116,12 @@ pub fn Forest.loop_totals(self, amounts: [F64]) -> List<F64> {
   })
 }
 
+// Whether the weights have changed so much that a chord is far from the heaviest of its loop.
+pub fn Forest.is_lopsided(self, weights: [F64]) -> Bool {
+  totals = @loop_totals(weights)
+  any i, it in @loops { totals[i] > F64(weights.size) * weights[it.chord] }
+}
+
 // Returns the flow in each branch that comes of sending these flows around the loops.
 pub fn Forest.branch_flows(self, loop_flows: [F64]) -> List<F64> {
   var flows = List.filled(@links.size + @loops.size, 0.0)

@@ -12,6 +12,7 @@ test "every loop is closed, has no branch heavier than its chord, and adds up" (
   weights = branches.map(((_, _, weight)) => F64(weight))
   forest = Forest.lightest(7, ends, weights)
   expect forest.links.size + forest.loops.size == ends.size
+  expect not forest.is_lopsided(weights)
 
   totals = forest.loop_totals(weights)
   pressures = forest.pressures(weights)

@@ -6,12 +6,14 @@
 // thousands of rounds. Three things speed that up. The loops are chosen again as the flows develop,
 // each round carries on part of the last one's push, and the push is scaled to the best length.
 import math { dot }
-import ./curve { Curve }
-import ./forest { Ends, Forest, Level, Loop }
+import ./curve { Curve, rounding }
+import ./forest { Ends, Forest, Loop }
 
-// The flows have settled once every loop is within both of these.
+// The flows have settled once every loop is within all of these. A correction goes by slopes, which
+// mislead at a bend in a fan's curve. So a nudge to the chord's flow has to use up the excess too.
 const settled_pressure = 1e-4    // Pa
 const settled_correction = 1e-9  // m³/s
+const settled_nudge = 1e-8       // m³/s
 
 // In pascals. It drives a ten-millionth of a m³/s through the least resistance that's allowed.
 const negligible_pressure = 1e-20
@@ -31,17 +33,21 @@ pub fn balance(junction_count: Size, branches: [Branch], max_rounds: Int) -> Sol
     // A steep slope is forgotten slowly. Otherwise a fan at a sharp bend in its curve would be
     // thrown across it every round, and hold up all the other loops.
     for i, edit slope in slopes { slope = max(losses[i].slope, slope / 2.0) }
-    if number is 2 | 4 | 8 | 16 | 32 or number % 64 == 0 {
+    is_due = number is 2 | 4 | 8 | 16 | 32 or number % 64 == 0
+    if is_due or (number % 8 == 0 and forest.is_lopsided(weights_of(branches, slopes))) {
       forest = choose_loops(junction_count, branches, slopes)
       last = none
     }
 
-    pressures = forest.pressures(losses.map(loss => loss.drop))
-    var round = Round.new(forest, branches, losses, slopes, pressures)
-    if round.has_settled() {
-      // Remembered slopes understate the corrections, so the present ones have the last word.
-      exact = Round.new(forest, branches, losses, losses.map(loss => loss.slope), pressures)
-      if exact.has_settled() {
+    var round = Round.new(forest, branches, losses, slopes)
+    if round.has_settled {
+      // Slopes and loops from earlier rounds can hide an error, so new ones have the last word.
+      slopes = losses.map(loss => loss.slope)
+      forest = choose_loops(junction_count, branches, slopes)
+      last = none
+      round = Round.new(forest, branches, losses, slopes)
+      if round.has_settled {
+        pressures = forest.pressures(losses.map(loss => loss.drop.above(Drop {})))
         return Solution { flows, pressures: pressures.map(it => it.pascals) }
       }
     }
@@ -57,79 +63,97 @@ pub fn balance(junction_count: Size, branches: [Branch], max_rounds: Int) -> Sol
   none
 }
 
+// A fall in pressure, of `pascals` less the fans' `boost`. A trillionth of a pascal can decide how
+// the air divides, and would be rounded away beside a fan's thousands. So the boost is kept apart,
+// in whole millipascals, where fans that oppose each other cancel exactly.
+data Drop { pascals: F64 = 0.0, boost: F64 = 0.0 }
+
+// In pascals.
+fn Drop.above(self, other: Drop) -> F64 {
+  (@pascals - other.pascals) - 0.001 * (@boost - other.boost)
+}
+
 // The pressure that a branch loses at some flow, and how much more it loses for each further m³/s.
-// The drop is what's left after its fan's `boost`.
-data Loss { flow: F64, drop: F64, slope: F64, boost: F64 = 0.0 }
+data Loss { flow: F64, drop: Drop, slope: F64 }
 
 fn Branch.loss(self, flow: F64) -> Loss {
   friction = @resistance * flow.abs()
-  curve = @fan else return Loss { flow, drop: friction * flow, slope: 2.0 * friction }
+  curve = @fan
+    else return Loss { flow, drop: Drop { pascals: friction * flow }, slope: 2.0 * friction }
   fan = curve.at(flow)
   Loss {
     flow,
-    drop: friction * flow - fan.pressure,
+    drop: Drop { pascals: friction * flow + fan.fall, boost: fan.boost },
     slope: 2.0 * friction + fan.slope,
-    boost: fan.pressure,
   }
+}
+
+// Returns the pascals by which a branch still misses `target` if its flow moves `nudge` toward it.
+// That's negative if it overshoots.
+fn Branch.miss(self, loss: Loss, target: Drop, nudge: F64) -> F64 {
+  if target.above(loss.drop) > 0.0 {
+    target.above(@loss(loss.flow + nudge).drop)
+  } else {
+    @loss(loss.flow - nudge).drop.above(target)
+  }
+}
+
+fn choose_loops(junction_count: Size, branches: [Branch], slopes: [F64]) -> Forest {
+  Forest.lightest(junction_count, branches.map(branch => branch.ends), weights_of(branches, slopes))
 }
 
 // Loops disturb each other least if they share only the branches whose losses change slowly. The
 // small extra term ranks branches whose air is still.
-fn choose_loops(junction_count: Size, branches: [Branch], slopes: [F64]) -> Forest {
-  weights = List.filled_by(branches.size, i => slopes[i] + 1e-6 * branches[i].resistance)
-  Forest.lightest(junction_count, branches.map(branch => branch.ends), weights)
+fn weights_of(branches: [Branch], slopes: [F64]) -> List<F64> {
+  List.filled_by(branches.size, i => slopes[i] + 1e-6 * branches[i].resistance)
 }
 
 // For each loop: the pressure that's left over to drive air around it, the correction that would
 // use that up, and the flow that this round pushes around it.
-data Round { excesses: List<F64>, corrections: List<F64>, pushes: List<F64> }
+data Round { excesses: List<F64>, corrections: List<F64>, pushes: List<F64>, has_settled: Bool }
 
-fn Round.new(
-  forest: Forest,
-  branches: [Branch],
-  losses: [Loss],
-  slopes: [F64],
-  pressures: [Level],
-) -> Round {
-  swings = forest.loop_totals(losses.map(loss => loss.drop.abs() + loss.boost))
-  excesses = List.filled_by(forest.loops.size, i => {
-    Loop { chord, ends, .. } = forest.loops[i]
-    excess(
-      branches[chord],
-      losses[chord],
-      pressures[ends.from].above(pressures[ends.to]),
-      swings[i],
-    )
-  })
-
+fn Round.new(forest: Forest, branches: [Branch], losses: [Loss], slopes: [F64]) -> Round {
+  falls = forest.pressures(losses.map(loss => loss.drop.pascals))
+  boosts = forest.pressures(losses.map(loss => loss.drop.boost))
+  swings = forest.loop_totals(losses.map(loss => loss.drop.pascals.abs()))
   loop_slopes = forest.loop_totals(slopes)
   resistances = forest.loop_totals(branches.map(branch => branch.resistance))
-  corrections =
-    List.filled_by(excesses.size, i => correction(excesses[i], loop_slopes[i], resistances[i]))
-  Round { excesses, corrections, pushes: corrections }
-}
 
-// Returns what's left of `across`, the pressure between a chord's ends, after the chord's loss.
-// What's only rounding error counts as zero, or the rounds would chase it forever. That comes from
-// `swing`, the loop's own losses and boosts, and on a steep fan curve from the flow's last digits.
-fn excess(chord: Branch, loss: Loss, across: F64, swing: F64) -> F64 {
-  flow_error = 1e-13 * loss.flow.abs()
-  pressure_error = 1e-13 * swing + negligible_pressure
-  least = chord.loss(loss.flow - flow_error).drop - pressure_error
-  most = chord.loss(loss.flow + flow_error).drop + pressure_error
-  if least <= across <= most { 0.0 } else { across - loss.drop }
+  var excesses = List.filled(forest.loops.size, 0.0)
+  var corrections = List.filled(forest.loops.size, 0.0)
+  var has_settled = true
+  for i, it in forest.loops {
+    Loop { chord, ends, .. } = it
+    loss = losses[chord]
+    across = Drop {
+      pascals: falls[ends.from].above(falls[ends.to]),
+      boost: boosts[ends.from].above(boosts[ends.to]),
+    }
+
+    // What's only rounding error counts as zero, or the rounds would chase it forever. That comes
+    // from the loop's own losses, and on a steep fan curve from the flow's last digits.
+    pressure_error = rounding * swings[i] + negligible_pressure
+    flow_error = rounding * loss.flow.abs()
+    if branches[chord].miss(loss, across, flow_error) <= pressure_error { continue }
+
+    // A correction below the flow's last digits would leave a fan stuck on the brink of a cliff.
+    excess = across.above(loss.drop)
+    excesses[i] = excess
+    corrections[i] =
+      correction(excess, loop_slopes[i], resistances[i]) + flow_error.copysign(excess)
+    has_settled = has_settled
+      and excess.abs() <= settled_pressure
+      and corrections[i].abs() <= settled_correction
+      and branches[chord].miss(loss, across, settled_nudge) <= pressure_error
+  }
+
+  Round { excesses, corrections, pushes: corrections, has_settled }
 }
 
 // Hardy Cross's correction is excess / slope, which divides by zero in still air. This one solves
 // slope·x + resistance·x² = excess, and comes to the same as the excess shrinks.
 fn correction(excess: F64, slope: F64, resistance: F64) -> F64 {
-  if excess == 0.0 { return 0.0 }
   2.0 * excess / (slope + (slope * slope + 4.0 * resistance * excess.abs()).sqrt())
-}
-
-fn Round.has_settled(self) -> Bool {
-  @excesses.all(it => it.abs() <= settled_pressure)
-    and @corrections.all(it => it.abs() <= settled_correction)
 }
 
 // Adds a share of the last round's push, as the conjugate gradient method does (Polak-Ribière),
@@ -151,7 +175,7 @@ fn best_scale(branches: [Branch], losses: [Loss], changes: [F64], drive: F64) ->
     var left = drive, slope = 0.0
     for i, branch in branches {
       loss = branch.loss(losses[i].flow + scale * changes[i])
-      left -= changes[i] * (loss.drop - losses[i].drop)
+      left -= changes[i] * loss.drop.above(losses[i].drop)
       slope += changes[i] * changes[i] * loss.slope
     }
 
