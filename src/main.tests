@@ -359,6 +359,58 @@ test "a conflict stops a REFRESH until the planner puts their own change back" {
   })
 }
 
+// ## Reversals that nobody saw
+
+// The link carries 6.066401 m³/s from east to west. Ann and Bo each have a session on that.
+fn with_bridge(scenario: fn()) {
+  with_server(() => {
+    accept(
+      "loader",
+      """
+        BEGIN
+        TUNNEL shaft surface top 0.1
+        FAN shaft 0:2000 100:0
+        TUNNEL east-in top east 1
+        TUNNEL west-in top west 2
+        TUNNEL east-out east surface 2
+        TUNNEL west-out west surface 1
+        TUNNEL link east west 1
+        COMMIT
+        """,
+    )
+    for planner in ["ann", "bo"] { accept(planner, "BEGIN") }
+    scenario()
+  })
+}
+
+const link_turns = "ERR reversed link would turn around: send REFRESH and look again"
+
+test "two plans that only reverse a flow together don't both commit without a REFRESH" {
+  with_bridge(() => {
+    expect send("ann", "TUNNEL east-in top east 3\nCHECK") == "OK\nOK starved=0 reversed=0"
+    expect send("bo", "TUNNEL west-out west surface 3\nCHECK") == "OK\nOK starved=0 reversed=0"
+    expect send("ann", "COMMIT") == "OK revision=2"
+    expect send("bo", "COMMIT\nCOMMIT\nREVISION") == "{link_turns}\n{link_turns}\nOK revision=2"
+
+    expect send("bo", "REFRESH") == "OK revision=2"
+    expect list("bo", "reversed") == ["link east west -3.123590 was=1.216685"]
+    expect send("bo", "COMMIT") == "OK revision=3"
+  })
+}
+
+test "a reversal that the session's own view lists commits without a REFRESH" {
+  with_bridge(() => {
+    accept("ann", "TUNNEL east-in top east 3\nCOMMIT")
+    accept("bo", "TUNNEL west-out west surface 9")
+    if each(true, false) {
+      expect list("bo", "reversed") == ["link east west -2.846382 was=6.066401"]
+    }
+
+    expect send("bo", "COMMIT\nBEGIN") == "OK revision=3\nOK revision=3"
+    expect list("bo", "flows").has("link east west -6.316837")
+  })
+}
+
 // ## Privacy
 
 // Every planner draws from these, so they use the same names for airways, savepoints and cursors.
