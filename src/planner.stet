@@ -172,6 +172,7 @@ fn commit(session: Session, max_rounds: Int) -> Int {
         )
         and next.pressures is not none
         and not session.draft.is_incomplete
+        and session.draft.shows_every_turn(seen.latest, next, max_rounds)
     }
   }
 

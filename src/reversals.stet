@@ -1,9 +1,44 @@
 // Finds the airways in which a plan turns the air around.
 import ./airflow { Airflow }
-import ./laws { flow_tolerance }
-import ./network { Airway }
+import ./laws { Flows, flow_tolerance }
+import ./network { Airway, Network }
 import ./revision { Revision }
 import ./units { Flow, Name }
+
+// The air runs against the way that it ran in `base`. If it didn't run between those junctions,
+// it's against the direction that the airway is declared in.
+pub spec fn is_turned(base: Revision, network: Network, flows: Flows, name: Name) -> Bool {
+  some(it) = network.airways.get(name) else return false
+  some(flow) = flows.get(name) else return false
+  if ran_backward(base, name, it) { flow > 0.01 } else { flow < -0.01 }
+}
+
+spec fn ran_backward(base: Revision, name: Name, airway: Airway) -> Bool {
+  some(earlier) = base.network.airways.get(name) else return false
+  some(was) = base.flows.get(name) else return false
+  if earlier.from == airway.from and earlier.to == airway.to { return was < -0.01 }
+  earlier.from == airway.to and earlier.to == airway.from and was > 0.01
+}
+
+// The `reversed` view of `own` lists the airway, with its air running as it does in `flows`.
+pub spec fn is_listed(
+  base: Revision,
+  own: Airflow,
+  network: Network,
+  flows: Flows,
+  name: Name,
+) -> Bool {
+  is_turned(base, own.network, own.flows, name)
+    and own.network.airways.get(name) is some(listed)
+    and own.flows.get(name) is some(shown)
+    and network.airways.get(name) is some(it)
+    and flows.get(name) is some(flow)
+    and if (shown > 0) == (flow > 0) {
+      listed.from == it.from and listed.to == it.to
+    } else {
+      listed.from == it.to and listed.to == it.from
+    }
+}
 
 // Returns them in order of name.
 pub fn since(base: Revision, airflow: Airflow) -> List<Name> {
@@ -17,6 +52,10 @@ pub fn since(base: Revision, airflow: Airflow) -> List<Name> {
       result.has(name)
         == if was > 0 { airflow.flows[name] < -0.01 } else { airflow.flows[name] > 0.01 }
     }
+  }
+
+  claim every name: Name {
+    result.has(name) == is_turned(base, airflow.network, airflow.flows, name)
   }
 
   airflow.network.airways

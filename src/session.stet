@@ -1,9 +1,10 @@
 // A planner's private copy of the mine, and the savepoints that they can roll it back to.
 import ./airflow { Airflow }
-import ./laws
+import ./laws { Flows }
 import ./merge
 import ./network { Edit, Network }
 import ./rejection { Rejection }
+import ./reversals
 import ./revision { Revision }
 import ./units { Name }
 
@@ -75,9 +76,40 @@ pub fn Session.propose(self, latest: Revision, max_rounds: Int) -> Revision fail
 
   claim if @draft.is_incomplete { fails }
 
+  // No air is turned around unseen, and a plan that's otherwise sound is refused only for that.
+  claim if succeeds { @draft.shows_every_turn(latest, result, max_rounds) }
+  claim if not @draft.is_incomplete
+      and merge.networks(@draft.base.network, @draft.plan, latest.network) returns network
+      and Airflow.of(Frozen.of(network), max_rounds) returns balanced
+      and latest.next(balanced) returns sound {
+    succeeds == @draft.shows_every_turn(latest, sound, max_rounds)
+  }
+
   if @draft.is_incomplete { fail Rejection.incomplete }
   merged = merge.networks(@draft.base.network, @draft.plan, latest.network)
   latest.next(Airflow.of(Frozen.of(merged), max_rounds))
+}
+
+// The draft's own view shows all that `next` reverses against `latest`.
+pub spec fn Draft.shows_every_turn(
+  self,
+  latest: Revision,
+  next: Revision,
+  max_rounds: Int,
+) -> Bool {
+  every name: Name {
+    if reversals.is_turned(latest, next.network, next.flows, name) {
+      @shows(next.network, next.flows, name, max_rounds)
+    }
+  }
+}
+
+// The draft's `reversed` view lists the airway, with its air running as it does in `flows`. A view
+// that would be refused lists nothing.
+spec fn Draft.shows(self, network: Network, flows: Flows, name: Name, max_rounds: Int) -> Bool {
+  if network == @plan { return reversals.is_turned(@base, network, flows, name) }
+  Airflow.of(Frozen.of(@plan), max_rounds) returns own
+    and reversals.is_listed(@base, own, network, flows, name)
 }
 
 // So a commit tells other planners nothing of the savepoints that its session had.
