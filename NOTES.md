@@ -3,7 +3,6 @@
 ## Open questions
 - **Who may commit?** The spec names no sign-in, so there's none, and the server listens only on its own machine. Any planner may change anything, which includes lowering what an area needs or dropping the area.
 - **What is the stated tolerance?** The spec gives no number. It's 0.01 m³/s at a junction, and 0.01 Pa along an airway. There's none on a flow itself. The solver aims at a millionth.
-- **Reversed from what?** A flow is reversed if it runs against its direction in the revision that the session is built on. If the airway is new, or its air was still, that's the direction in which it was declared. A reversal is listed, but doesn't stop a commit. So two plans that each reverse nothing can reverse a flow together, and nobody is told. The alternative is to refuse such a commit until its planner has refreshed.
 - **Does recirculated air count?** No. The spec speaks of fresh air, so air that comes round to an area again without reaching the surface counts once. But air that another crew has used is still fresh, and the needs of areas in one airway aren't added up. Should they be?
 - **May a fan run off its curve?** No. Its pressure there is unknown, so such a plan is refused as one that doesn't settle is.
 - **Is restating a setting a change?** No, plans are merged by their values. If I declare an area just as it was, and someone else drops it, my commit succeeds without it. The alternative is a conflict on any item that I named.
@@ -17,10 +16,13 @@
 4. What flows into a junction flows out of it, within the tolerance.
 5. Rolling back gives me exactly the airways and settings that I had.
 6. Nobody sees my edits until I commit them, and a commit that was confirmed is never lost.
+7. No commit reverses an airway unless its planner's own view lists it, running that way.
 
 ## Other rules
 - An area whose airway flows backward gets no air. Several areas in one airway each get all of its air.
 - Streams mix evenly at a junction. Fresh air is rounded down to a millionth, after allowing a trillionth of the airway's flow for error in the arithmetic. Air that has no way on to the surface is never fresh.
+- A flow is reversed if it runs against its direction in an earlier revision. For a view that's the one that the session is built on, and for a commit it's the latest. If the airway is new, or its air was still, the direction is the one in which it was declared.
+- A reversal that the session's own view lists, from the same junction to the same junction, doesn't stop a commit, whether or not a cursor was opened. A view that would be refused as unsettled or off-curve lists nothing. `ERR reversed` names the first unlisted airway by name, and comes after `incomplete`, `conflict`, `limit`, `unsettled`, `off-curve` and `starved`.
 - A flow of 0.01 m³/s or less is still air, and isn't a reversal. Swapping an airway's ends isn't one either, and an airway that's moved to other junctions counts as new.
 - Air has one density, there's no natural draft, and an open door or a stopped fan adds no resistance.
 - A fan's curve has 2 to 32 points, joined by straight lines. Its pressure may not rise with flow, so the stall region has to be left out.

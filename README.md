@@ -1,6 +1,6 @@
 # Mine airflow change sessions
 
-A server where mine planners try doors, fans and new tunnels in a private copy of the airway network. It balances the flows by the Hardy Cross method, and lists the starved areas and reversed flows. A plan commits only if, together with all that others have committed, it settles and leaves no working area short.
+A server where mine planners try doors, fans and new tunnels in a private copy of the airway network. It balances the flows by the Hardy Cross method, and lists the starved areas and reversed flows. A plan commits only if, together with all that others have committed, it settles, leaves no working area short, and reverses no flow that its own view doesn't list.
 
 ## Running it
 
@@ -74,6 +74,7 @@ A request is one line of words, and a `#` at its start or after a space begins a
 |-|-|
 | `starved` | An area would be short of air. If `CHECK` found none, `REFRESH` and look again. |
 | `unsettled`, `off-curve` | The flows didn't settle, or a fan would run outside the points of its curve. |
+| `reversed` | With others' commits, an airway's air would turn around in a way that your `reversed` view doesn't list. `REFRESH` and look again. |
 | `conflict` | Someone committed a different change to the same airway or area. Put yours back, and `REFRESH`. |
 | `incomplete` | An earlier edit was refused. |
 | `limit` | With others' commits, the mine would be too large. |
@@ -90,6 +91,7 @@ The proofs start from a parsed request, and stop short of the reply's text. They
 - No revision can exist in which an area's calculated flow, or its calculated fresh air, is below its need. Balanced flows that meet every need are never refused as starved. How much of a flow is fresh is only tested.
 - Every revision that's published has passed the three checks below. A revision is only ever replaced by the one with the next number.
 - Only a `COMMIT` changes what's saved. It publishes that session's plan, merged with the revision that it replaces, and never an incomplete plan. It's confirmed only after the store has saved it.
+- Each airway that a commit reverses against the latest revision is also reversed in the session's own plan, with its air running from the same junction to the same junction. A plan that's otherwise sound is never refused as reversed if that's so. Where the merge leaves the plan as it is, one calculation stands for both. That the order of edits doesn't alter a calculation is only tested.
 - A merge keeps every change that either side made, and makes no others. It's refused only if both changed one item in different ways, if one dropped an airway that the other has an area in, or for size. That's so for a refresh too.
 
 **A session**
@@ -97,7 +99,7 @@ The proofs start from a parsed request, and stop short of the reply's text. They
 - An edit changes the one airway or area that it names, as it says, and no other. A well-formed edit is refused only if what it needs is missing, a tunnel's ends are the same, an area is in the way or the mine is full. Every area is in an airway that exists.
 - `ROLLBACK TO` restores exactly the plan that was saved, and only replacing or releasing a savepoint can alter it.
 - A refused request leaves the airways, areas and savepoints as they were, and so do `CHECK` and the cursors.
-- An airway that keeps its ends, and carried over 0.01 m³/s, is found to be reversed exactly when over 0.01 m³/s now runs the other way.
+- An airway that keeps its ends, and carried over 0.01 m³/s, is found to be reversed exactly when over 0.01 m³/s now runs the other way. That's so if its ends were swapped too. A new, moved or still one is found exactly when over 0.01 m³/s runs against its declared direction.
 
 **Privacy**
 - Outside a commit, all that a connection can reach of other planners' work is the committed mine. What a commit saves doesn't depend on the session's savepoints.
@@ -124,6 +126,6 @@ An area's fresh air is checked to be no more than its own airway's flow, and is 
 - **That a safe plan commits,** which needs the solver to settle. Drawn networks do, unless their fan curves are nearly vertical. On drawn scripts for two planners, the server accepts, refuses and keeps just what a plain model does.
 - **That replies keep a session private.** Drawn scripts are played with and without the sessions that one planner didn't commit, and the other has to get the same bytes.
 - **Failures.** Simulations test commits that race, crashes and disk faults.
-- **The rest:** parsing, which refusals make a plan incomplete, the rows of cursors and the text of replies, and the reversal of new or still airways.
+- **The rest:** parsing, which refusals make a plan incomplete, which refusal comes first and what it names, the rows of cursors and the text of replies.
 
 test/largest.py runs the largest mines through the built server, and checks their flows and fresh air with its own arithmetic.

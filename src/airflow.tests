@@ -117,6 +117,13 @@ test "a small network settles within both laws, unless cliffs in its fan curves 
   expect laws.pressures_match(network, flows, pressures)
 }
 
+// A commit relies on this, when it takes a merged plan's flows for those of an equal plan.
+test "the order of a network's edits doesn't alter its flows" (tunnels: List<Drawn>) {
+  network = network_of(tunnels.first_items(12))
+  airways = Map.of(network.airways.keys().reversed(), name => (name, network.airways[name]))
+  expect solve(Network.of(airways, Map()), 1_000) == solve(network, 1_000)
+}
+
 // Tunnels that are joined end to end or side by side have a formula for their flows.
 type Layout = tunnel(Magnitude) | series(Layout, Layout) | parallel(Layout, Layout)
 

@@ -411,6 +411,100 @@ test "a reversal that the session's own view lists commits without a REFRESH" {
   })
 }
 
+test "a reversal that's already committed isn't laid to a plan that began before it" {
+  with_bridge(() => {
+    accept("ann", "TUNNEL west-out west surface 9\nCOMMIT")
+    expect send("bo", "TUNNEL east-in top east 3\nCOMMIT") == "OK\nOK revision=3"
+  })
+}
+
+test "an airway that the view lists with its air running the other way hasn't been seen" {
+  with_bridge(() => {
+    accept("ann", "TUNNEL west-out west surface 9\nCOMMIT")
+    accept("bo", "TUNNEL shaft top surface 0.1")
+    expect list("bo", "reversed").has("link east west -6.066401 was=6.066401")
+    expect send("bo", "COMMIT") == link_turns
+  })
+}
+
+test "a reversal has still been seen if another planner swaps the airway's ends" {
+  with_bridge(() => {
+    accept("ann", "TUNNEL link west east 1\nCOMMIT")
+    expect send("bo", "TUNNEL west-out west surface 9\nCOMMIT") == "OK\nOK revision=3"
+  })
+}
+
+test "a refusal names the first unseen reversal, counts the rest, and leaves the session alone" {
+  with_bridge(() => {
+    accept("ann", "TUNNEL z east west 1\nTUNNEL x east west 1\nTUNNEL y east west 1\nCOMMIT")
+    accept("bo", "SAVEPOINT s\nTUNNEL west-out west surface 9\nCURSOR c reversed")
+    before = everything("bo")
+    expect send("bo", "COMMIT")
+      == "ERR reversed x and 2 more would turn around: send REFRESH and look again"
+    expect everything("bo") == before
+    expect send("bo", "FETCH c 9") == "OK rows=1 left=0\nlink east west -2.846382 was=6.066401"
+    expect send("bo", "ROLLBACK TO s\nCOMMIT") == "OK\nOK revision=3"
+  })
+}
+
+test "a view that would be refused shows no reversal, and stops no plan that has none" {
+  with_bridge(() => {
+    accept("ann", "TUNNEL east-in top east 3\nCOMMIT")
+
+    // Only Ann's change slows the fan enough to bring it onto its curve.
+    (lines, reply): (Str, Str) = each(
+      ("FAN shaft 0:2000 30:1400\nTUNNEL west-out west surface 9", link_turns),
+      ("FAN shaft 0:2000 37:1260", "OK revision=3"),
+    )
+    accept("bo", lines)
+    expect send("bo", "CURSOR c reversed").starts_with("ERR off-curve")
+    expect send("bo", "COMMIT") == reply
+  })
+}
+
+test "a commit's other refusals come before an unseen reversal" {
+  with_bridge(() => {
+    accept("ann", "TUNNEL east-in top east 3\nCOMMIT")
+    (line, word) = each(
+      ("DOOR nowhere 1", "incomplete"),
+      ("TUNNEL east-in top east 4", "conflict"),
+      ("FAN shaft 50:1000 100:0", "off-curve"),
+      ("AREA crew link 1", "starved"),
+    )
+    _ = send("bo", "TUNNEL west-out west surface 3\n{line}")
+    expect send("bo", "COMMIT").starts_with("ERR {word} ")
+  })
+}
+
+test "of plans that commit at once and only reverse a flow together, just one gets through" {
+  with_bridge(() => {
+    accept("ann", "TUNNEL east-in top east 3")
+    accept("bo", "TUNNEL west-out west surface 3")
+    replies = simulate(only: [], () => tasks.map(["ann", "bo"], who => send(who, "COMMIT")))
+    expect replies.sorted() == [link_turns, "OK revision=2"]
+  })
+}
+
+test "a commit that reverses a flow can be sent again after it was uncertain" {
+  with_bridge(() => {
+    accept("ann", "TUNNEL east-in top east 3\nCOMMIT")
+    accept("bo", "TUNNEL west-out west surface 9")
+    set_disk_fault(:error)
+    expect send("bo", "COMMIT").starts_with("ERR uncertain")
+    set_disk_fault(:ok)
+
+    // This store drops the write. Had it been kept, the mine would be as Cy leaves it.
+    was_kept = each(false, true)
+    if was_kept {
+      accept("cy", "BEGIN\nTUNNEL west-out west surface 9\nCOMMIT")
+    }
+
+    expect send("bo", "COMMIT") == "OK revision={if was_kept { 4 } else { 3 }}"
+    accept("bo", "BEGIN")
+    expect list("bo", "flows").has("link east west -6.316837")
+  })
+}
+
 // ## Privacy
 
 // Every planner draws from these, so they use the same names for airways, savepoints and cursors.

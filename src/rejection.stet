@@ -10,6 +10,7 @@ pub type Rejection =
   | unsettled
   | off_curve(airway: Name)
   | starved(area: Name, others: Int)
+  | reversed(airway: Name, others: Int)
   | conflict(kind: Text, name: Name)
   | incomplete
   | no_session
@@ -30,6 +31,9 @@ pub fn Rejection.reply(self) -> Text {
     :off_curve(airway) => "off-curve the fan in {airway} would run outside its curve"
     :starved(area, 0) => "starved {area} would be short of air"
     :starved(area, others) => "starved {area} and {others} more would be short of air"
+    :reversed(airway, 0) => "reversed {airway} would turn around: send REFRESH and look again"
+    :reversed(airway, others) =>
+      "reversed {airway} and {others} more would turn around: send REFRESH and look again"
     :conflict(kind, name) => "conflict another planner has changed the {kind} {name}"
     :incomplete => "incomplete an earlier request was refused: send DISMISS to go on without it"
     :no_session => "no-session send BEGIN first"

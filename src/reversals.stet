@@ -64,6 +64,21 @@ pub fn since(base: Revision, airflow: Airflow) -> List<Name> {
     .sorted()
 }
 
+// Returns the airways that `own` reverses, and whose air runs the same way in `merged`.
+pub fn foreseen(base: Revision, own: Airflow, merged: Airflow) -> Set<Name> {
+  claim every name: Name {
+    result.has(name) == is_listed(base, own, merged.network, merged.flows, name)
+  }
+
+  Set.of(since(base, own).filter(name => course(own, name) == course(merged, name)))
+}
+
+// Returns the junctions that an airway's air runs from and to.
+fn course(airflow: Airflow, name: Name) -> (Name, Name)? {
+  airway = try airflow.network.airways.get(name)
+  if airflow.flows[name] > 0 { (airway.from, airway.to) } else { (airway.to, airway.from) }
+}
+
 // Returns the flow that an airway had in `base`, in the direction that it's declared in now. That's
 // none if it's new, or now joins other junctions.
 pub fn earlier_flow(base: Revision, name: Name, airway: Airway) -> Flow? {

@@ -87,7 +87,33 @@ pub fn Session.propose(self, latest: Revision, max_rounds: Int) -> Revision fail
 
   if @draft.is_incomplete { fail Rejection.incomplete }
   merged = merge.networks(@draft.base.network, @draft.plan, latest.network)
-  latest.next(Airflow.of(Frozen.of(merged), max_rounds))
+  airflow = Airflow.of(Frozen.of(merged), max_rounds)
+  next = latest.next(airflow)
+  unseen = @draft.unseen_reversals(latest, airflow, max_rounds)
+  if unseen.first() is some(airway) { fail Rejection.reversed(airway, unseen.size - 1) }
+  next
+}
+
+// Returns what `merged` reverses that this draft's own view doesn't show, in order of name.
+fn Draft.unseen_reversals(self, latest: Revision, merged: Airflow, max_rounds: Int) -> List<Name> {
+  claim every name: Name {
+    result.has(name)
+      == (reversals.is_turned(latest, merged.network, merged.flows, name)
+        and not @shows(merged.network, merged.flows, name, max_rounds))
+  }
+
+  turned = reversals.since(latest, merged)
+  if turned.is_empty() { return turned }
+
+  // If the merge brought in nothing, the plan has been balanced already.
+  seen = if merged.network.value == @plan {
+    reversals.foreseen(@base, merged, merged)
+  } else {
+    own = Airflow.of(Frozen.of(@plan), max_rounds) catch _ { return turned }
+    reversals.foreseen(@base, own, merged)
+  }
+
+  turned.filter(name => not seen.has(name))
 }
 
 // The draft's own view shows all that `next` reverses against `latest`.
