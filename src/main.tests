@@ -285,6 +285,26 @@ test "a refused question, or a refused edit that was rolled back, doesn't stop a
   })
 }
 
+const sample_mine: [u8] = embed "../examples/mine.txt"
+const unknown = "ERR unknown that isn't a command"
+
+test "a mistyped command keeps the session, and its plan doesn't commit without that line" {
+  with_server(() => {
+    expect send("ann", sample_mine.utf8_lossy()).ends_with("OK revision=1")
+    accept("ann", "BEGIN\nDOOR crosscut 300\nSAVEPOINT s\nCURSOR c areas")
+    expect send("ann", "CHEKC") == unknown
+    expect send("ann", "FETCH c 10")
+      == "OK rows=2 left=0\nmerensky-crew merensky 25\nug2-crew ug2 33"
+    expect list("ann", "airways")[0] == "crosscut level-1 return-1 0.4 door=shut,300"
+    expect send("ann", "COMMIT\nROLLBACK TO s\nCOMMIT") == "{incomplete}\nOK\nOK revision=2"
+
+    expect send("ann", "BEGIN\narea new-crew haulage 20") == "OK revision=2\n{unknown}"
+    expect send("ann", "COMMIT\nDISMISS\nCOMMIT") == "{incomplete}\nOK\nOK revision=3"
+    last = write_bytes("ann", "CHEKC\n", 1s)
+    expect last.bytes().utf8_lossy() == "{unknown}\n" and last.is_closed()
+  })
+}
+
 // Either one leaves the west crew enough air, but the two together don't.
 const bypasses = ["TUNNEL north foot top 30", "TUNNEL south foot top 30"]
 
