@@ -88,6 +88,17 @@ spec fn obeys(after: Session, before: Session, command: Command) -> Bool {
   }
 }
 
+pub fn Planner.has_session(self) -> Bool { @session is not none }
+
+// This has all the work that `before` had, and its plan can't commit as it stands.
+pub spec fn Planner.is_held_back(self, before: Planner) -> Bool {
+  before.session is some(was)
+    and @session is some(now)
+    and identical(now.draft, Draft { ..was.draft, is_incomplete: true })
+    and identical(@cursors, before.cursors)
+    and every name: Name { identical(now.savepoint(name), was.savepoint(name)) }
+}
+
 pub fn Planner.note_refused_change(edit self) {
   claim match (old @session, @session) {
     (some(before), some(after)) => identical(after.draft, Draft {

@@ -41,6 +41,17 @@ fn answer(edit planner: Planner, line: [u8]) -> (Text, Bool)? {
     any protocol.parse(sent) returned parsed { sent == line and parsed == request }
   }
 
+  // A line that isn't a command never costs a session its work, nor lets it commit without the
+  // line.
+  claim if protocol.parse(line) fails :unknown {
+    result is some((_, is_last))
+      and if (old planner).has_session() {
+        not is_last and planner.is_held_back(old planner)
+      } else {
+        is_last
+      }
+  }
+
   {
     request = try protocol.parse(line)
     (planner.respond(request), request is :quit)
