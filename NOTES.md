@@ -6,7 +6,6 @@
 - **Does recirculated air count?** No. The spec speaks of fresh air, so air that comes round to an area again without reaching the surface counts once. But air that another crew has used is still fresh, and the needs of areas in one airway aren't added up. Should they be?
 - **May a fan run off its curve?** No. Its pressure there is unknown, so such a plan is refused as one that doesn't settle is.
 - **Is restating a setting a change?** No, plans are merged by their values. If I declare an area just as it was, and someone else drops it, my commit succeeds without it. The alternative is a conflict on any item that I named.
-- **Should a mistyped command end a session?** It does, as `CHEKC` or `check` would, so that a client of another protocol can't go on. The plan is lost. The alternative is to close only a connection that has no session.
 - **Should planners have quotas?** They have none. A large plan that never settles holds up all commits for a minute or so, even if its planner has left. One session's cursors and savepoints can hold about 300 MB, and when memory runs short, a large session may be closed for another's sake.
 
 ## Rules that must always hold
@@ -17,6 +16,7 @@
 5. Rolling back gives me exactly the airways and settings that I had.
 6. Nobody sees my edits until I commit them, and a commit that was confirmed is never lost.
 7. No commit reverses an airway unless its planner's own view lists it, running that way.
+8. A mistyped command never loses my open plan, and never lets a script commit without that line.
 
 ## Other rules
 - An area whose airway flows backward gets no air. Several areas in one airway each get all of its air.
@@ -29,8 +29,9 @@
 - Names have 1 to 32 letters, digits, dots, hyphens or underscores, and case matters. A resistance is from 0.000001 to 1,000,000, and a need from 0.000001 to 100,000. A curve's flows and pressures are from 0 to 100,000. Pressures have up to 3 decimal places, and the rest up to 6. Anything else is refused, and not rounded.
 - A tunnel joins two different junctions. Declaring it again keeps its door and fan, and dropping it drops them. It can't be dropped while an area is in it.
 - An airway, its door and its fan are one item when plans conflict. Two planners who make the same change don't conflict. A new area conflicts with the dropping of its airway.
-- A refused edit, `SAVEPOINT`, `ROLLBACK` or `BEGIN` makes a plan incomplete. Rolling back to a savepoint from before it clears that, as `DISMISS` does.
+- A refused edit, `SAVEPOINT`, `ROLLBACK` or `BEGIN` makes a plan incomplete, and so does a line that isn't a command. Rolling back to a savepoint from before it clears that, as `DISMISS` does.
 - Rolling back to a savepoint also undoes a later `REFRESH`, and keeps all the other savepoints.
 - Every commit makes a new revision, even if it changes nothing. Only the latest is kept. A commit waits up to 5 minutes for its turn.
 - A session may have 16 savepoints and 16 cursors, and using a name again replaces the old one. They end with the session. A fetch gives up to 1,000 rows.
-- The connection closes, and its session is lost, after a line that isn't a command or has over 4,096 bytes, after a line that takes 30 seconds to arrive, after a minute of not reading replies, after an hour of silence, at a shutdown, and if it needs more memory than the server has left.
+- A line that isn't a command closes a connection that has no session.
+- The connection closes, and its session is lost, after a line that has over 4,096 bytes, after a line that takes 30 seconds to arrive, after a minute of not reading replies, after an hour of silence, at a shutdown, and if it needs more memory than the server has left.

@@ -41,7 +41,7 @@ Type the lines that are marked `>`. Opening a door on the upper level starves th
 
 ## The protocol
 
-A request is one line of words, and a `#` at its start or after a space begins a comment. The reply is `OK …`, or `ERR word …` with an explanation. Blank lines get none. Flows are in m³/s, pressures in Pa, and resistances in N·s²/m⁸.
+A request is one line of words, and a `#` at its start or after a space begins a comment. The reply is `OK …`, or `ERR word …` with an explanation. Blank lines get none. A line that isn't a command gets `ERR unknown`. In a session it makes the plan incomplete, and outside one it closes the connection. Flows are in m³/s, pressures in Pa, and resistances in N·s²/m⁸.
 
 | Request | What it does |
 |-|-|
@@ -56,7 +56,7 @@ A request is one line of words, and a `#` at its start or after a space begins a
 | `FETCH name count` | Replies `OK rows=N left=M`, and then N lines. |
 | `SAVEPOINT name` | Remembers the plan. `ROLLBACK TO name` restores it, and `RELEASE name` forgets it. |
 | `REFRESH` | Brings in what others have committed. Until then, `CHECK` and cursors don't see it. |
-| `DISMISS` | Lets the plan commit without an edit that was refused. |
+| `DISMISS` | Lets the plan commit without an edit that was refused, or a line that wasn't a command. |
 | `COMMIT` | Merges the plan with the latest revision, balances that, and saves it if it's safe. If it's refused, the session stays open. |
 | `ROLLBACK` | Ends the session, and discards the plan. So does closing the connection. |
 | `REVISION` | Gives the latest revision's number. |
@@ -76,7 +76,7 @@ A request is one line of words, and a `#` at its start or after a space begins a
 | `unsettled`, `off-curve` | The flows didn't settle, or a fan would run outside the points of its curve. |
 | `reversed` | With others' commits, an airway's air would turn around in a way that your `reversed` view doesn't list. `REFRESH` and look again. |
 | `conflict` | Someone committed a different change to the same airway or area. Put yours back, and `REFRESH`. |
-| `incomplete` | An earlier edit was refused. |
+| `incomplete` | An earlier edit was refused, or a line wasn't a command. |
 | `limit` | With others' commits, the mine would be too large. |
 | `busy`, `unsaved` | Nothing was saved, so try again. |
 | `uncertain` | It may have been saved. Send the same commit again, before any other edit. |
@@ -99,6 +99,7 @@ The proofs start from a parsed request, and stop short of the reply's text. They
 - An edit changes the one airway or area that it names, as it says, and no other. A well-formed edit is refused only if what it needs is missing, a tunnel's ends are the same, an area is in the way or the mine is full. Every area is in an airway that exists.
 - `ROLLBACK TO` restores exactly the plan that was saved, and only replacing or releasing a savepoint can alter it.
 - A refused request leaves the airways, areas and savepoints as they were, and so do `CHECK` and the cursors.
+- A line that the parser refuses as unknown leaves a session's plan, savepoints and cursors as they were, makes the plan incomplete, and isn't taken as a reason to close. With no session, it is.
 - An airway that keeps its ends, and carried over 0.01 m³/s, is found to be reversed exactly when over 0.01 m³/s now runs the other way. That's so if its ends were swapped too. A new, moved or still one is found exactly when over 0.01 m³/s runs against its declared direction.
 
 **Privacy**

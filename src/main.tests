@@ -45,7 +45,7 @@ test "a new mine is at revision 0, and blank lines and comments get no reply" {
   })
 }
 
-test "a line that isn't a command closes the connection, and the lines after it aren't run" {
+test "with no session, a line that isn't a command closes the connection, and no more are run" {
   with_server(() => {
     reply = write_bytes("stranger", "HELLO\nREVISION\n", 1s)
     expect reply.bytes() == "ERR unknown that isn't a command\n"
@@ -258,6 +258,10 @@ test "a script with a refused edit doesn't commit the rest, until that's dismiss
       "DROP TUNNEL east",
       "SAVEPOINT",
       "ROLLBACK TO nowhere",
+      "AERA crew east 15",
+      "check",
+      "CHEKC#2",
+      "ÄREA crew east 15",
       "BEGIN",
     )
     replies = send("ann", "BEGIN\n{slip}\nDOOR crosscut 500\nCHECK\nREFRESH\nCOMMIT").lines()
@@ -302,6 +306,16 @@ test "a mistyped command keeps the session, and its plan doesn't commit without 
     expect send("ann", "COMMIT\nDISMISS\nCOMMIT") == "{incomplete}\nOK\nOK revision=3"
     last = write_bytes("ann", "CHEKC\n", 1s)
     expect last.bytes().utf8_lossy() == "{unknown}\n" and last.is_closed()
+  })
+}
+
+test "bytes that aren't text keep a session open, but QUIT and a line that's too long don't" {
+  with_mine(() => {
+    accept("ann", "BEGIN")
+    expect write_bytes("ann", [0xff, '\n'], 1s).bytes().utf8_lossy() == "{unknown}\n"
+    expect send("ann", "COMMIT") == incomplete
+    line = if each(true, false) { Text("QUIT") } else { "x".repeat(5_000) }
+    expect write_bytes("ann", "{line}\n", 1s).is_closed()
   })
 }
 

@@ -42,7 +42,15 @@ pub fn rows_of(plan: Plan) -> List<Text> {
   rows.sorted() + ["east-crew east 15", "west-crew west {west_needs[plan[3]]}"]
 }
 
-pub type Action = set(Item, Level) | save | go_back | refresh | dismiss | commit | rollback
+pub type Action =
+  | set(Item, Level)
+  | save
+  | go_back
+  | refresh
+  | dismiss
+  | commit
+  | rollback
+  | mistype
 
 pub fn Action.line(self) -> Text {
   match self {
@@ -52,6 +60,7 @@ pub fn Action.line(self) -> Text {
     :set(bypass, level) => "TUNNEL {bypass.name} foot top {bypass_resistances[level]}"
     :save => "SAVEPOINT s"
     :go_back => "ROLLBACK TO s"
+    :mistype => "DOR crosscut 50"
     :refresh | :dismiss | :commit | :rollback => "{self}".upper_ascii()
   }
 }
@@ -82,6 +91,7 @@ pub fn PlainServer.answer(edit self, who: Str, action: Action) -> Text {
     } else {
       reply = "ERR missing"
     }
+    :mistype => reply = "ERR unknown"
     :dismiss => mine.is_incomplete = false
     :refresh => {
       mine.plan = @merged(mine) else return "ERR conflict"
@@ -95,7 +105,7 @@ pub fn PlainServer.answer(edit self, who: Str, action: Action) -> Text {
     }
   }
 
-  if reply == "ERR missing" { mine.is_incomplete = true }
+  if reply is "ERR missing" | "ERR unknown" { mine.is_incomplete = true }
   @sessions[who] = mine
   reply
 }

@@ -56,10 +56,11 @@ fn answer(edit planner: Planner, line: [u8]) -> (Text, Bool)? {
     request = try protocol.parse(line)
     (planner.respond(request), request is :quit)
   } catch reason {
-    if protocol.shapes_plan(line) { planner.note_refused_change() }
+    // An unknown command may have been meant as an edit.
+    if reason is :unknown or protocol.shapes_plan(line) { planner.note_refused_change() }
 
-    // After an unknown command, the client may be speaking another protocol.
-    ("ERR {reason.reply()}", reason is :unknown)
+    // With no session, the client that sent it may be speaking another protocol.
+    ("ERR {reason.reply()}", reason is :unknown and not planner.has_session())
   }
 }
 
