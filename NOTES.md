@@ -1,12 +1,7 @@
 # Notes
 
 ## Open questions
-- **Who may commit?** The spec names no sign-in, so there's none, and the server listens only on its own machine. Any planner may change anything, which includes lowering what an area needs or dropping the area.
-- **What is the stated tolerance?** The spec gives no number. It's 0.01 m³/s at a junction, and 0.01 Pa along an airway. There's none on a flow itself. The solver aims at a millionth.
-- **Does recirculated air count?** No. The spec speaks of fresh air, so air that comes round to an area again without reaching the surface counts once. But air that another crew has used is still fresh, and the needs of areas in one airway aren't added up. Should they be?
-- **May a fan run off its curve?** No. Its pressure there is unknown, so such a plan is refused as one that doesn't settle is.
-- **Is restating a setting a change?** No, plans are merged by their values. If I declare an area just as it was, and someone else drops it, my commit succeeds without it. The alternative is a conflict on any item that I named.
-- **Should planners have quotas?** They have none. A large plan that never settles holds up all commits for a minute or so, even if its planner has left. One session's cursors and savepoints can hold about 300 MB, and when memory runs short, a large session may be closed for another's sake.
+None.
 
 ## Rules that must always hold
 1. No plan commits if it leaves a working area short of air, whatever its fans' curves.
@@ -19,16 +14,22 @@
 8. A mistyped command never loses my open plan, and never lets a script commit without that line.
 
 ## Other rules
-- An area whose airway flows backward gets no air. Several areas in one airway each get all of its air.
+- There's no sign-in, and the server listens only on its own machine. Any planner may change anything, which includes lowering what an area needs or dropping the area.
+- There are no quotas. A large plan that never settles holds up all commits for a minute or so, even if its planner has left. One session's cursors and savepoints can hold about 300 MB, and when memory runs short, a large session may be closed for another's sake.
+- The tolerances are 0.01 m³/s at a junction, and 0.01 Pa along an airway. The solver aims at a millionth of a m³/s in each flow.
+- An area whose airway flows backward gets no air. Needs in one airway aren't added up, so several areas there each get all of its air.
+- Air that comes round to an area again without reaching the surface counts once. Air that another crew has used is still fresh.
 - Streams mix evenly at a junction. Fresh air is rounded down to a millionth, after allowing a trillionth of the airway's flow for error in the arithmetic. Air that has no way on to the surface is never fresh.
 - A flow is reversed if it runs against its direction in an earlier revision. For a view that's the one that the session is built on, and for a commit it's the latest. If the airway is new, or its air was still, the direction is the one in which it was declared.
 - A reversal that the session's own view lists, from the same junction to the same junction, doesn't stop a commit, whether or not a cursor was opened. A view that would be refused as unsettled or off-curve lists nothing. `ERR reversed` names the first unlisted airway by name, and comes after `incomplete`, `conflict`, `limit`, `unsettled`, `off-curve` and `starved`.
 - A flow of 0.01 m³/s or less is still air, and isn't a reversal. Swapping an airway's ends isn't one either, and an airway that's moved to other junctions counts as new.
 - Air has one density, there's no natural draft, and an open door or a stopped fan adds no resistance.
 - A fan's curve has 2 to 32 points, joined by straight lines. Its pressure may not rise with flow, so the stall region has to be left out.
+- A fan may not run off its curve. Its pressure there is unknown, so such a plan is refused.
 - Names have 1 to 32 letters, digits, dots, hyphens or underscores, and case matters. A resistance is from 0.000001 to 1,000,000, and a need from 0.000001 to 100,000. A curve's flows and pressures are from 0 to 100,000. Pressures have up to 3 decimal places, and the rest up to 6. Anything else is refused, and not rounded.
 - A tunnel joins two different junctions. Declaring it again keeps its door and fan, and dropping it drops them. It can't be dropped while an area is in it.
 - An airway, its door and its fan are one item when plans conflict. Two planners who make the same change don't conflict. A new area conflicts with the dropping of its airway.
+- Restating a setting isn't a change. If I declare an area just as it was, and someone else drops it, my commit succeeds without it.
 - A refused edit, `SAVEPOINT`, `ROLLBACK` or `BEGIN` makes a plan incomplete, and so does a line that isn't a command. Rolling back to a savepoint from before it clears that, as `DISMISS` does.
 - Rolling back to a savepoint also undoes a later `REFRESH`, and keeps all the other savepoints.
 - Every commit makes a new revision, even if it changes nothing. Only the latest is kept. A commit waits up to 5 minutes for its turn.

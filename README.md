@@ -49,7 +49,7 @@ A request is one line of words, and a `#` at its start or after a space begins a
 | `TUNNEL name from to resistance` | Adds an airway between two junctions, or changes one. The junction `surface` is the open air. |
 | `DOOR airway resistance` | Fits a shut door, which adds that resistance. `DOOR airway open` and `DOOR airway shut` move it. |
 | `FAN airway flow:pressure …` | Fits a running fan, which blows from `from` to `to`. `FAN airway off` and `FAN airway on` switch it. |
-| `AREA name airway need` | Adds or changes a working area, which needs that much fresh air from the airway's `from` end. |
+| `AREA name airway need` | Adds or changes a working area, which needs that much fresh air from the airway's `from` end. A need is all the air that must pass that area, since the needs in one airway aren't added up. |
 | `DROP TUNNEL name` | Removes it. So do `DROP DOOR airway`, `DROP FAN airway` and `DROP AREA name`. |
 | `CHECK` | Balances the plan, and counts its starved areas and reversed flows. |
 | `CURSOR name view` | Opens a cursor on the plan as it is now. `CLOSE name` closes it. |
