@@ -123,6 +123,8 @@ pub spec fn Draft.shows_every_turn(
   next: Revision,
   max_rounds: Int,
 ) -> Bool {
+  opaque  // Callers only pass this fact on, and their proofs get lost if they look inside it.
+
   every name: Name {
     if reversals.is_turned(latest, next.network, next.flows, name) {
       @shows(next.network, next.flows, name, max_rounds)
