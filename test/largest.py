@@ -149,17 +149,21 @@ def check_supply(airways, flows, rows, recirculates):
         assert -1e-9 <= shortfall <= 1e-6 + 1e-9, f"airway {index} is out by {shortfall}"
 
 
-def try_mine(make):
-    airways, lines = make(), ["BEGIN"]
+def declarations(airways):
+    lines = []
     for index, airway in enumerate(airways):
         lines.append(f"TUNNEL {name_of(index)} {airway.start} {airway.end} {airway.resistance:.6f}")
         if airway.fan:
             lines.append(f"FAN {name_of(index)} " + " ".join(f"{q}:{p}" for q, p in airway.fan))
+    return lines
 
+
+def try_mine(make):
+    airways = make()
     server = start_server(make.__name__)
     try:
         planner, other = Client(), Client()
-        planner.accept(lines)
+        planner.accept(["BEGIN"] + declarations(airways))
         flows = [float(row[3]) for row in planner.rows("flows")]
         check_laws(airways, flows)
 
@@ -200,5 +204,32 @@ def try_mine(make):
         server.wait()
 
 
+def try_unseen_reversals():
+    """One planner turns the main fan around, while another fills the mine up with new intakes."""
+    airways = mesh()
+    intakes = [name_of(index) for index in range(len(airways), MAX_AIRWAYS)]
+    server = start_server("reversals")
+    try:
+        planner, other = Client(), Client()
+        planner.accept(["BEGIN"] + declarations(airways) + ["COMMIT", "BEGIN"])
+        other.accept(["BEGIN"] + [f"TUNNEL {name} surface 0 1" for name in intakes] + ["COMMIT"])
+        planner.accept([f"TUNNEL {name_of(1)} surface {airways[1].start} 0.01"])
+        seen = {row[0] for row in planner.rows("reversed")}
+
+        began = time.time()
+        refusal = planner.ask("COMMIT")
+        print(f"reversals: refusal {time.time() - began:.2f} s")
+
+        assert planner.ask("REFRESH") == "OK revision=2"
+        unseen = sorted({row[0] for row in planner.rows("reversed")} - seen)
+        assert len(seen) > len(airways) / 2 and set(intakes) <= set(unseen)
+        assert refusal.startswith(f"ERR reversed {unseen[0]} and {len(unseen) - 1} more would"), refusal
+        assert planner.ask("COMMIT") == "OK revision=3"
+    finally:
+        server.kill()
+        server.wait()
+
+
 for mine in [mesh, ladder, recirculating_ladder, all_fans]:
     try_mine(mine)
+try_unseen_reversals()
