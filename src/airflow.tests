@@ -121,7 +121,7 @@ test "a small network settles within both laws, unless cliffs in its fan curves 
 test "the order of a network's edits doesn't alter its flows" (tunnels: List<Drawn>) {
   network = network_of(tunnels.first_items(12))
   airways = Map.of(network.airways.keys().reversed(), name => (name, network.airways[name]))
-  expect solve(Network.of(airways, Map()), 1_000) == solve(network, 1_000)
+  expect solve(Network.of(airways, Map(), Map()), 1_000) == solve(network, 1_000)
 }
 
 // Tunnels that are joined end to end or side by side have a formula for their flows.

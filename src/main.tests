@@ -539,6 +539,68 @@ test "a commit that reverses a flow can be sent again after it was uncertain" {
   })
 }
 
+// ## Upsets
+
+// Ann, Bo and Cy each have a session on the sample mine.
+fn with_sample(scenario: fn()) {
+  with_server(() => {
+    expect send("loader", sample_mine.utf8_lossy()).ends_with("OK revision=1")
+    for planner in ["ann", "bo", "cy"] { accept(planner, "BEGIN") }
+    scenario()
+  })
+}
+
+const commit_ajar = "UPSET ajar 75 crosscut:open\nCOMMIT"
+
+test "upsets are listed by name, and their settings by airway, with a door before a fan" {
+  with_sample(() => {
+    accept("ann", "DOOR raise 9\nTUNNEL raise-2 return-1 surface 1\nDOOR raise-2 9")
+    accept("ann", "UPSET z 1 raise-2:open raise:on raise:open crosscut:shut\nUPSET a 100 raise:off")
+    expect list("ann", "upsets")
+      == ["a 100 raise:off", "z 1 crosscut:shut raise:open raise:on raise-2:open"]
+    expect list("bo", "upsets") == []
+  })
+}
+
+test "two planners who list an upset's settings in different orders don't conflict" {
+  with_sample(() => {
+    accept("ann", "UPSET ajar 75 crosscut:open raise:on\nCOMMIT")
+    accept("bo", "UPSET ajar 75 raise:on crosscut:open\nCOMMIT")
+  })
+}
+
+test "a door can't be dropped from under an upset, whoever wrote that" {
+  with_sample(() => {
+    accept("ann", commit_ajar)
+    expect send("cy", "DROP DOOR crosscut\nCOMMIT")
+      == "OK\nERR conflict another planner has changed the upset ajar"
+
+    accept("cy", "ROLLBACK\nBEGIN\nSAVEPOINT s")
+    for line in ["DROP DOOR crosscut", "DROP TUNNEL crosscut"] {
+      expect send("cy", line) == "ERR occupied the upset ajar sets that door or fan"
+    }
+
+    accept("cy", "DROP UPSET ajar\nDROP DOOR crosscut\nROLLBACK TO s")
+    expect list("cy", "upsets") == ["ajar 75 crosscut:open"]
+  })
+}
+
+test "a refused upset makes the plan incomplete" {
+  with_sample(() => {
+    (line, word) = each(
+      ("UPSET x 0 raise:off", "bad"),
+      ("UPSET x 101 raise:off", "bad"),
+      ("UPSET x 7.5 raise:off", "bad"),
+      ("UPSET x 50", "bad"),
+      ("UPSET x 50 raise:off raise:on", "bad"),
+      ("UPSET x 50 raise:open", "missing"),
+      ("DROP UPSET x", "missing"),
+    )
+    expect send("cy", line).starts_with("ERR {word} ")
+    expect send("cy", "COMMIT") == incomplete
+  })
+}
+
 // ## Privacy
 
 // Every planner draws from these, so they use the same names for airways, savepoints and cursors.

@@ -1,6 +1,7 @@
 // Brings a plan and other planners' commits together. An airway, with its door and its fan, is one
-// item, and so is an area. Two planners conflict if they changed the same item in different ways.
-import ./network { Network }
+// item, and so is an area or an upset. Two planners conflict if they changed the same item in
+// different ways.
+import ./network { Network, is_fitted }
 import ./rejection { Rejection }
 import ./units { Name }
 
@@ -20,6 +21,14 @@ pub spec fn has_both(merged: Network, base: Network, mine: Network, theirs: Netw
         base.areas.get(name),
         mine.areas.get(name),
         theirs.areas.get(name),
+      )
+    }
+    and every name: Name {
+      keeps_changes(
+        merged.upsets.get(name),
+        base.upsets.get(name),
+        mine.upsets.get(name),
+        theirs.upsets.get(name),
       )
     }
 }
@@ -42,6 +51,18 @@ spec fn strands(airway: Name, base: Network, staffed: Network, dropped: Network)
     and any _, area in staffed.areas { area.airway == airway }
 }
 
+// One side has an upset that sets a door or a fan, and the other has dropped that. The name is the
+// upset's or the airway's.
+spec fn unfits(name: Name, base: Network, setting: Network, dropped: Network) -> Bool {
+  any upset_name, upset in setting.upsets {
+    any it in upset.settings {
+      (name == upset_name or name == it.airway)
+        and is_fitted(base.airways, it)
+        and not is_fitted(dropped.airways, it)
+    }
+  }
+}
+
 pub fn networks(base: Network, mine: Network, theirs: Network) -> Network fails Rejection {
   claim if succeeds { has_both(result, base, mine, theirs) }
 
@@ -50,19 +71,32 @@ pub fn networks(base: Network, mine: Network, theirs: Network) -> Network fails 
   claim if fails :conflict(_, name) {
     clashes(base.airways.get(name), mine.airways.get(name), theirs.airways.get(name))
       or clashes(base.areas.get(name), mine.areas.get(name), theirs.areas.get(name))
+      or clashes(base.upsets.get(name), mine.upsets.get(name), theirs.upsets.get(name))
       or strands(name, base, mine, theirs)
       or strands(name, base, theirs, mine)
+      or unfits(name, base, mine, theirs)
+      or unfits(name, base, theirs, mine)
   }
 
   airways = items("airway", base.airways, mine.airways, theirs.airways)
   areas = items("area", base.areas, mine.areas, theirs.areas)
+  upsets = items("upset", base.upsets, mine.upsets, theirs.upsets)
 
   // One planner may have put an area in an airway that the other dropped.
   for _, area in areas {
     if not airways.has(area.airway) { fail Rejection.conflict("airway", area.airway) }
   }
 
-  Network.of(airways, areas)
+  // Or an upset may set a door or a fan that the other dropped. The refusal names their change.
+  for name, upset in upsets {
+    for it in upset.settings {
+      if is_fitted(airways, it) { continue }
+      if is_fitted(mine.airways, it) { fail Rejection.conflict("airway", it.airway) }
+      fail Rejection.conflict("upset", name)
+    }
+  }
+
+  Network.of(airways, areas, upsets)
 }
 
 fn items<V: Equal + Copy + Owned>(

@@ -1,5 +1,6 @@
 import ./network { Area, Edit, max_airways }
-import ./samples { edited, two_crews }
+import ./samples { edited, two_crews, upset_of }
+import ./upset { Percent }
 
 fn merge_of(mine: [Edit], theirs: [Edit]) -> Network {
   networks(two_crews(), edited(two_crews(), mine), edited(two_crews(), theirs))
@@ -46,4 +47,26 @@ test "two plans that each fit can't overfill the network together" {
   mine = edited(base, [:tunnel("mine", "a", "b", 1)])
   theirs = edited(base, [:tunnel("theirs", "a", "b", 1)])
   expect networks(base, mine, theirs) fails :too_many("airways")
+}
+
+fn trip(name: Name, percent: Percent) -> Edit { :upset(name, upset_of(percent, [("raise", :off)])) }
+
+test "each upset is an item of its own, apart from the airway that it names" {
+  mine: List<Edit> = [trip("a", 10), trip("both", 30)]
+  theirs: List<Edit> = [trip("b", 20), trip("both", 30), :fit_door("raise", 5)]
+  expect merge_of(mine, theirs) == edited(two_crews(), mine + theirs)
+  expect merge_of([trip("a", 10)], [trip("a", 20)]) fails :conflict("upset", "a")
+}
+
+test "an upset conflicts with the dropping of its fan, and the refusal names the other's change" {
+  drop: Edit = each(:drop_fan("raise"), :drop_tunnel("raise"))
+  expect merge_of([trip("a", 10)], [drop]) fails :conflict("airway", "raise")
+  expect merge_of([drop], [trip("a", 10)]) fails :conflict("upset", "a")
+}
+
+test "two plans may have sixteen upsets between them, and no more" {
+  mine = List.filled_by(8, i => trip("mine-{i}", 1))
+  theirs = List.filled_by(9, i => trip("theirs-{i}", 1))
+  expect merge_of(mine, theirs[..8]).upsets.size == 16
+  expect merge_of(mine, theirs) fails :too_many("upsets")
 }

@@ -1,11 +1,13 @@
-// A mine's airways and working areas, and the edits that a planner can make to them.
+// A mine's airways, working areas and upsets, and the edits that a planner can make to them.
 import bytes { Bytes }
 import ./curve { Curve }
 import ./rejection { Rejection }
 import ./units { Name, Need, Resistance }
+import ./upset { Setting, Upset }
 
 pub const max_airways = 10_000
 pub const max_areas = 1_000
+pub const max_upsets = 16
 
 // A shut door adds its resistance to its airway's, and an open one adds nothing.
 pub data Door { resistance: Resistance, is_shut: Bool }
@@ -29,25 +31,44 @@ pub fn Airway.running_curve(self) -> read Curve? {
   if @fan is some(fan) and fan.is_on { fan.curve } else { none }
 }
 
+// Whether the door or the fan that a setting names is there.
+pub fn is_fitted(airways: Map<Name, Airway>, setting: Setting) -> Bool {
+  airway = airways.get(setting.airway) else return false
+  if setting.is_for_fan() { airway.fan is not none } else { airway.door is not none }
+}
+
 pub type Network {
   pub readonly airways: Map<Name, Airway> = Map(),
   pub readonly areas: Map<Name, Area> = Map(),
+  pub readonly upsets: Map<Name, Upset> = Map(),
 }
   claim @airways.size <= max_airways and @areas.size <= max_areas
   claim every _, area in @areas { @airways.has(area.airway) }
+  claim @upsets.size <= max_upsets
+  claim every _, upset in @upsets {
+    every it in upset.settings { is_fitted(@airways, it) }
+  }
 
 pub Network is Bytes
 
 pub fn Network.empty() -> Network { Network {} }
 
-pub fn Network.of(take airways: Map<Name, Airway>, take areas: Map<Name, Area>) -> Network {
+pub fn Network.of(
+  take airways: Map<Name, Airway>,
+  take areas: Map<Name, Area>,
+  take upsets: Map<Name, Upset>,
+) -> Network {
   proved require every _, area in areas { airways.has(area.airway) }
+  proved require every _, upset in upsets {
+    every it in upset.settings { is_fitted(airways, it) }
+  }
 
-  claim succeeds == (airways.size <= 10_000 and areas.size <= 1_000)
+  claim succeeds == (airways.size <= 10_000 and areas.size <= 1_000 and upsets.size <= 16)
 
   if airways.size > max_airways { fail Rejection.too_many("airways") }
   if areas.size > max_areas { fail Rejection.too_many("areas") }
-  Network { airways, areas }
+  if upsets.size > max_upsets { fail Rejection.too_many("upsets") }
+  Network { airways, areas, upsets }
 }
 
 pub type Edit =
@@ -57,21 +78,43 @@ pub type Edit =
   | fit_fan(airway: Name, curve: Curve)
   | set_fan(airway: Name, is_on: Bool)
   | area(name: Name, area: Area)
+  | upset(name: Name, upset: Upset)
   | drop_tunnel(name: Name)
   | drop_door(airway: Name)
   | drop_fan(airway: Name)
   | drop_area(name: Name)
+  | drop_upset(name: Name)
 
 // Whether an edit makes sense in this network, and there's room for it.
 pub spec fn Network.allows(self, change: Edit) -> Bool {
   match change {
     :tunnel(name, from, to, _) => from != to and (@airways.has(name) or @airways.size < 10_000)
     :fit_door(name, _) | :fit_fan(name, _) => @airways.has(name)
-    :set_door(name, _) | :drop_door(name) => @airways.get(name)?.door is not none
-    :set_fan(name, _) | :drop_fan(name) => @airways.get(name)?.fan is not none
+    :set_door(name, _) => @airways.get(name)?.door is not none
+    :set_fan(name, _) => @airways.get(name)?.fan is not none
+    :drop_door(name) => @airways.get(name)?.door is not none and not @has_door_upset(name)
+    :drop_fan(name) => @airways.get(name)?.fan is not none and not @has_fan_upset(name)
     :area(name, area) => @airways.has(area.airway) and (@areas.has(name) or @areas.size < 1_000)
-    :drop_tunnel(name) => @airways.has(name) and every _, area in @areas { area.airway != name }
+    :upset(name, upset) => (@upsets.has(name) or @upsets.size < 16)
+      and every it in upset.settings { is_fitted(@airways, it) }
+    :drop_tunnel(name) => @airways.has(name)
+      and not @has_door_upset(name)
+      and not @has_fan_upset(name)
+      and every _, area in @areas { area.airway != name }
     :drop_area(name) => @areas.has(name)
+    :drop_upset(name) => @upsets.has(name)
+  }
+}
+
+spec fn Network.has_door_upset(self, airway: Name) -> Bool {
+  any _, upset in @upsets {
+    any it in upset.settings { it.airway == airway and it.position is :open | :shut }
+  }
+}
+
+spec fn Network.has_fan_upset(self, airway: Name) -> Bool {
+  any _, upset in @upsets {
+    any it in upset.settings { it.airway == airway and it.position is :on | :off }
   }
 }
 
@@ -82,6 +125,9 @@ pub spec fn Network.is_edit_of(self, before: Network, change: Edit) -> Bool {
   })
     and every name: Name {
       @areas.get(name) == area_after(change, name, before.areas.get(name))
+    }
+    and every name: Name {
+      @upsets.get(name) == upset_after(change, name, before.upsets.get(name))
     }
 }
 
@@ -121,6 +167,14 @@ spec fn area_after(change: Edit, name: Name, before: Area?) -> Area? {
   match change {
     :area(named, area) if named == name => area
     :drop_area(named) if named == name => none
+    else => before
+  }
+}
+
+spec fn upset_after(change: Edit, name: Name, before: Upset?) -> Upset? {
+  match change {
+    :upset(named, upset) if named == name => upset
+    :drop_upset(named) if named == name => none
     else => before
   }
 }
@@ -165,26 +219,47 @@ pub fn Network.apply(edit self, change: Edit) fails Rejection {
       if not @areas.has(name) and @areas.size == max_areas { fail Rejection.too_many("areas") }
       @areas[name] = area
     }
+    :upset(name, upset) => {
+      for it in upset.settings {
+        if it.is_for_fan() { _ = @fan(it.airway) } else { _ = @door(it.airway) }
+      }
+
+      if not @upsets.has(name) and @upsets.size == max_upsets { fail Rejection.too_many("upsets") }
+      @upsets[name] = upset
+    }
     :drop_tunnel(name) => {
       _ = @airway(name)
       for area_name, area in @areas {
         if area.airway == name { fail Rejection.occupied(area_name) }
       }
 
+      @refuse_if_named(it => it.airway == name)
       @airways.swap_remove(name)
     }
     :drop_door(name) => {
       _ = @door(name)
+      @refuse_if_named(it => it.airway == name and not it.is_for_fan())
       @airways[name] = Airway { ..@airway(name), door: none }
     }
     :drop_fan(name) => {
       _ = @fan(name)
+      @refuse_if_named(it => it.airway == name and it.is_for_fan())
       @airways[name] = Airway { ..@airway(name), fan: none }
     }
     :drop_area(name) => {
       if not @areas.has(name) { fail Rejection.missing("area", name) }
       @areas.swap_remove(name)
     }
+    :drop_upset(name) => {
+      if not @upsets.has(name) { fail Rejection.missing("upset", name) }
+      @upsets.swap_remove(name)
+    }
+  }
+}
+
+fn Network.refuse_if_named(self, is_dropped: fn(Setting) -> Bool) {
+  for name, upset in @upsets {
+    if upset.settings.any(is_dropped) { fail Rejection.named_by(name) }
   }
 }
 

@@ -1,4 +1,7 @@
+import bytes
 import ./curve { Point }
+import ./samples { edited, upset_of }
+import ./upset { Position }
 
 fn one_tunnel() -> Network {
   var network = Network.empty()
@@ -61,6 +64,10 @@ test "an edit of something that isn't there is refused" {
     :drop_door("drift"),
     :drop_fan("drift"),
     :drop_area("crew"),
+    :upset("slip", upset_of(50, [("drift", :open)])),
+    :upset("slip", upset_of(50, [("drift", :off)])),
+    :upset("slip", upset_of(50, [("other", :shut)])),
+    :drop_upset("slip"),
   ]
   for change in edits { expect network.apply(change) fails :missing(_, _) }
   expect network.apply(:tunnel("ring", "a", "a", 1)) fails :bad(_)
@@ -75,4 +82,55 @@ test "a full network takes no more, but what it has can still be changed" {
   expect network.apply(:area("more", Area { airway: "t0", need: 1 })) fails :too_many("areas")
   network.apply(:tunnel("t0", "a", "b", 2))
   network.apply(:area("c0", Area { airway: "t1", need: 2 }))
+}
+
+fn fitted_tunnel() -> Network {
+  edited(one_tunnel(), [:fit_door("drift", 20), :fit_fan("drift", any_curve())])
+}
+
+test "what an upset sets can be changed but not dropped, and the airway's other fitting can go" {
+  (position, named, other): (Position, Edit, Edit) = each(
+    (:open, :drop_door("drift"), :drop_fan("drift")),
+    (:shut, :drop_door("drift"), :drop_fan("drift")),
+    (:on, :drop_fan("drift"), :drop_door("drift")),
+    (:off, :drop_fan("drift"), :drop_door("drift")),
+  )
+  var network = edited(fitted_tunnel(), [
+    :upset("slip", upset_of(50, [("drift", position)])),
+    :tunnel("drift", "a", "c", 2),
+    :fit_door("drift", 30),
+    :fit_fan("drift", any_curve()),
+    other,
+  ])
+  expect network.apply(named) fails :named_by("slip")
+  expect network.apply(:drop_tunnel("drift")) fails :named_by("slip")
+  expect edited(network, [:drop_upset("slip"), named, :drop_tunnel("drift")]) == Network.empty()
+}
+
+test "a seventeenth upset is refused, but one of the sixteen can be replaced" {
+  var network = fitted_tunnel()
+  ajar = upset_of(50, [("drift", :open)])
+  for i in 0..16 { network.apply(:upset("u{i}", ajar)) }
+  expect network.apply(:upset("more", ajar)) fails :too_many("upsets")
+  network.apply(:upset("u0", upset_of(9, [("drift", :off)])))
+  expect network.upsets.size == 16 and network.upsets["u0"].percent == 9
+}
+
+data SavedEarlier { airways: Map<Name, Airway>, areas: Map<Name, Area> }
+SavedEarlier is Bytes
+
+test "a network that was saved before there were upsets has none" {
+  saved = SavedEarlier { airways: fitted_tunnel().airways, areas: Map() }
+  expect bytes.try_decode<Network>(bytes.encode(saved)) == fitted_tunnel()
+}
+
+data Saved { airways: Map<Name, Airway>, areas: Map<Name, Area>, upsets: Map<Name, Upset> }
+Saved is Bytes
+
+test "a saved upset is only read if its door is there" {
+  upsets = Map<Name, Upset>.of_pairs([("ajar", upset_of(50, [("drift", :open)]))])
+  sound = Saved { airways: fitted_tunnel().airways, areas: Map(), upsets }
+  expect bytes.try_decode<Network>(bytes.encode(sound))?.upsets == upsets
+  damaged = Saved { ..sound, airways: one_tunnel().airways }
+  expect bytes.try_decode<Network>(bytes.encode(damaged)) is none
 }

@@ -4,6 +4,7 @@ import ./curve { Curve, Point }
 import ./network { Area, Edit }
 import ./rejection { Rejection }
 import ./units { FanFlow, FanPressure, Flow, Name, Need, Pascals, Resistance, SquareLaw }
+import ./upset { Percent, Position, Setting, Upset, max_settings }
 import ./views { View }
 
 pub type Request = revision | quit | begin | commit | rollback | in_session(Command)
@@ -29,12 +30,13 @@ table Verb  | shapes_plan: Bool | usage: Str {
   door      | true              | "DOOR airway resistance|open|shut"
   fan       | true              | "FAN airway on|off, or FAN airway flow:pressure flow:pressure ..."
   area      | true              | "AREA name airway need"
-  drop      | true              | "DROP TUNNEL|DOOR|FAN|AREA name"
+  upset     | true              | "UPSET name percent airway:open|shut|on|off ..."
+  drop      | true              | "DROP TUNNEL|DOOR|FAN|AREA|UPSET name"
   savepoint | true              | "SAVEPOINT name"
   release   | false             | "RELEASE savepoint"
   refresh   | false             | "REFRESH"
   check     | false             | "CHECK"
-  cursor    | false             | "CURSOR name airways|areas|flows|supply|starved|reversed"
+  cursor    | false             | "CURSOR name airways|areas|upsets|flows|supply|starved|reversed"
   fetch     | false             | "FETCH cursor count, with a count from 1 to 1000"
   close     | false             | "CLOSE cursor"
   dismiss   | false             | "DISMISS"
@@ -109,10 +111,12 @@ fn parse_edit(verb: Verb, words: [Str]) -> Edit {
     (:fan, [airway, _, _, ..]) => :fit_fan(parse_name(airway), parse_curve(words[1..]))
     (:area, [name, airway, need]) =>
       :area(parse_name(name), Area { airway: parse_name(airway), need: parse_need(need) })
+    (:upset, [name, percent, _, ..]) => :upset(parse_name(name), parse_upset(percent, words[2..]))
     (:drop, ["TUNNEL", name]) => :drop_tunnel(parse_name(name))
     (:drop, ["DOOR", airway]) => :drop_door(parse_name(airway))
     (:drop, ["FAN", airway]) => :drop_fan(parse_name(airway))
     (:drop, ["AREA", name]) => :drop_area(parse_name(name))
+    (:drop, ["UPSET", name]) => :drop_upset(parse_name(name))
     else => fail Rejection.bad("write {verb.usage}")
   }
 }
@@ -152,4 +156,27 @@ fn parse_point(word: Str) -> Point? {
     flow: try FanFlow.of(try Flow.read(flow)),
     pressure: try FanPressure.of(try Pascals.read(try pressure)),
   }
+}
+
+fn parse_upset(percent: Str, settings: [Str]) -> Upset {
+  Upset.of(parse_percent(percent), settings.map(word => parse_setting(word)))
+    else fail Rejection.bad(
+      "an upset has 1 to {max_settings} settings, and sets no door or fan twice"
+    )
+}
+
+fn parse_percent(word: Str) -> Percent {
+  if word.parse_digits(10) is some(number) and Percent.of(number) is some(percent) {
+    return percent
+  }
+
+  fail Rejection.bad("a percent is a whole number from 1 to 100")
+}
+
+fn parse_setting(word: Str) -> Setting {
+  if word.cut(':') is (airway, some(state)) and Position.from_name(state) is some(position) {
+    return Setting { airway: parse_name(airway), position }
+  }
+
+  fail Rejection.bad("a setting is airway:open, airway:shut, airway:on or airway:off")
 }

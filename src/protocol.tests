@@ -1,4 +1,4 @@
-import ./samples { curve_of }
+import ./samples { curve_of, upset_of }
 
 fn edit_in(line: Str) -> Edit? {
   if parse(line) is some(:in_session(:change(change))) { change } else { none }
@@ -17,6 +17,35 @@ test "each edit is read" {
   expect edit_in("DROP DOOR t") == :drop_door("t")
   expect edit_in("DROP FAN t") == :drop_fan("t")
   expect edit_in("DROP AREA crew") == :drop_area("crew")
+  expect edit_in("UPSET u 100 f:off d:open")
+    == :upset("u", upset_of(100, [("d", :open), ("f", :off)]))
+  expect edit_in("DROP UPSET u") == :drop_upset("u")
+}
+
+test "an upset has up to eight settings, and a door and a fan in one airway are two" {
+  eight = "a:on a:shut b:off b:open c:on d:on e:on f:on"
+  expect edit_in("UPSET u 1 {eight}") is some(:upset(_, it)) and it.settings.size == 8
+  expect parse("UPSET u 1 {eight} g:on") fails :bad(_)
+}
+
+test "an upset in any other form is refused" {
+  rest = each(
+    "-5 f:off",
+    "+5 f:off",
+    "50.0 f:off",
+    "50% f:off",
+    "99999999999999999999 f:off",
+    "f:off",
+    "50 f",
+    "50 f:",
+    "50 :off",
+    "50 é:off",
+    "50 f:OFF",
+    "50 f:off:on",
+    "50 f:off f:off",
+    "50 d:open f:on d:shut",
+  )
+  expect parse("UPSET u {rest}") fails :bad(_)
 }
 
 test "a number is refused, and not rounded, if it's out of range or too precise" {

@@ -4,11 +4,17 @@ import ./curve { Curve, Point }
 import ./laws { Flows }
 import ./network { Area, Edit, Network }
 import ./revision { Revision }
-import ./units { FanFlow, FanPressure }
+import ./units { FanFlow, FanPressure, Name }
+import ./upset { Percent, Position, Setting, Upset }
 
 pub fn curve_of(points: [(FanFlow, FanPressure)]) -> Curve {
   Curve.through(points.map(((flow, pressure)) => Point { flow, pressure }))
     else panic("not a curve")
+}
+
+pub fn upset_of(percent: Percent, settings: [(Name, Position)]) -> Upset {
+  Upset.of(percent, settings.map(((airway, position)) => Setting { airway, position }))
+    else panic("not an upset")
 }
 
 pub fn edited(take network: Network, edits: [Edit]) -> Network {

@@ -21,7 +21,7 @@ pub type Session { pub readonly draft: Draft, savepoints: Map<Name, Draft> = Map
     identical(@draft, old @draft)
   }
 
-// The session has exactly that revision's airways and areas, and nothing of its own.
+// The session has exactly that revision's airways, areas and upsets, and nothing of its own.
 pub spec fn Session.is_new_on(self, latest: Frozen<Revision>) -> Bool {
   identical(@draft.base, latest)
     and identical(@draft.plan, latest.network.value)

@@ -4,10 +4,11 @@ import ./network { Airway, Network }
 import ./reversals
 import ./revision { Revision }
 import ./units { Name }
+import ./upset { Setting, Upset }
 
 // Settings can be listed even if the flows don't settle.
 pub type View = settings(Settings) | results(Results)
-pub type Settings = airways | areas
+pub type Settings = airways | areas | upsets
 pub type Results = flows | supply | starved | reversed
 
 pub fn View.named(word: Str) -> View? {
@@ -19,6 +20,7 @@ pub fn Settings.rows(self, network: Network) -> List<Text> {
   match self {
     :airways => network.airways.keys().sorted().map(name => airway_row(name, network.airways[name]))
     :areas => network.areas.keys().sorted().map(name => area_row(network, name))
+    :upsets => network.upsets.keys().sorted().map(name => upset_row(name, network.upsets[name]))
   }
 }
 
@@ -51,6 +53,12 @@ fn area_row(network: Network, name: Name) -> Text {
   area = network.areas[name]
   "{name} {area.airway} {as_typed(area.need)}"
 }
+
+fn upset_row(name: Name, upset: Upset) -> Text {
+  "{name} {upset.percent} {upset.settings.map(it => setting_word(it)).join(" ")}"
+}
+
+fn setting_word(setting: Setting) -> Text { "{setting.airway}:{setting.position.name}" }
 
 fn supply_row(airflow: Airflow, name: Name) -> Text {
   "{area_row(airflow.network, name)} {airflow.fresh[name]}"
