@@ -601,6 +601,69 @@ test "a refused upset makes the plan incomplete" {
   })
 }
 
+test "CHECK counts the upsets that fail, and trying them leaves the plan and its flows alone" {
+  with_sample(() => {
+    before = everything("ann")
+    expect send("ann", "CHECK") == "OK starved=0 reversed=0" and list("ann", "exposed") == []
+    expect send("ann", "UPSET ajar 80 crosscut:open\nCHECK")
+      == "OK\nOK starved=0 reversed=0 exposed=1"
+    expect list("ann", "exposed") == ["ajar starved ug2-crew 26.4 26.065259"]
+    expect everything("ann") == before
+    expect list("ann", "airways")[0] == "crosscut level-1 return-1 0.4 door=shut,400"
+    expect list("ann", "supply")[1] == "ug2-crew ug2 33 35.083763"
+    expect send("ann", "UPSET ajar 75 crosscut:open\nCHECK")
+      == "OK\nOK starved=0 reversed=0 exposed=0"
+  })
+}
+
+const two_failures =
+  "AREA ug2-crew ug2 33.000001\nUPSET dark 1 raise:off\nUPSET ajar 80 crosscut:open"
+
+test "the exposed view has a row for each short area, by upset and then by area" {
+  with_sample(() => {
+    accept("cy", "DROP AREA merensky-crew\nAREA merensky-crew merensky 25\n{two_failures}")
+    expect send("cy", "CHECK") == "OK starved=0 reversed=0 exposed=2"
+    expect list("cy", "exposed") == [
+      "ajar starved ug2-crew 26.400001 26.065259",
+      "dark starved merensky-crew 0.25 0.000000",
+      "dark starved ug2-crew 0.330001 0.000000",
+    ]
+  })
+}
+
+// The fan is on this curve only while the crosscut is shut.
+const short_curve = "FAN raise 0:2600 60:2200 85:1783"
+
+test "an upset fails if a fan runs off its curve, and isn't tried if one does in the plan" {
+  with_sample(() => {
+    accept("cy", "UPSET ajar 75 crosscut:open\n{short_curve}")
+    expect list("cy", "exposed") == ["ajar off-curve raise"]
+    accept("cy", "DOOR crosscut open")
+    for line in ["CURSOR c flows", "CURSOR c exposed", "CHECK"] {
+      expect send("cy", line) == "ERR off-curve the fan in raise would run outside its curve"
+    }
+
+    expect list("cy", "upsets") == ["ajar 75 crosscut:open"]
+  })
+}
+
+// Still air settles at once, and a running fan doesn't.
+fn with_two_rounds(scenario: fn()) {
+  scenarios.run(main, settings: ["--port", "8090", "--max-rounds", "2"], () => {
+    accept("ann", "BEGIN\n{mine}\nDROP AREA east-crew\nDROP AREA west-crew\nFAN raise off")
+    scenario()
+  })
+}
+
+test "an upset fails if it doesn't settle, and isn't tried if the plan doesn't" {
+  with_two_rounds(() => {
+    accept("ann", "UPSET start 1 raise:on")
+    expect list("ann", "exposed") == ["start unsettled"]
+    expect send("ann", "FAN raise on\nCURSOR c exposed")
+      == "OK\nERR unsettled the flows didn't settle"
+  })
+}
+
 // ## Privacy
 
 // Every planner draws from these, so they use the same names for airways, savepoints and cursors.

@@ -3,7 +3,7 @@ import bytes { Bytes }
 import ./curve { Curve }
 import ./rejection { Rejection }
 import ./units { Name, Need, Resistance }
-import ./upset { Setting, Upset }
+import ./upset { Position, Setting, Upset }
 
 pub const max_airways = 10_000
 pub const max_areas = 1_000
@@ -273,4 +273,49 @@ fn Network.door(self, airway: Name) -> Door {
 
 fn Network.fan(self, airway: Name) -> Fan {
   @airway(airway).fan else fail Rejection.missing("fan in", airway)
+}
+
+// ## During an upset
+
+// Returns the airways and areas as they are while an upset lasts.
+pub fn Network.during(self, upset: Upset) -> Network {
+  proved require every it in upset.settings { is_fitted(@airways, it) }
+
+  claim identical(result.areas, @areas)
+  claim every name: Name {
+    result.airways.get(name) == airway_during(upset.settings, name, @airways.get(name))
+  }
+
+  var airways = copy @airways
+  for done, it in upset.settings {
+    invariant airways.size == @airways.size
+    invariant every name: Name {
+      airways.get(name) == airway_during(upset.settings[..done], name, @airways.get(name))
+    }
+
+    airways[it.airway].set(it.position)
+  }
+
+  Network { airways, areas: @areas }
+}
+
+// A door or a fan is as the settings say, or else as it was, and so is the rest of its airway.
+spec fn airway_during(settings: [Setting], airway: Name, before: Airway?) -> Airway? {
+  some(was) = before else return none
+  is_opened = settings.has(Setting { airway, position: :open })
+  is_shut = settings.has(Setting { airway, position: :shut })
+  is_started = settings.has(Setting { airway, position: :on })
+  is_stopped = settings.has(Setting { airway, position: :off })
+  Airway {
+    ..was,
+    door: was.door.map(it => Door { ..it, is_shut: is_shut or (it.is_shut and not is_opened) }),
+    fan: was.fan.map(it => Fan { ..it, is_on: is_started or (it.is_on and not is_stopped) }),
+  }
+}
+
+fn Airway.set(edit self, position: Position) {
+  match position {
+    :open | :shut => if edit @door is some(door) { door.is_shut = position == :shut }
+    :on | :off => if edit @fan is some(fan) { fan.is_on = position == :on }
+  }
 }

@@ -12,7 +12,9 @@ import ./rejection { Rejection }
 import ./reversals
 import ./session { Draft, Session }
 import ./state { State, database }
+import ./trials
 import ./units { Name }
+import ./views { Trials }
 
 pub type Planner { max_rounds: Int, session: Session? = none, cursors: Cursors = Cursors() }
   claim @session is not none or @cursors.is_empty()
@@ -145,13 +147,16 @@ fn Planner.run(edit self, command: Command) -> Text {
     }
     :check_plan => {
       airflow = calculate(session.draft.plan, @max_rounds)
-      "OK starved={airflow.starved().size} reversed={reversals.since(session.draft.base, airflow).size}"
+      reply = "OK starved={airflow.starved().size} reversed={reversals.since(session.draft.base, airflow).size}"
+      if airflow.network.upsets.is_empty() { return reply }
+      "{reply} exposed={count_exposed(airflow, @max_rounds)}"
     }
     :open_cursor(name, view) => {
       rows = match view {
         :settings(settings) => settings.rows(session.draft.plan)
         :results(results) =>
           results.rows(session.draft.base, calculate(session.draft.plan, @max_rounds))
+        :trials(kind) => try_out(kind, calculate(session.draft.plan, @max_rounds), @max_rounds)
       }
 
       count = rows.size
@@ -215,4 +220,14 @@ fn commit(session: Session, max_rounds: Int) -> Int {
 fn calculate(network: Network, max_rounds: Int) -> Frozen<Airflow> {
   cores.compute(() => Frozen.of(Airflow.of(Frozen.of(network), max_rounds)))
     else fail Rejection.busy
+}
+
+// Upsets are only tried on a plan whose own flows are sound. Other connections are served
+// meanwhile.
+fn count_exposed(sound: Frozen<Airflow>, max_rounds: Int) -> Int {
+  cores.compute(() => trials.exposed(sound.network, max_rounds).size) else fail Rejection.busy
+}
+
+fn try_out(view: Trials, sound: Frozen<Airflow>, max_rounds: Int) -> List<Text> {
+  cores.compute(() => view.rows(sound.network, max_rounds)) else fail Rejection.busy
 }

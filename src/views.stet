@@ -3,16 +3,19 @@ import ./airflow { Airflow }
 import ./network { Airway, Network }
 import ./reversals
 import ./revision { Revision }
+import ./trials { Shortfall }
 import ./units { Name }
 import ./upset { Setting, Upset }
 
 // Settings can be listed even if the flows don't settle.
-pub type View = settings(Settings) | results(Results)
+pub type View = settings(Settings) | results(Results) | trials(Trials)
 pub type Settings = airways | areas | upsets
 pub type Results = flows | supply | starved | reversed
+pub type Trials = exposed
 
 pub fn View.named(word: Str) -> View? {
   if Settings.from_name(word) is some(view) { return :settings(view) }
+  if Trials.from_name(word) is some(view) { return :trials(view) }
   :results(try Results.from_name(word))
 }
 
@@ -32,6 +35,24 @@ pub fn Results.rows(self, base: Revision, airflow: Airflow) -> List<Text> {
     :reversed => reversals.since(base, airflow).map(name => reversal_row(base, airflow, name))
   }
 }
+
+// These balance the plan once for each try, so they can take minutes.
+pub fn Trials.rows(self, plan: Network, max_rounds: Int) -> List<Text> {
+  match self {
+    :exposed => plan.upsets.keys().sorted().flat_map(name => exposed_rows(plan, name, max_rounds))
+  }
+}
+
+fn exposed_rows(plan: Network, name: Name, max_rounds: Int) -> List<Text> {
+  failure = trials.failure(plan, plan.upsets[name], max_rounds) else return []
+  match failure {
+    :starved(short) => short.map(it => "{name} starved {shortfall_words(it)}")
+    :off_curve(airway) => ["{name} off-curve {airway}"]
+    :unsettled => ["{name} unsettled"]
+  }
+}
+
+fn shortfall_words(it: Shortfall) -> Text { "{it.area} {as_typed(it.required)} {it.fresh}" }
 
 fn airway_row(name: Name, airway: Airway) -> Text {
   var row = "{name} {airway.from} {airway.to} {as_typed(airway.resistance)}"
