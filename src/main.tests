@@ -504,6 +504,7 @@ test "a commit's other refusals come before an unseen reversal" {
       ("TUNNEL east-in top east 4", "conflict"),
       ("FAN shaft 50:1000 100:0", "off-curve"),
       ("AREA crew link 1", "starved"),
+      ("AREA crew shaft 1\nUPSET trip 1 shaft:off", "exposed"),
     )
     _ = send("bo", "TUNNEL west-out west surface 3\n{line}")
     expect send("bo", "COMMIT").starts_with("ERR {word} ")
@@ -664,6 +665,97 @@ test "an upset fails if it doesn't settle, and isn't tried if the plan doesn't" 
   })
 }
 
+const ajar_fails = "ERR exposed ajar would fail"
+
+test "a plan whose upset fails doesn't commit, and its session stays as it was" {
+  with_sample(() => {
+    accept("ann", "UPSET ajar 80 crosscut:open")
+    before = everything("ann")
+    expect send("ann", "COMMIT\nREVISION") == "{ajar_fails}\nOK revision=1"
+    expect everything("ann") == before
+    expect send("ann", commit_ajar) == "OK\nOK revision=2"
+
+    accept("ann", "BEGIN")
+    expect everything("ann") == before
+  })
+}
+
+test "a plan is checked against an upset that it never saw" {
+  with_sample(() => {
+    accept("ann", commit_ajar)
+    expect send("bo", "TUNNEL crosscut level-1 return-1 0.2\nCHECK")
+      == "OK\nOK starved=0 reversed=0"
+    expect send("bo", "COMMIT\nREFRESH") == "{ajar_fails}\nOK revision=2"
+    expect list("bo", "exposed") == ["ajar starved ug2-crew 24.75 23.202672"]
+  })
+}
+
+test "of an upset and a change that defeats it, which commit at once, just one gets through" {
+  with_sample(() => {
+    accept("ann", "UPSET ajar 75 crosscut:open")
+    accept("bo", "TUNNEL crosscut level-1 return-1 0.2")
+    replies = simulate(only: [], () => tasks.map(["ann", "bo"], who => send(who, "COMMIT")))
+    expect replies.sorted() == [ajar_fails, "OK revision=2"]
+  })
+}
+
+test "a refusal names the first upset that fails, and counts the rest" {
+  with_sample(() => {
+    accept("cy", "UPSET a-calm 100 crosscut:shut\n{two_failures}")
+    expect send("cy", "COMMIT") == "ERR exposed ajar and 1 more would fail"
+  })
+}
+
+test "an upset that's off a curve stops a commit, though a starved area comes first" {
+  with_sample(() => {
+    accept("ann", commit_ajar)
+    accept("cy", short_curve)
+    expect send("cy", "COMMIT") == ajar_fails
+    expect send("cy", "AREA ug2-crew ug2 40\nCOMMIT")
+      == "OK\nERR starved ug2-crew would be short of air"
+  })
+}
+
+test "an upset that doesn't settle stops a commit" {
+  with_two_rounds(() => {
+    expect send("ann", "UPSET start 1 raise:on\nCOMMIT") == "OK\nERR exposed start would fail"
+  })
+}
+
+test "reversals in an upset don't matter" {
+  with_bridge(() => {
+    accept("ann", "DOOR west-out 8\nDOOR west-out open\nUPSET slam 100 west-out:shut")
+    expect send("ann", "CHECK\nCOMMIT") == "OK starved=0 reversed=0 exposed=0\nOK revision=2"
+    expect send("ann", "BEGIN\nDOOR west-out shut\nCHECK").ends_with("reversed=1 exposed=0")
+  })
+}
+
+const standby = """
+  TUNNEL standby return-1 surface 0.05
+  DOOR standby 1000
+  FAN standby 0:1800 50:1400 120:0
+  FAN standby off
+  DOOR raise 1000
+  DOOR raise open
+  """
+
+test "a standby fan carries the mine once the stopped fan is shut off, and upsets are saved" {
+  with_sample(() => {
+    accept("ann", commit_ajar)
+    accept("cy", "REFRESH\n{standby}\nUPSET trip 80 standby:on standby:open raise:off")
+    expect list("cy", "exposed")
+      == ["trip starved merensky-crew 20 11.818503", "trip starved ug2-crew 26.4 11.226058"]
+    accept("cy", "UPSET trip 80 standby:on standby:open raise:off raise:shut")
+    expect send("cy", "CHECK\nCOMMIT") == "OK starved=0 reversed=1 exposed=0\nOK revision=3"
+
+    power_loss()
+    start([])
+    accept("reader", "BEGIN")
+    expect list("reader", "upsets")
+      == ["ajar 75 crosscut:open", "trip 80 raise:shut raise:off standby:open standby:on"]
+  })
+}
+
 // ## Privacy
 
 // Every planner draws from these, so they use the same names for airways, savepoints and cursors.
@@ -676,6 +768,8 @@ const requests: List<Text> = [
   "FAN raise off",
   "AREA north-crew north 1",
   "DROP AREA west-crew",
+  "UPSET ajar 40 crosscut:open",
+  "DROP UPSET ajar",
   "DOOR nowhere 1",
   "DISMISS",
   "SAVEPOINT s",
@@ -683,6 +777,8 @@ const requests: List<Text> = [
   "RELEASE s",
   "CURSOR c airways",
   "CURSOR c supply",
+  "CURSOR c upsets",
+  "CURSOR c exposed",
   "FETCH c 2",
   "CLOSE c",
   "CHECK",
@@ -692,10 +788,10 @@ const requests: List<Text> = [
   "ROLLBACK",
 ]
 
-type Pick = Int where 0 <= it < 22
+type Pick = Int where 0 <= it < 26
 type Who = ann | bo
 
-expect requests.size == 22
+expect requests.size == 26
 
 data Exchange { who: Who, lines: Text, reply: Text }
 
@@ -747,6 +843,7 @@ test "no request of Bo's shows Ann's edits, her refused commit, or that she's at
   }
 
   script.push((:ann, "TUNNEL north foot top 1\nAREA north-crew north 1\nDOOR crosscut open"))
+  script.push((:ann, "UPSET ajar 90 crosscut:open\nCHECK"))
   script.push((:ann, "COMMIT"))
   script.push((:ann, "DOOR nowhere 1"))
   for request in requests {
@@ -762,7 +859,8 @@ test "no request of Bo's shows Ann's edits, her refused commit, or that she's at
 type Event = act(Who, Action) | set(Who, Item, Level) | commit(Who) | hang_up(Who) | power_cut
 
 fn expect_settings(connection: Str, plan: plain_server.Plan) {
-  expect list(connection, "airways") + list(connection, "areas") == rows_of(plan)
+  expect list(connection, "airways") + list(connection, "areas") + list(connection, "upsets")
+    == rows_of(plan)
 }
 
 fn act(edit model: PlainServer, who: Who, action: Action) {

@@ -1,19 +1,28 @@
 // A plain model of the server, written from NOTES.md, for the mine in main.tests. Its airways all
 // run side by side between two junctions, so its flows have a formula.
 
-pub type Item = north | south | crosscut | west_crew
+pub type Item = north | south | crosscut | west_crew | ajar
 pub type Level = Int where 0 <= it <= 2
 
 // Each item's level.
-pub type Plan = [Level; 4]
+pub type Plan = [Level; 5]
 
-// By level. A bypass at level 0 isn't there.
+// By level. A bypass or an upset at level 0 isn't there.
 const bypass_resistances: [F64; 3] = [0.0, 30.0, 900.0]
 const door_resistances: [F64; 3] = [1_000_000.0, 500.0, 50.0]
 const west_needs: [F64; 3] = [9.0, 5.0, 9.7]
+const ajar_percents: [Int; 3] = [0, 38, 40]
 
-fn is_safe(plan: Plan) -> Bool {
-  var conductance = 1.0 + 0.5 + 1.0 / (0.1 + door_resistances[plan[2]]).sqrt()
+fn is_safe(plan: Plan) -> Bool { has_air(plan, door_resistances[plan[2]], 1.0) }
+
+// The upset leaves the crosscut's door open.
+fn is_exposed(plan: Plan) -> Bool {
+  plan[4] > 0 and not has_air(plan, 0.0, F64(ajar_percents[plan[4]]) / 100.0)
+}
+
+// Whether both crews get this share of their needs.
+fn has_air(plan: Plan, door_resistance: F64, share: F64) -> Bool {
+  var conductance = 1.0 + 0.5 + 1.0 / (0.1 + door_resistance).sqrt()
   for level in plan[..2] {
     if level > 0 { conductance += 1.0 / bypass_resistances[level].sqrt() }
   }
@@ -21,10 +30,10 @@ fn is_safe(plan: Plan) -> Bool {
   // The fan gives 1600 - 10·Q, and the mine loses resistance·Q².
   resistance = 1.0 + 1.0 / (conductance * conductance)
   total = ((100.0 + 4.0 * resistance * 1600.0).sqrt() - 10.0) / (2.0 * resistance)
-  total / conductance >= 15.0 and total * 0.5 / conductance >= west_needs[plan[3]]
+  total / conductance >= share * 15.0 and total * 0.5 / conductance >= share * west_needs[plan[3]]
 }
 
-// What the views `airways` and `areas` list.
+// What the views `airways`, `areas` and `upsets` list.
 pub fn rows_of(plan: Plan) -> List<Text> {
   var rows: List<Text> = [
     "crosscut foot top 0.1 door=shut,{door_resistances[plan[2]]}",
@@ -39,7 +48,9 @@ pub fn rows_of(plan: Plan) -> List<Text> {
     }
   }
 
-  rows.sorted() + ["east-crew east 15", "west-crew west {west_needs[plan[3]]}"]
+  rows = rows.sorted() + ["east-crew east 15", "west-crew west {west_needs[plan[3]]}"]
+  if plan[4] > 0 { rows.push("ajar {ajar_percents[plan[4]]} crosscut:open") }
+  rows
 }
 
 pub type Action =
@@ -56,6 +67,8 @@ pub fn Action.line(self) -> Text {
   match self {
     :set(:crosscut, level) => "DOOR crosscut {door_resistances[level]}"
     :set(:west_crew, level) => "AREA west-crew west {west_needs[level]}"
+    :set(:ajar, 0) => "DROP UPSET ajar"
+    :set(:ajar, level) => "UPSET ajar {ajar_percents[level]} crosscut:open"
     :set(bypass, 0) => "DROP TUNNEL {bypass.name}"
     :set(bypass, level) => "TUNNEL {bypass.name} foot top {bypass_resistances[level]}"
     :save => "SAVEPOINT s"
@@ -69,7 +82,7 @@ pub data Sketch { base: Plan, plan: Plan, is_incomplete: Bool = false }
 
 pub data PlainServer {
   revision: Int = 1,
-  committed: Plan = [0; 4],
+  committed: Plan = [0; 5],
   sessions: Map<Text, Sketch> = Map(),
   savepoints: Map<Text, Sketch> = Map(),
 }
@@ -83,7 +96,8 @@ pub fn PlainServer.begin(edit self, who: Str) {
 pub fn PlainServer.answer(edit self, who: Str, action: Action) -> Text {
   var mine = @sessions[who], reply: Text = "OK"
   match action {
-    :set(item, 0) if item is :north | :south and mine.plan[Int(item)] == 0 => reply = "ERR missing"
+    :set(item, 0) if item is :north | :south | :ajar and mine.plan[Int(item)] == 0 =>
+      reply = "ERR missing"
     :set(item, level) => mine.plan[Int(item)] = level
     :save => @savepoints[who] = mine
     :go_back => if @savepoints.get(who) is some(saved) {
@@ -114,6 +128,7 @@ fn PlainServer.commit(edit self, who: Str) -> Text {
   if @sessions[who].is_incomplete { return "ERR incomplete" }
   plan = @merged(@sessions[who]) else return "ERR conflict"
   if not is_safe(plan) { return "ERR starved" }
+  if is_exposed(plan) { return "ERR exposed" }
   @sessions.swap_remove(who)
   @committed = plan
   @revision += 1

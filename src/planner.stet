@@ -188,6 +188,7 @@ fn commit(session: Session, max_rounds: Int) -> Int {
         )
         and next.pressures is not none
         and not session.draft.is_incomplete
+        and trials.survives_all(next.network, max_rounds)
         and session.draft.shows_every_turn(seen.latest, next, max_rounds)
     }
   }

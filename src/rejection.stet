@@ -11,6 +11,7 @@ pub type Rejection =
   | unsettled
   | off_curve(airway: Name)
   | starved(area: Name, others: Int)
+  | exposed(upset: Name, others: Int)
   | reversed(airway: Name, others: Int)
   | conflict(kind: Text, name: Name)
   | incomplete
@@ -33,6 +34,8 @@ pub fn Rejection.reply(self) -> Text {
     :off_curve(airway) => "off-curve the fan in {airway} would run outside its curve"
     :starved(area, 0) => "starved {area} would be short of air"
     :starved(area, others) => "starved {area} and {others} more would be short of air"
+    :exposed(upset, 0) => "exposed {upset} would fail"
+    :exposed(upset, others) => "exposed {upset} and {others} more would fail"
     :reversed(airway, 0) => "reversed {airway} would turn around: send REFRESH and look again"
     :reversed(airway, others) =>
       "reversed {airway} and {others} more would turn around: send REFRESH and look again"

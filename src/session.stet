@@ -6,6 +6,7 @@ import ./network { Edit, Network }
 import ./rejection { Rejection }
 import ./reversals
 import ./revision { Revision }
+import ./trials
 import ./units { Name }
 
 const max_savepoints = 16
@@ -76,19 +77,25 @@ pub fn Session.propose(self, latest: Revision, max_rounds: Int) -> Revision fail
 
   claim if @draft.is_incomplete { fails }
 
-  // No air is turned around unseen, and a plan that's otherwise sound is refused only for that.
+  // No upset fails, and no air is turned around unseen. A plan that's otherwise sound is refused
+  // only for those.
+  claim if succeeds { trials.survives_all(result.network, max_rounds) }
   claim if succeeds { @draft.shows_every_turn(latest, result, max_rounds) }
   claim if not @draft.is_incomplete
       and merge.networks(@draft.base.network, @draft.plan, latest.network) returns network
       and Airflow.of(Frozen.of(network), max_rounds) returns balanced
       and latest.next(balanced) returns sound {
-    succeeds == @draft.shows_every_turn(latest, sound, max_rounds)
+    succeeds
+      == (trials.survives_all(network, max_rounds)
+        and @draft.shows_every_turn(latest, sound, max_rounds))
   }
 
   if @draft.is_incomplete { fail Rejection.incomplete }
   merged = merge.networks(@draft.base.network, @draft.plan, latest.network)
   airflow = Airflow.of(Frozen.of(merged), max_rounds)
   next = latest.next(airflow)
+  exposed = trials.exposed(airflow.network, max_rounds)
+  if exposed.first() is some(upset) { fail Rejection.exposed(upset, exposed.size - 1) }
   unseen = @draft.unseen_reversals(latest, airflow, max_rounds)
   if unseen.first() is some(airway) { fail Rejection.reversed(airway, unseen.size - 1) }
   next

@@ -52,12 +52,20 @@ fn percent_of(need: Need, percent: Percent) -> Flow {
   Flow.units((need.units * percent).ceil_div(100))
 }
 
+pub spec fn survives_all(plan: Network, max_rounds: Int) -> Bool {
+  opaque  // Callers only pass this fact on.
+
+  every _, upset in plan.upsets { survives(plan, upset, max_rounds) }
+}
+
 // Returns the plan's upsets that fail, in order of name.
 pub fn exposed(plan: Network, max_rounds: Int) -> List<Name> {
   claim every name: Name {
     result.has(name)
       == (plan.upsets.get(name) is some(upset) and not survives(plan, upset, max_rounds))
   }
+
+  claim result.is_empty() == survives_all(plan, max_rounds)
 
   plan.upsets.filter((_, upset) => failure(plan, upset, max_rounds) is not none).keys().sorted()
 }
