@@ -756,6 +756,52 @@ test "a standby fan carries the mine once the stopped fan is shut off, and upset
   })
 }
 
+// ## Risks
+
+test "risks are tried against full needs, whatever upsets exist, and change and stop nothing" {
+  with_sample(() => {
+    before = everything("ann")
+    has_upset = each(false, true)
+    if has_upset { accept("ann", "UPSET ajar 1 crosscut:open") }
+    expect list("ann", "risks") == [
+      "crosscut:open starved 1 ug2-crew 33 26.065259",
+      "raise:off starved 2 merensky-crew 25 0.000000",
+    ]
+    expect everything("ann") == before
+    expect send("ann", "CHECK")
+      == "OK starved=0 reversed=0{if has_upset { " exposed=0" } else { "" }}"
+    expect send("ann", "COMMIT") == "OK revision=2"
+  })
+}
+
+test "a try that harms nobody has no row, and one counts the areas that were short already" {
+  with_sample(() => {
+    accept("ann", "AREA ug2-crew ug2 26")
+    expect list("ann", "risks") == ["raise:off starved 2 merensky-crew 25 0.000000"]
+    accept("ann", "AREA ug2-crew ug2 27\nAREA z ug2 40")
+    expect list("ann", "risks")[0] == "crosscut:open starved 2 z 40 26.065259"
+  })
+}
+
+test "a risk may put a fan off its curve, and none is tried if the plan does" {
+  with_sample(() => {
+    accept("cy", short_curve)
+    expect list("cy", "risks")[0] == "crosscut:open off-curve raise"
+    expect send("cy", "DOOR crosscut open\nCURSOR c risks")
+      == "OK\nERR off-curve the fan in raise would run outside its curve"
+  })
+}
+
+test "a risk may not settle, and none is tried if the plan doesn't" {
+  with_two_rounds(() => {
+    // Two equal fans that face each other leave the air still, until one of them stops.
+    accept("ann", "FAN raise on\nTUNNEL shaft foot surface 0.5\nFAN shaft 0:1600 100:600")
+    expect list("ann", "risks") == ["raise:off unsettled", "shaft:off unsettled"]
+    expect send("ann", "FAN shaft off\nCURSOR c risks")
+      == "OK\nERR unsettled the flows didn't settle"
+  })
+}
+
 // ## Privacy
 
 // Every planner draws from these, so they use the same names for airways, savepoints and cursors.
@@ -779,6 +825,7 @@ const requests: List<Text> = [
   "CURSOR c supply",
   "CURSOR c upsets",
   "CURSOR c exposed",
+  "CURSOR c risks",
   "FETCH c 2",
   "CLOSE c",
   "CHECK",
@@ -788,10 +835,10 @@ const requests: List<Text> = [
   "ROLLBACK",
 ]
 
-type Pick = Int where 0 <= it < 26
+type Pick = Int where 0 <= it < 27
 type Who = ann | bo
 
-expect requests.size == 26
+expect requests.size == 27
 
 data Exchange { who: Who, lines: Text, reply: Text }
 

@@ -223,7 +223,7 @@ fn calculate(network: Network, max_rounds: Int) -> Frozen<Airflow> {
     else fail Rejection.busy
 }
 
-// Upsets are only tried on a plan whose own flows are sound. Other connections are served
+// Upsets and risks are only tried on a plan whose own flows are sound. Other connections are served
 // meanwhile.
 fn count_exposed(sound: Frozen<Airflow>, max_rounds: Int) -> Int {
   cores.compute(() => trials.exposed(sound.network, max_rounds).size) else fail Rejection.busy

@@ -36,7 +36,7 @@ table Verb  | shapes_plan: Bool | usage: Str {
   release   | false             | "RELEASE savepoint"
   refresh   | false             | "REFRESH"
   check     | false             | "CHECK"
-  cursor    | false             | "CURSOR name airways|areas|upsets|flows|supply|starved|reversed|exposed"
+  cursor    | false             | "CURSOR name airways|areas|upsets|flows|supply|starved|reversed|exposed|risks"
   fetch     | false             | "FETCH cursor count, with a count from 1 to 1000"
   close     | false             | "CLOSE cursor"
   dismiss   | false             | "DISMISS"

@@ -1,8 +1,12 @@
-// Tries upsets on a plan. Each is tried on a copy, so the plan and its flows stay as they are.
+// Tries upsets and risks on a plan. Each is tried on a copy, so the plan and its flows stay as they
+// are.
 import ./airflow { Airflow }
 import ./network { Network, is_fitted }
+import ./rejection { Rejection }
 import ./units { Flow, Name, Need }
-import ./upset { Percent, Upset }
+import ./upset { Percent, Setting, Upset }
+
+const max_risks = 1_000
 
 // An area that gets less fresh air than it requires.
 pub data Shortfall { area: Name, required: Flow, fresh: Flow }
@@ -68,4 +72,44 @@ pub fn exposed(plan: Network, max_rounds: Int) -> List<Name> {
   claim result.is_empty() == survives_all(plan, max_rounds)
 
   plan.upsets.filter((_, upset) => failure(plan, upset, max_rounds) is not none).keys().sorted()
+}
+
+// ## Risks
+
+// Returns a setting to open each shut door and to stop each running fan, in the order of settings.
+pub fn risks(plan: Network) -> List<Setting> {
+  claim if succeeds {
+    every it: Setting {
+      result.has(it) == match it.position {
+        :open => plan.airways.get(it.airway)?.door?.is_shut == true
+        :off => plan.airways.get(it.airway)?.fan?.is_on == true
+        :shut | :on => false
+      }
+    }
+  }
+
+  var settings = List<Setting>()
+  for name in plan.airways.keys().sorted() {
+    airway = plan.airways[name]
+    if airway.door?.is_shut == true { settings.push(Setting { airway: name, position: :open }) }
+    if airway.fan?.is_on == true { settings.push(Setting { airway: name, position: :off }) }
+  }
+
+  if settings.size > max_risks { fail Rejection.too_many("doors and fans to try") }
+  settings
+}
+
+// Returns the area with the smallest share of what it requires, or the first of several. Floats
+// couldn't tell all shares apart, so they're compared by cross-multiplying.
+pub fn worst(short: [Shortfall]) -> Shortfall {
+  require not short.is_empty()
+
+  var least = short[0]
+  for it in short {
+    if i128(it.fresh.units) * least.required.units < i128(least.fresh.units) * it.required.units {
+      least = it
+    }
+  }
+
+  least
 }

@@ -82,3 +82,29 @@ test "an upset's air is what those edits would give" (
     expect found is some(:starved(listed)) and listed.map(it => (it.area, it.fresh)) == short
   }
 }
+
+fn shortfall(area: Name, required: Flow, fresh: Flow) -> Shortfall {
+  Shortfall { area, required, fresh }
+}
+
+test "the worst area has the smallest share, however close, and is the first in a tie" {
+  expect worst([shortfall("a", 2, 1), shortfall("b", 100, 60), shortfall("c", 50, 20)]).area == "c"
+  expect worst([shortfall("a", 4, 3), shortfall("b", 3, 1), shortfall("c", 0.3, 0.1)]).area == "b"
+  close = [shortfall("a", 100_000, 99_999.999999), shortfall("b", 99_999.999999, 99_999.999998)]
+  expect worst(close).area == "b"
+}
+
+test "up to 1,000 shut doors and running fans are tried, and the others don't count" {
+  var plan = fitted()
+  plan.apply(:set_door("east", false))
+  expect risks(plan).map(it => (it.airway, it.position))
+    == [("raise", :open), ("raise", :off), ("west", :open)]
+
+  for i in 3..1_000 {
+    plan = edited(plan, [:tunnel("t{i}", "foot", "top", 1), :fit_door("t{i}", 1)])
+  }
+
+  expect risks(plan).size == 1_000
+  plan.apply(:set_fan("west", true))
+  expect risks(plan) fails :too_many(_)
+}

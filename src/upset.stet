@@ -36,3 +36,7 @@ pub fn Upset.of(percent: Percent, take settings: List<Setting>) -> Upset? {
   settings.sort_with(comes_before)
   if is_in_order(settings) { Upset { percent, settings } } else { none }
 }
+
+pub fn Upset.single(percent: Percent, setting: Setting) -> Upset {
+  Upset { percent, settings: [setting] }
+}

@@ -11,7 +11,7 @@ import ./upset { Setting, Upset }
 pub type View = settings(Settings) | results(Results) | trials(Trials)
 pub type Settings = airways | areas | upsets
 pub type Results = flows | supply | starved | reversed
-pub type Trials = exposed
+pub type Trials = exposed | risks
 
 pub fn View.named(word: Str) -> View? {
   if Settings.from_name(word) is some(view) { return :settings(view) }
@@ -40,6 +40,7 @@ pub fn Results.rows(self, base: Revision, airflow: Airflow) -> List<Text> {
 pub fn Trials.rows(self, plan: Network, max_rounds: Int) -> List<Text> {
   match self {
     :exposed => plan.upsets.keys().sorted().flat_map(name => exposed_rows(plan, name, max_rounds))
+    :risks => trials.risks(plan).filter_map(setting => risk_row(plan, setting, max_rounds))
   }
 }
 
@@ -49,6 +50,15 @@ fn exposed_rows(plan: Network, name: Name, max_rounds: Int) -> List<Text> {
     :starved(short) => short.map(it => "{name} starved {shortfall_words(it)}")
     :off_curve(airway) => ["{name} off-curve {airway}"]
     :unsettled => ["{name} unsettled"]
+  }
+}
+
+fn risk_row(plan: Network, setting: Setting, max_rounds: Int) -> Text? {
+  word = setting_word(setting)
+  match try trials.failure(plan, Upset.single(100, setting), max_rounds) {
+    :starved(short) => "{word} starved {short.size} {shortfall_words(trials.worst(short))}"
+    :off_curve(airway) => "{word} off-curve {airway}"
+    :unsettled => "{word} unsettled"
   }
 }
 
