@@ -233,17 +233,17 @@ pub fn Network.apply(edit self, change: Edit) fails Rejection {
         if area.airway == name { fail Rejection.occupied(area_name) }
       }
 
-      @refuse_if_named(it => it.airway == name)
+      @refuse_if_set(name, [:open, :shut, :on, :off])
       @airways.swap_remove(name)
     }
     :drop_door(name) => {
       _ = @door(name)
-      @refuse_if_named(it => it.airway == name and not it.is_for_fan())
+      @refuse_if_set(name, [:open, :shut])
       @airways[name] = Airway { ..@airway(name), door: none }
     }
     :drop_fan(name) => {
       _ = @fan(name)
-      @refuse_if_named(it => it.airway == name and it.is_for_fan())
+      @refuse_if_set(name, [:on, :off])
       @airways[name] = Airway { ..@airway(name), fan: none }
     }
     :drop_area(name) => {
@@ -257,9 +257,16 @@ pub fn Network.apply(edit self, change: Edit) fails Rejection {
   }
 }
 
-fn Network.refuse_if_named(self, is_dropped: fn(Setting) -> Bool) {
+// Fails if an upset puts the airway's door or fan in one of these positions.
+fn Network.refuse_if_set(self, airway: Name, positions: [Position]) {
+  claim fails == any _, upset in @upsets {
+    any it in upset.settings { it.airway == airway and positions.has(it.position) }
+  }
+
   for name, upset in @upsets {
-    if upset.settings.any(is_dropped) { fail Rejection.named_by(name) }
+    if upset.settings.any(it => it.airway == airway and positions.has(it.position)) {
+      fail Rejection.named_by(name)
+    }
   }
 }
 
@@ -279,7 +286,7 @@ fn Network.fan(self, airway: Name) -> Fan {
 
 // Returns the airways and areas as they are while an upset lasts.
 pub fn Network.during(self, upset: Upset) -> Network {
-  proved require every it in upset.settings { is_fitted(@airways, it) }
+  require every it in upset.settings { is_fitted(@airways, it) }
 
   claim identical(result.areas, @areas)
   claim every name: Name {

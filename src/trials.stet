@@ -1,7 +1,6 @@
-// Tries upsets and risks on a plan. Each is tried on a copy, so the plan and its flows stay as they
-// are.
+// Tries upsets and risks, each on a copy of the plan, so the plan and its flows stay as they are.
 import ./airflow { Airflow }
-import ./network { Network, is_fitted }
+import ./network { Network }
 import ./rejection { Rejection }
 import ./units { Flow, Name, Need }
 import ./upset { Percent, Setting, Upset }
@@ -17,24 +16,34 @@ pub type Failure = starved(List<Shortfall>) | off_curve(airway: Name) | unsettle
 // With the upset's settings, the flows settle with every fan on its curve, and each area gets at
 // least the upset's percent of its need.
 pub spec fn survives(plan: Network, upset: Upset, max_rounds: Int) -> Bool {
-  Airflow.of(Frozen.of(plan.during(upset)), max_rounds) returns airflow
-    and every name, area in plan.areas {
-      airflow.fresh.get(name) is some(air) and 100 * air.units >= upset.percent * area.need.units
-    }
+  air_during(plan, upset, max_rounds) returns airflow and every name, area in plan.areas {
+    airflow.fresh.get(name) is some(air) and 100 * air.units >= upset.percent * area.need.units
+  }
 }
 
 // Returns none if the plan survives the upset.
 pub fn failure(plan: Network, upset: Upset, max_rounds: Int) -> Failure? {
-  proved require every it in upset.settings { is_fitted(plan.airways, it) }
-
   claim (result is none) == survives(plan, upset, max_rounds)
 
-  airflow = Airflow.of(Frozen.of(plan.during(upset)), max_rounds) catch reason {
+  // However low the percent or the need, an upset that passes leaves no crew in still or stale air.
+  claim if result is none {
+    air_during(plan, upset, max_rounds) returns airflow and every name, area in plan.areas {
+      airflow.flows[area.airway] > 0 and airflow.fresh[name] > 0
+    }
+  }
+
+  airflow = air_during(plan, upset, max_rounds) catch reason {
     return if reason is :off_curve(airway) { :off_curve(airway) } else { :unsettled }
   }
 
   short = shortfalls(airflow, upset.percent)
   if short.is_empty() { none } else { :starved(short) }
+}
+
+fn air_during(plan: Network, upset: Upset, max_rounds: Int) -> Airflow fails Rejection {
+  claim if succeeds { identical(result.network.value, plan.during(upset)) }
+
+  Airflow.of(Frozen.of(plan.during(upset)), max_rounds)
 }
 
 fn shortfalls(airflow: Airflow, percent: Percent) -> List<Shortfall> {
@@ -71,25 +80,39 @@ pub fn exposed(plan: Network, max_rounds: Int) -> List<Name> {
 
   claim result.is_empty() == survives_all(plan, max_rounds)
 
-  plan.upsets.filter((_, upset) => failure(plan, upset, max_rounds) is not none).keys().sorted()
+  var failing = List<Name>()
+  for name, upset in plan.upsets {
+    if failure(plan, upset, max_rounds) is not none { failing.push(name) }
+  }
+
+  failing.sorted()
 }
 
 // ## Risks
 
-// Returns a setting to open each shut door and to stop each running fan, in the order of settings.
+// The setting opens a door that's shut, or stops a fan that's running.
+spec fn is_risk(plan: Network, setting: Setting) -> Bool {
+  some(airway) = plan.airways.get(setting.airway) else return false
+  match setting.position {
+    :open => airway.door is some(door) and door.is_shut
+    :off => airway.fan is some(fan) and fan.is_on
+    :shut | :on => false
+  }
+}
+
+// Returns them in the order of settings.
 pub fn risks(plan: Network) -> List<Setting> {
   claim if succeeds {
-    every it: Setting {
-      result.has(it) == match it.position {
-        :open => plan.airways.get(it.airway)?.door?.is_shut == true
-        :off => plan.airways.get(it.airway)?.fan?.is_on == true
-        :shut | :on => false
-      }
-    }
+    every it: Setting { result.has(it) == is_risk(plan, it) }
   }
 
+  names = plan.airways.keys().sorted()
   var settings = List<Setting>()
-  for name in plan.airways.keys().sorted() {
+  for done, name in names {
+    invariant every it: Setting {
+      settings.has(it) == (names[..done].has(it.airway) and is_risk(plan, it))
+    }
+
     airway = plan.airways[name]
     if airway.door?.is_shut == true { settings.push(Setting { airway: name, position: :open }) }
     if airway.fan?.is_on == true { settings.push(Setting { airway: name, position: :off }) }
