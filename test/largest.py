@@ -19,8 +19,8 @@ def start_server(folder):
 
 
 class Client:
-    def __init__(self):
-        self.socket = socket.create_connection(("127.0.0.1", PORT), timeout=200)
+    def __init__(self, timeout=200):
+        self.socket = socket.create_connection(("127.0.0.1", PORT), timeout=timeout)
         self.replies = self.socket.makefile()
 
     def ask(self, line):
@@ -48,8 +48,8 @@ def name_of(index):
     return f"{index:032}"
 
 
-def mesh():
-    rng, side = random.Random(1), 71
+def mesh(side=71):
+    rng = random.Random(1)
     airways = [Airway("surface", 0, 0.01), Airway(side * side - 1, "surface", 0.01, MAIN_FAN)]
     for at in range(side * side):
         if at % side:
@@ -230,6 +230,7 @@ def try_unseen_reversals():
         server.wait()
 
 
-for mine in [mesh, ladder, recirculating_ladder, all_fans]:
-    try_mine(mine)
-try_unseen_reversals()
+if __name__ == "__main__":
+    for mine in [mesh, ladder, recirculating_ladder, all_fans]:
+        try_mine(mine)
+    try_unseen_reversals()
