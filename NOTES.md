@@ -33,7 +33,7 @@ None.
 - A tunnel joins two different junctions. Declaring it again keeps its door and fan, and dropping it drops them. It can't be dropped while an area is in it. A door or a fan can't be dropped while an upset names it, and nor can its tunnel.
 - An upset has a whole percent from 1 to 100, and 1 to 8 settings, with no door or fan set twice. Their order means nothing, and one may repeat what the plan says. A mine may have 16 upsets. An `UPSET` is refused as `bad` first, then as `missing`, and then as `limit`.
 - An upset's air is what the plan would get with just those settings applied. Each area then requires that percent of its need, rounded up to a millionth. The upset fails if an area gets less fresh air than that, the flows don't settle, or a fan runs off its curve. Reversals in an upset don't matter.
-- `risks` opens each shut door and stops each running fan, one at a time, against full needs, whatever upsets exist. Risks never stop a commit. Over 1,000 tries is `ERR limit`, unless the plan itself is refused as unsettled or off-curve.
+- `risks` opens each shut door and stops each running fan, one at a time, against full needs, whatever upsets exist. Risks never stop a commit. Over 1,000 tries is `ERR limit`, unless the plan itself is refused as unsettled or off-curve. The work goes on to its end even if the planner leaves.
 - An airway, its door and its fan are one item when plans conflict. Two planners who make the same change don't conflict. A new area conflicts with the dropping of its airway. Each upset is an item of its own, and conflicts with the dropping of a door or a fan that it names.
 - Restating a setting isn't a change. If I declare an area just as it was, and someone else drops it, my commit succeeds without it.
 - A refused edit, `SAVEPOINT`, `ROLLBACK` or `BEGIN` makes a plan incomplete, and so does a line that isn't a command. Rolling back to a savepoint from before it clears that, as `DISMISS` does.

@@ -1,13 +1,13 @@
 # Mine airflow change sessions
 
-A server where mine planners try doors, fans and new tunnels in a private copy of the airway network. It balances the flows by the Hardy Cross method, and lists the starved areas and reversed flows. A plan commits only if, together with all that others have committed, it settles, leaves no working area short, and reverses no flow that its own view doesn't list.
+A server where mine planners try doors, fans and new tunnels in a private copy of the airway network. It balances the flows by the Hardy Cross method, and lists the starved areas and reversed flows. A plan commits only if, together with all that others have committed, it settles, leaves no working area short, survives its upsets, and reverses no flow that its own view doesn't list.
 
 ## Running it
 
     stet build
     tmp/main --port 7000
 
-It listens on 127.0.0.1, and has no sign-in. `--data DIR` is where it keeps the committed mine (`data` by default), and `--max-rounds N` is how many rounds of corrections a calculation gets (10,000). A revision is saved with its pressures. Older data without them is still read, but after a new commit, a build from before they were kept won't start until it's told to drop them, as its log explains.
+It listens on 127.0.0.1, and has no sign-in. `--data DIR` is where it keeps the committed mine (`data` by default), and `--max-rounds N` is how many rounds of corrections a calculation gets (10,000). A revision is saved with its pressures. Older data without them is still read, but after a new commit, a build from before they were kept won't start until it's told to drop them, as its log explains. The same goes for upsets, while the mine has any.
 
 Any client that sends lines will do. In bash, this loads a sample mine, and then passes on what you type:
 
@@ -39,6 +39,43 @@ Type the lines that are marked `>`. Opening a door on the upper level starves th
     > COMMIT
     OK revision=2
 
+## Upsets and risks
+
+Doors get left open, and fans trip. The `risks` view tries each such slip by itself, against full needs. An *upset* names one that the mine has to survive, with the percent of its need that each area must still get. Once it's committed, everyone's commits are held to it. On the sample mine as it's first loaded:
+
+    > BEGIN
+    OK revision=1
+    > CURSOR slips risks
+    OK rows=2
+    > FETCH slips 10
+    OK rows=2 left=0
+    crosscut:open starved 1 ug2-crew 33 26.065259
+    raise:off starved 2 merensky-crew 25 0.000000
+    > UPSET ajar 80 crosscut:open
+    OK
+    > COMMIT
+    ERR exposed ajar would fail
+    > CURSOR why exposed
+    OK rows=1
+    > FETCH why 10
+    OK rows=1 left=0
+    ajar starved ug2-crew 26.4 26.065259
+    > UPSET ajar 75 crosscut:open
+    OK
+    > CHECK
+    OK starved=0 reversed=0 exposed=0
+    > COMMIT
+    OK revision=2
+
+Each upset or risk takes one more calculation, and they're done one after another. Other planners are served meanwhile, though commits still take turns. These times were measured on a machine with four cores:
+
+| Mine | `CHECK`, `COMMIT` or `exposed`, with 16 upsets | `risks` |
+|-|-|-|
+| A mesh of 314 airways | 0.03 s | 0.14 s for 77 tries |
+| A mesh of 1,014 airways | | 11 s for 1,000 tries |
+| A mesh of 9,942 airways | 6 s | 6 minutes for 1,000 tries |
+| A ladder of 9,999 airways, with 128 doors | 43 s | |
+
 ## The protocol
 
 A request is one line of words, and a `#` at its start or after a space begins a comment. The reply is `OK …`, or `ERR word …` with an explanation. Blank lines get none. A line that isn't a command gets `ERR unknown`. In a session it makes the plan incomplete, and outside one it closes the connection. Flows are in m³/s, pressures in Pa, and resistances in N·s²/m⁸.
@@ -50,8 +87,9 @@ A request is one line of words, and a `#` at its start or after a space begins a
 | `DOOR airway resistance` | Fits a shut door, which adds that resistance. `DOOR airway open` and `DOOR airway shut` move it. |
 | `FAN airway flow:pressure …` | Fits a running fan, which blows from `from` to `to`. `FAN airway off` and `FAN airway on` switch it. |
 | `AREA name airway need` | Adds or changes a working area, which needs that much fresh air from the airway's `from` end. A need is all the air that must pass that area, since the needs in one airway aren't added up. |
-| `DROP TUNNEL name` | Removes it. So do `DROP DOOR airway`, `DROP FAN airway` and `DROP AREA name`. |
-| `CHECK` | Balances the plan, and counts its starved areas and reversed flows. |
+| `UPSET name percent setting …` | Adds or replaces an upset, of which a mine may have 16. The percent is a whole number from 1 to 100. There are 1 to 8 settings, each `airway:open`, `airway:shut`, `airway:on` or `airway:off`. |
+| `DROP TUNNEL name` | Removes it. So do `DROP DOOR airway`, `DROP FAN airway`, `DROP AREA name` and `DROP UPSET name`. Dropping what an area or an upset relies on is `ERR occupied`. |
+| `CHECK` | Balances the plan, and counts its starved areas and reversed flows. If it has upsets, the reply ends with `exposed=N`, the number that fail. |
 | `CURSOR name view` | Opens a cursor on the plan as it is now. `CLOSE name` closes it. |
 | `FETCH name count` | Replies `OK rows=N left=M`, and then N lines. |
 | `SAVEPOINT name` | Remembers the plan. `ROLLBACK TO name` restores it, and `RELEASE name` forgets it. |
@@ -66,22 +104,26 @@ A request is one line of words, and a `#` at its start or after a space begins a
 |-|-|
 | `airways` | `name from to resistance`, then any `door=shut,400` and `fan=on,0:2600,160:0` |
 | `areas` | `name airway need` |
+| `upsets` | `name percent setting …`, with the settings in order of airway, and a door before a fan |
 | `flows` | `name from to flow`, where a negative flow runs from `to` to `from` |
 | `supply`, `starved` | `name airway need fresh`, for all the areas, or for those that are short |
 | `reversed` | `name from to flow was=flow`, or `was=new` |
+| `exposed` | For each upset that fails: `upset starved area required fresh` for each short area, or `upset off-curve airway`, or `upset unsettled` |
+| `risks` | For each shut door that's opened, or running fan that's stopped, if that fails: `setting starved count area need fresh`, or `setting off-curve airway`, or `setting unsettled`. `count` is all the areas that are then short, and `area` has the smallest share of its need, or is the first of those that tie. Over 1,000 tries is `ERR limit`. |
 
 | A commit's `ERR` | Why |
 |-|-|
 | `starved` | An area would be short of air. If `CHECK` found none, `REFRESH` and look again. |
 | `unsettled`, `off-curve` | The flows didn't settle, or a fan would run outside the points of its curve. |
+| `exposed` | In an upset, an area would get less than it requires, the flows wouldn't settle, or a fan would run off its curve. `REFRESH`, and look at the `exposed` view. |
 | `reversed` | With others' commits, an airway's air would turn around in a way that your `reversed` view doesn't list. `REFRESH` and look again. |
-| `conflict` | Someone committed a different change to the same airway or area. Put yours back, and `REFRESH`. |
+| `conflict` | Someone committed a different change to the same airway, area or upset, or one of you dropped what the other's area or upset relies on. Put yours back, and `REFRESH`. |
 | `incomplete` | An earlier edit was refused, or a line wasn't a command. |
-| `limit` | With others' commits, the mine would be too large. |
+| `limit` | With others' commits, the mine would be too large, or have over 16 upsets. |
 | `busy`, `unsaved` | Nothing was saved, so try again. |
 | `uncertain` | It may have been saved. Send the same commit again, before any other edit. |
 
-A mine may have 10,000 airways and 1,000 areas. At that size a session and each of its savepoints and cursors hold up to about ten megabytes, and a commit takes a second or two, or about ten seconds if its air recirculates through a dense tangle. One that never settles can take a minute or two to be refused, and other commits wait for it.
+A mine may have 10,000 airways and 1,000 areas. At that size a session and each of its savepoints and cursors hold up to about ten megabytes, and a commit takes a second or two, or about ten seconds if its air recirculates through a dense tangle. One that never settles can take a minute or two to be refused, and other commits wait for it. Each upset can add as much again.
 
 ## What's proved
 
@@ -90,15 +132,16 @@ The proofs start from a parsed request, and stop short of the reply's text. They
 **What's committed**
 - No revision can exist in which an area's calculated flow, or its calculated fresh air, is below its need. Balanced flows that meet every need are never refused as starved. How much of a flow is fresh is only tested.
 - Every revision that's published has passed the three checks below. A revision is only ever replaced by the one with the next number.
+- No commit publishes a mine in which an upset fails, whoever wrote the upset. Each is calculated with just its own doors and fans set, passes the three checks below, and gives every area at least its percent of its need in calculated fresh air. If they all do, they don't stop a plan that's otherwise sound. Upsets aren't tried again when a revision is read from the disk.
 - Only a `COMMIT` changes what's saved. It publishes that session's plan, merged with the revision that it replaces, and never an incomplete plan. It's confirmed only after the store has saved it.
-- Each airway that a commit reverses against the latest revision is also reversed in the session's own plan, with its air running from the same junction to the same junction. A plan that's otherwise sound is never refused as reversed if that's so. Where the merge leaves the plan as it is, one calculation stands for both. That the order of edits doesn't alter a calculation is only tested.
-- A merge keeps every change that either side made, and makes no others. It's refused only if both changed one item in different ways, if one dropped an airway that the other has an area in, or for size. That's so for a refresh too.
+- Each airway that a commit reverses against the latest revision is also reversed in the session's own plan, with its air running from the same junction to the same junction. A plan that's otherwise sound, and survives its upsets, is never refused as reversed if that's so. Where the merge leaves the plan as it is, one calculation stands for both. That the order of edits doesn't alter a calculation is only tested.
+- A merge keeps every change that either side made, and makes no others. It's refused only if both changed one item in different ways, if one dropped an airway that the other has an area in, if one dropped a door or a fan that the other's upset sets, or for size. That's so for a refresh too.
 
 **A session**
-- `BEGIN` gives exactly the committed airways and areas. A full `ROLLBACK` leaves no plan, savepoint or cursor, and saves nothing.
-- An edit changes the one airway or area that it names, as it says, and no other. A well-formed edit is refused only if what it needs is missing, a tunnel's ends are the same, an area is in the way or the mine is full. Every area is in an airway that exists.
+- `BEGIN` gives exactly the committed airways, areas and upsets. A full `ROLLBACK` leaves no plan, savepoint or cursor, and saves nothing.
+- An edit changes the one airway, area or upset that it names, as it says, and no other. A well-formed edit is refused only if what it needs is missing, a tunnel's ends are the same, an area or an upset is in the way, or the mine is full. Every area is in an airway that exists, and every upset's doors and fans exist.
 - `ROLLBACK TO` restores exactly the plan that was saved, and only replacing or releasing a savepoint can alter it.
-- A refused request leaves the airways, areas and savepoints as they were, and so do `CHECK` and the cursors.
+- A refused request leaves the airways, areas, upsets and savepoints as they were, and so do `CHECK` and the cursors, whatever upsets and risks they try.
 - A line that the parser refuses as unknown leaves a session's plan, savepoints and cursors as they were, makes the plan incomplete, and isn't taken as a reason to close. With no session, it is.
 - An airway that keeps its ends, and carried over 0.01 m³/s, is found to be reversed exactly when over 0.01 m³/s now runs the other way. That's so if its ends were swapped too. A new, moved or still one is found exactly when over 0.01 m³/s runs against its declared direction.
 
@@ -126,7 +169,8 @@ An area's fresh air is checked to be no more than its own airway's flow, and is 
 - **Fresh air.** On drawn networks of up to six junctions, it's what a separate, exact calculation gives.
 - **That a safe plan commits,** which needs the solver to settle. Drawn networks do, unless their fan curves are nearly vertical. On drawn scripts for two planners, the server accepts, refuses and keeps just what a plain model does.
 - **That replies keep a session private.** Drawn scripts are played with and without the sessions that one planner didn't commit, and the other has to get the same bytes.
+- **What `CHECK`, `exposed` and `risks` report.** They use the commit's proved test of an upset, and it's proved that a list of risks to try has exactly the shut doors and running fans. The limit on tries, the counts, the rows and the choice of the worst area are only tested. On drawn settings, an upset's air is what making those edits by hand gives.
 - **Failures.** Simulations test commits that race, crashes and disk faults.
 - **The rest:** parsing, which refusals make a plan incomplete, which refusal comes first and what it names, the rows of cursors and the text of replies.
 
-test/largest.py runs the largest mines through the built server, and checks their flows and fresh air with its own arithmetic. It also has a full mine refused for reversals that its planner hadn't seen.
+test/largest.py runs the largest mines through the built server, and checks their flows and fresh air with its own arithmetic. It also has a full mine refused for reversals that its planner hadn't seen. test/upsets.py runs the most upsets and risks, and has another planner commit while risks are worked out. slow/risks.py does that on the largest mesh.
