@@ -188,10 +188,12 @@ fn commit(session: Session, max_rounds: Int) -> Int {
         )
         and next.pressures is not none
         and not session.draft.is_incomplete
-        and trials.survives_all(next.network, max_rounds)
         and session.draft.shows_every_turn(seen.latest, next, max_rounds)
     }
   }
+
+  // It survives every upset, whoever wrote it.
+  claim before State.publish(_, next) { trials.survives_all(next.network, max_rounds) }
 
   // A commit is only confirmed once the store has said that it's on disk.
   claim if succeeds { saved_state.Database<State>.change<Bool>(_, _) returned true }
@@ -205,6 +207,15 @@ fn commit(session: Session, max_rounds: Int) -> Int {
     latest = database.state().latest
     next =
       cores.compute(() => Frozen.of(session.propose(latest, max_rounds))) else fail Rejection.busy
+
+    // These keep the proofs of the claims above short, so that they're found on every machine.
+    prove next.number == latest.number + 1 and next.pressures is not none
+    prove not session.draft.is_incomplete
+    prove merge.has_both(
+      next.network, session.draft.base.network, session.draft.plan, latest.network,
+    )
+    prove session.draft.shows_every_turn(latest, next, max_rounds)
+    prove trials.survives_all(next.network, max_rounds)
     is_published = database.change(rules.no_caller(), (state, _) => state.publish(next)) catch e {
       Log.line("can't save a commit: {e}")
       fail if e.had_no_effect() { Rejection.unsaved } else { Rejection.uncertain }
