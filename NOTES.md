@@ -1,7 +1,7 @@
 # Notes
 
 ## Open questions
-None.
+- Should a rename conflict with another planner's change to that airway's ends, resistance, door or fan? The ticket doesn't say. It does for now, since an airway is one item when plans conflict. Their areas and upsets follow the rename.
 
 ## Rules that must always hold
 1. No plan commits if it leaves a working area short of air, whatever its fans' curves.
@@ -15,6 +15,8 @@ None.
 9. No plan commits if an upset fails, counting all that others have committed, their upsets included.
 10. Trying an upset or a risk never changes my doors, fans or flows, or those that are committed.
 11. Every upset's doors and fans exist.
+12. A rename changes nothing in the mine but that one name.
+13. A refused rename leaves my airways, areas and upsets as they were.
 
 ## Other rules
 - There's no sign-in, and the server listens only on its own machine. Any planner may change anything, which includes lowering what an area needs, or dropping an area or an upset.
@@ -24,18 +26,21 @@ None.
 - Air that comes round to an area again without reaching the surface counts once. Air that another crew has used is still fresh.
 - Streams mix evenly at a junction. Fresh air is rounded down to a millionth, after allowing a trillionth of the airway's flow for error in the arithmetic. Air that has no way on to the surface is never fresh.
 - A flow is reversed if it runs against its direction in an earlier revision. For a view that's the one that the session is built on, and for a commit it's the latest. If the airway is new, or its air was still, the direction is the one in which it was declared.
-- A reversal that the session's own view lists, from the same junction to the same junction, doesn't stop a commit, whether or not a cursor was opened. A view that would be refused as unsettled or off-curve lists nothing. `ERR reversed` names the first unlisted airway by name, and comes after `incomplete`, `conflict`, `limit`, `unsettled`, `off-curve`, `starved` and `exposed`.
+- A reversal that the session's own view lists, from the same junction to the same junction, doesn't stop a commit, whether or not a cursor was opened. A view that would be refused as unsettled or off-curve lists nothing. `ERR reversed` names the first unlisted airway by the name that it has after a `REFRESH`, and comes after `incomplete`, `conflict`, `limit`, `unsettled`, `off-curve`, `starved` and `exposed`.
 - A flow of 0.01 m³/s or less is still air, and isn't a reversal. Swapping an airway's ends isn't one either, and an airway that's moved to other junctions counts as new.
 - Air has one density, there's no natural draft, and an open door or a stopped fan adds no resistance.
 - A fan's curve has 2 to 32 points, joined by straight lines. Its pressure may not rise with flow, so the stall region has to be left out.
 - A fan may not run off its curve. Its pressure there is unknown, so such a plan is refused.
 - Names have 1 to 32 letters, digits, dots, hyphens or underscores, and case matters. A resistance is from 0.000001 to 1,000,000, and a need from 0.000001 to 100,000. A curve's flows and pressures are from 0 to 100,000. Pressures have up to 3 decimal places, and the rest up to 6. Anything else is refused, and not rounded.
 - A tunnel joins two different junctions. Declaring it again keeps its door and fan, and dropping it drops them. It can't be dropped while an area is in it. A door or a fan can't be dropped while an upset names it, and nor can its tunnel.
+- A `RENAME` is refused as `bad` first, then as `missing`, and then as `occupied`. Only another airway makes a name taken. An airway may be renamed to its own name, and in a mine that's full. Airways are calculated in order of name, so a rename may move a flow or its fresh air by a millionth.
+- A renamed airway is still the same airway, whoever renamed it and however often. Its flow is compared with the one that it had under its earlier name, and it never stands in for a dropped airway whose name it takes. A tunnel that's declared under a name that a rename has freed is new. One that's dropped and declared again under the same name is the same airway.
 - An upset has a whole percent from 1 to 100, and 1 to 8 settings, with no door or fan set twice. Their order means nothing, and one may repeat what the plan says. A mine may have 16 upsets. An `UPSET` is refused as `bad` first, then as `missing`, and then as `limit`.
 - An upset's air is what the plan would get with just those settings applied. Each area then requires that percent of its need, rounded up to a millionth. The upset fails if an area gets less fresh air than that, the flows don't settle, or a fan runs off its curve. Reversals in an upset don't matter.
 - `risks` opens each shut door and stops each running fan, one at a time, against full needs, whatever upsets exist. Risks never stop a commit. Over 1,000 tries is `ERR limit`, unless the plan itself is refused as unsettled or off-curve. The work goes on to its end even if the planner leaves.
 - An airway, its door and its fan are one item when plans conflict. Two planners who make the same change don't conflict. A new area conflicts with the dropping of its airway. Each upset is an item of its own, and conflicts with the dropping of a door or a fan that it names.
-- Restating a setting isn't a change. If I declare an area just as it was, and someone else drops it, my commit succeeds without it.
+- An airway's name is part of that item, so a rename conflicts with any different change to the airway, which includes dropping it or giving it another name. Two plans also conflict if they give one name to different airways. A rename doesn't change an area or an upset, so another planner's stay with the airway, under its new name. A refusal for a conflict calls an airway what my plan does.
+- Restating a setting isn't a change, and nor is renaming an airway and then renaming it back. If I declare an area just as it was, and someone else drops it, my commit succeeds without it.
 - A refused edit, `SAVEPOINT`, `ROLLBACK` or `BEGIN` makes a plan incomplete, and so does a line that isn't a command. Rolling back to a savepoint from before it clears that, as `DISMISS` does.
 - Rolling back to a savepoint also undoes a later `REFRESH`, and keeps all the other savepoints.
 - Every commit makes a new revision, even if it changes nothing. Only the latest is kept. A commit waits up to 5 minutes for its turn.
