@@ -88,6 +88,7 @@ A request is one line of words, and a `#` at its start or after a space begins a
 | `FAN airway flow:pressure …` | Fits a running fan, which blows from `from` to `to`. `FAN airway off` and `FAN airway on` switch it. |
 | `AREA name airway need` | Adds or changes a working area, which needs that much fresh air from the airway's `from` end. A need is all the air that must pass that area, since the needs in one airway aren't added up. |
 | `UPSET name percent setting …` | Adds or replaces an upset, of which a mine may have 16. The percent is a whole number from 1 to 100. There are 1 to 8 settings, each `airway:open`, `airway:shut`, `airway:on` or `airway:off`. |
+| `RENAME TUNNEL old new` | Gives an airway a new name, and frees the old one. It keeps its ends, resistance, door and fan, and its areas and upsets go with it. If there's no airway `old` it's `ERR missing`, and if another is called `new` it's `ERR occupied`. |
 | `DROP TUNNEL name` | Removes it. So do `DROP DOOR airway`, `DROP FAN airway`, `DROP AREA name` and `DROP UPSET name`. Dropping what an area or an upset relies on is `ERR occupied`. |
 | `CHECK` | Balances the plan, and counts its starved areas and reversed flows. If it has upsets, the reply ends with `exposed=N`, the number that fail. |
 | `CURSOR name view` | Opens a cursor on the plan as it is now. `CLOSE name` closes it. |

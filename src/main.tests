@@ -802,6 +802,107 @@ test "a risk may not settle, and none is tried if the plan doesn't" {
   })
 }
 
+// ## Renaming
+
+test "a renamed airway keeps its crew and its air, and only its planner's new cursors show it" {
+  with_sample(() => {
+    expect send("ann", "CURSOR before areas\nRENAME TUNNEL ug2 ug2-stope") == "OK rows=2\nOK"
+    expect list("ann", "areas") == ["merensky-crew merensky 25", "ug2-crew ug2-stope 33"]
+    flows = list("ann", "flows")
+    expect flows.size == 8 and flows.last() == "ug2-stope far-end return-2 35.083763"
+    expect send("ann", "CHECK") == "OK starved=0 reversed=0"
+    expect send("ann", "FETCH before 9").ends_with("\nug2-crew ug2 33")
+    expect list("bo", "areas")[1] == "ug2-crew ug2 33"
+  })
+}
+
+// Ann has renamed a stope, added an upset, and saved that as `s`.
+fn with_renamed_stope(scenario: fn()) {
+  with_sample(() => {
+    accept("ann", "RENAME TUNNEL ug2 ug2-stope\nUPSET ajar 75 crosscut:open raise:on\nSAVEPOINT s")
+    scenario()
+  })
+}
+
+test "upsets go on setting a renamed airway's door and fan, and a savepoint has the old names" {
+  with_renamed_stope(() => {
+    before = everything("ann")
+    accept("ann", "RENAME TUNNEL crosscut xcut-1\nRENAME TUNNEL raise upcast")
+    expect list("ann", "upsets") == ["ajar 75 upcast:on xcut-1:open"]
+    expect send("ann", "CHECK") == "OK starved=0 reversed=0 exposed=0"
+    expect list("ann", "airways")[6..] == [
+      "upcast return-1 surface 0.04 fan=on,0:2600,60:2200,120:1200,160:0",
+      "xcut-1 level-1 return-1 0.4 door=shut,400",
+    ]
+    expect list("ann", "risks") == [
+      "upcast:off starved 2 merensky-crew 25 0.000000",
+      "xcut-1:open starved 1 ug2-crew 33 26.065259",
+    ]
+
+    expect send("ann", "DOOR crosscut open").starts_with("ERR missing ")
+    expect send("ann", "DROP TUNNEL xcut-1").starts_with("ERR occupied ")
+    accept("ann", "ROLLBACK TO s")
+    expect list("ann", "upsets") == ["ajar 75 crosscut:open raise:on"]
+    expect everything("ann") == before
+  })
+}
+
+test "a refused rename changes nothing, and makes the plan incomplete" {
+  with_renamed_stope(() => {
+    (line, word) = each(
+      ("RENAME TUNNEL shaft", "bad"),
+      ("RENAME shaft downcast", "bad"),
+      ("RENAME AREA ug2-crew night-crew", "bad"),
+      ("RENAME TUNNEL nowhere a:b", "bad"),
+      ("RENAME TUNNEL nowhere shaft", "missing"),
+      ("RENAME TUNNEL nowhere nowhere", "missing"),
+      ("RENAME TUNNEL haulage shaft", "occupied"),
+      ("RENAME TUNNEL crosscut ug2-stope", "occupied"),
+    )
+    before = everything("ann") + list("ann", "upsets")
+    expect send("ann", line).starts_with("ERR {word} ")
+    expect everything("ann") + list("ann", "upsets") == before
+    expect send("ann", "COMMIT\nROLLBACK TO s\nCOMMIT") == "{incomplete}\nOK\nOK revision=2"
+  })
+}
+
+test "an airway may take its own name, a junction's or an area's" {
+  with_renamed_stope(() => {
+    accept("ann", "RENAME TUNNEL shaft shaft\nRENAME TUNNEL haulage far-end")
+    accept("ann", "RENAME TUNNEL far-end ug2-crew")
+    expect list("ann", "airways")[6..]
+      == ["ug2-crew level-2 far-end 0.3", "ug2-stope far-end return-2 0.9"]
+    expect list("ann", "areas")[1] == "ug2-crew ug2-stope 33"
+  })
+}
+
+const swap_stopes = """
+  RENAME TUNNEL merensky spare
+  RENAME TUNNEL ug2-stope merensky
+  RENAME TUNNEL spare ug2-stope
+  """
+
+test "two airways can swap names, and their crews stay where they are" {
+  with_renamed_stope(() => {
+    accept("ann", swap_stopes)
+    expect list("ann", "supply")
+      == ["merensky-crew ug2-stope 25 36.935277", "ug2-crew merensky 33 35.083763"]
+  })
+}
+
+test "a rename is saved" {
+  with_renamed_stope(() => {
+    expect send("ann", "RENAME TUNNEL crosscut xcut-1\nCOMMIT") == "OK\nOK revision=2"
+    power_loss()
+    start([])
+    accept("reader", "BEGIN")
+    expect list("reader", "airways").map(row => Text(row.cut(' ').0))
+      == ["haulage", "merensky", "raise", "shaft", "subraise", "subshaft", "ug2-stope", "xcut-1"]
+    expect list("reader", "upsets") == ["ajar 75 raise:on xcut-1:open"]
+    expect list("reader", "supply")[1] == "ug2-crew ug2-stope 33 35.083763"
+  })
+}
+
 // ## Privacy
 
 // Every planner draws from these, so they use the same names for airways, savepoints and cursors.
@@ -809,6 +910,8 @@ const requests: List<Text> = [
   "TUNNEL north foot top 30",
   "TUNNEL north foot top 900",
   "DROP TUNNEL north",
+  "RENAME TUNNEL west north",
+  "RENAME TUNNEL north west",
   "DOOR crosscut open",
   "DOOR crosscut 500",
   "FAN raise off",
@@ -835,10 +938,10 @@ const requests: List<Text> = [
   "ROLLBACK",
 ]
 
-type Pick = Int where 0 <= it < 27
+type Pick = Int where 0 <= it < 29
 type Who = ann | bo
 
-expect requests.size == 27
+expect requests.size == 29
 
 data Exchange { who: Who, lines: Text, reply: Text }
 
@@ -892,6 +995,7 @@ test "no request of Bo's shows Ann's edits, her refused commit, or that she's at
   script.push((:ann, "TUNNEL north foot top 1\nAREA north-crew north 1\nDOOR crosscut open"))
   script.push((:ann, "UPSET ajar 90 crosscut:open\nCHECK"))
   script.push((:ann, "COMMIT"))
+  script.push((:ann, "RENAME TUNNEL west old-west"))
   script.push((:ann, "DOOR nowhere 1"))
   for request in requests {
     for lines in [request, "COMMIT", "ROLLBACK"] { script.push((:bo, lines)) }

@@ -3,7 +3,7 @@ import bytes { Bytes }
 import ./curve { Curve }
 import ./rejection { Rejection }
 import ./units { Name, Need, Resistance }
-import ./upset { Position, Setting, Upset }
+import ./upset { NewNames, Position, Setting, Upset }
 
 pub const max_airways = 10_000
 pub const max_areas = 1_000
@@ -79,6 +79,7 @@ pub type Edit =
   | set_fan(airway: Name, is_on: Bool)
   | area(name: Name, area: Area)
   | upset(name: Name, upset: Upset)
+  | rename_tunnel(name: Name, new_name: Name)
   | drop_tunnel(name: Name)
   | drop_door(airway: Name)
   | drop_fan(airway: Name)
@@ -97,6 +98,8 @@ pub spec fn Network.allows(self, change: Edit) -> Bool {
     :area(name, area) => @airways.has(area.airway) and (@areas.has(name) or @areas.size < 1_000)
     :upset(name, upset) => (@upsets.has(name) or @upsets.size < 16)
       and every it in upset.settings { is_fitted(@airways, it) }
+    :rename_tunnel(name, new_name) =>
+      @airways.has(name) and (new_name == name or not @airways.has(new_name))
     :drop_tunnel(name) => @airways.has(name)
       and not @has_door_upset(name)
       and not @has_fan_upset(name)
@@ -120,6 +123,8 @@ spec fn Network.has_fan_upset(self, airway: Name) -> Bool {
 
 // This network is `before`, but for the one item that the edit names, which is as the edit says.
 pub spec fn Network.is_edit_of(self, before: Network, change: Edit) -> Bool {
+  if change is :rename_tunnel(name, new_name) { return @is_rename_of(before, name, new_name) }
+
   (every name: Name {
     @airways.get(name) == airway_after(change, name, before.airways.get(name))
   })
@@ -179,6 +184,36 @@ spec fn upset_after(change: Edit, name: Name, before: Upset?) -> Upset? {
   }
 }
 
+// The airway has its new name, and its areas and upsets go with it. Nothing else differs.
+spec fn Network.is_rename_of(self, before: Network, name: Name, new_name: Name) -> Bool {
+  @airways.get(new_name) == before.airways.get(name)
+    and (name == new_name or not @airways.has(name))
+    and every other: Name {
+      other == name or other == new_name or @airways.get(other) == before.airways.get(other)
+    }
+    and every other: Name {
+      @areas.get(other) == before.areas.get(other)
+        .map(it => Area { ..it, airway: if it.airway == name { new_name } else { it.airway } })
+    }
+    and every other: Name {
+      match (@upsets.get(other), before.upsets.get(other)) {
+        (some(now), some(was)) => follows_rename(now, was, name, new_name)
+        (now, was) => now is none and was is none
+      }
+    }
+}
+
+spec fn follows_rename(now: Upset, was: Upset, name: Name, new_name: Name) -> Bool {
+  now.percent == was.percent and every it: Setting {
+    now.settings.has(it)
+      == if it.airway == new_name {
+        was.settings.has(Setting { ..it, airway: name })
+      } else {
+        it.airway != name and was.settings.has(it)
+      }
+  }
+}
+
 pub fn Network.apply(edit self, change: Edit) fails Rejection {
   claim succeeds == (old self).allows(change)
   claim if succeeds { @is_edit_of(old self, change) }
@@ -189,6 +224,10 @@ pub fn Network.apply(edit self, change: Edit) fails Rejection {
     @areas.get(name) == area
       or change == :drop_area(name)
       or (change is :area(it, _) and it == name)
+      or (change is :rename_tunnel(it, new_name)
+        and it == area.airway
+        and @areas.get(name) == Area { ..area, airway: new_name }
+        and @airways.get(new_name) == (old @airways).get(it))
   }
 
   match change {
@@ -227,6 +266,7 @@ pub fn Network.apply(edit self, change: Edit) fails Rejection {
       if not @upsets.has(name) and @upsets.size == max_upsets { fail Rejection.too_many("upsets") }
       @upsets[name] = upset
     }
+    :rename_tunnel(name, new_name) => @rename(name, new_name)
     :drop_tunnel(name) => {
       _ = @airway(name)
       for area_name, area in @areas {
@@ -255,6 +295,26 @@ pub fn Network.apply(edit self, change: Edit) fails Rejection {
       @upsets.swap_remove(name)
     }
   }
+}
+
+fn Network.rename(edit self, name: Name, new_name: Name) fails Rejection {
+  claim succeeds == (old self).allows(:rename_tunnel(name, new_name))
+  claim if succeeds { @is_rename_of(old self, name, new_name) }
+  claim if fails or name == new_name { identical(self, old self) }
+
+  airway = @airway(name)
+  if new_name == name { return }
+  if @airways.has(new_name) { fail Rejection.taken(new_name) }
+
+  // In this order, the airway keeps its place among the others.
+  @airways[new_name] = airway
+  @airways.swap_remove(name)
+  for _, edit area in @areas {
+    if area.airway == name { area.airway = new_name }
+  }
+
+  names = NewNames.of_pairs([(name, new_name)])
+  for _, edit upset in @upsets { upset = upset.renamed(names) }
 }
 
 // Fails if an upset puts the airway's door or fan in one of these positions.

@@ -60,6 +60,7 @@ test "an edit of something that isn't there is refused" {
     :set_door("drift", true),
     :set_fan("drift", true),
     :area("crew", Area { airway: "other", need: 5 }),
+    :rename_tunnel("other", "drift"),
     :drop_tunnel("other"),
     :drop_door("drift"),
     :drop_fan("drift"),
@@ -82,6 +83,7 @@ test "a full network takes no more, but what it has can still be changed" {
   expect network.apply(:area("more", Area { airway: "t0", need: 1 })) fails :too_many("areas")
   network.apply(:tunnel("t0", "a", "b", 2))
   network.apply(:area("c0", Area { airway: "t1", need: 2 }))
+  network.apply(:rename_tunnel("t0", "more"))
 }
 
 fn fitted_tunnel() -> Network {
@@ -114,6 +116,30 @@ test "a seventeenth upset is refused, but one of the sixteen can be replaced" {
   expect network.apply(:upset("more", ajar)) fails :too_many("upsets")
   network.apply(:upset("u0", upset_of(9, [("drift", :off)])))
   expect network.upsets.size == 16 and network.upsets["u0"].percent == 9
+}
+
+// The junction, the area and the upset that are called "a" have nothing to do with an airway's
+// name.
+fn staffed_tunnel(name: Name) -> Network {
+  edited(Network.empty(), [
+    :tunnel(name, "a", "b", 0.5),
+    :fit_door(name, 20),
+    :set_door(name, false),
+    :fit_fan(name, any_curve()),
+    :set_fan(name, false),
+    :tunnel("middle", "b", "a", 1),
+    :fit_door("middle", 5),
+    :area("a", Area { airway: name, need: 5 }),
+    :area("b", Area { airway: "middle", need: 6 }),
+    :upset("a", upset_of(50, [(name, :shut), (name, :on), ("middle", :open)])),
+  ])
+}
+
+test "a rename gives the network that declaring it under the new name would have" {
+  (name, new_name): (Name, Name) = (each("a", "z"), each("a", "b", "z"))
+  renamed = edited(staffed_tunnel(name), [:rename_tunnel(name, new_name)])
+  expect renamed == staffed_tunnel(new_name)
+  expect renamed.airways.keys() == [new_name, "middle"]
 }
 
 data SavedEarlier { airways: Map<Name, Airway>, areas: Map<Name, Area> }

@@ -31,6 +31,7 @@ table Verb  | shapes_plan: Bool | usage: Str {
   fan       | true              | "FAN airway on|off, or FAN airway flow:pressure flow:pressure ..."
   area      | true              | "AREA name airway need"
   upset     | true              | "UPSET name percent airway:open|shut|on|off ..."
+  rename    | true              | "RENAME TUNNEL old new"
   drop      | true              | "DROP TUNNEL|DOOR|FAN|AREA|UPSET name"
   savepoint | true              | "SAVEPOINT name"
   release   | false             | "RELEASE savepoint"
@@ -112,6 +113,7 @@ fn parse_edit(verb: Verb, words: [Str]) -> Edit {
     (:area, [name, airway, need]) =>
       :area(parse_name(name), Area { airway: parse_name(airway), need: parse_need(need) })
     (:upset, [name, percent, _, ..]) => :upset(parse_name(name), parse_upset(percent, words[2..]))
+    (:rename, ["TUNNEL", name, new_name]) => :rename_tunnel(parse_name(name), parse_name(new_name))
     (:drop, ["TUNNEL", name]) => :drop_tunnel(parse_name(name))
     (:drop, ["DOOR", airway]) => :drop_door(parse_name(airway))
     (:drop, ["FAN", airway]) => :drop_fan(parse_name(airway))

@@ -13,6 +13,7 @@ test "each edit is read" {
   expect edit_in("FAN f on") == :set_fan("f", true)
   expect edit_in("FAN f off") == :set_fan("f", false)
   expect edit_in("AREA crew t 12.5") == :area("crew", Area { airway: "t", need: 12.5 })
+  expect edit_in("RENAME TUNNEL t u") == :rename_tunnel("t", "u")
   expect edit_in("DROP TUNNEL t") == :drop_tunnel("t")
   expect edit_in("DROP DOOR t") == :drop_door("t")
   expect edit_in("DROP FAN t") == :drop_fan("t")
@@ -61,6 +62,11 @@ test "a command with the wrong words is refused" {
     "TUNNEL t a b",
     "TUNNEL é a b 1",
     "DROP t",
+    "RENAME",
+    "RENAME TUNNEL t u v",
+    "RENAME tunnel t u",
+    "RENAME TUNNEL é u",
+    "RENAME TUNNEL t 123456789012345678901234567890123",
     "CURSOR c everything",
     "FETCH c 0",
     "FETCH c 1001",

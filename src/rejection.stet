@@ -8,6 +8,7 @@ pub type Rejection =
   | too_many(kind: Text)
   | occupied(area: Name)
   | named_by(upset: Name)
+  | taken(airway: Name)
   | unsettled
   | off_curve(airway: Name)
   | starved(area: Name, others: Int)
@@ -30,6 +31,7 @@ pub fn Rejection.reply(self) -> Text {
     :too_many(kind) => "limit there would be too many {kind}"
     :occupied(area) => "occupied the area {area} is in that airway"
     :named_by(upset) => "occupied the upset {upset} sets that door or fan"
+    :taken(airway) => "occupied there's already an airway {airway}"
     :unsettled => "unsettled the flows didn't settle"
     :off_curve(airway) => "off-curve the fan in {airway} would run outside its curve"
     :starved(area, 0) => "starved {area} would be short of air"

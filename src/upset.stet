@@ -40,3 +40,23 @@ pub fn Upset.of(percent: Percent, take settings: List<Setting>) -> Upset? {
 pub fn Upset.single(percent: Percent, setting: Setting) -> Upset {
   Upset { percent, settings: [setting] }
 }
+
+// ## Renaming
+
+// The new name of each airway that gets one, by the name that it has now.
+pub type NewNames = Map<Name, Name>
+
+pub fn Setting.renamed(self, names: NewNames) -> Setting {
+  Setting { ..self, airway: names.get(@airway) else @airway }
+}
+
+// No two of its airways may end up with one name.
+pub fn Upset.renamed(self, names: NewNames) -> Upset {
+  claim result.percent == @percent
+  claim every it in @settings { result.settings.has(it.renamed(names)) }
+  claim every it in result.settings {
+    any was in @settings { it == was.renamed(names) }
+  }
+
+  Upset.of(@percent, @settings.map(it => it.renamed(names))) else panic("the names are distinct")
+}
