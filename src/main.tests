@@ -903,6 +903,39 @@ test "a rename is saved" {
   })
 }
 
+// The link is declared against its air, which runs from east to west.
+fn with_backward_link(scenario: fn()) {
+  with_bridge(() => {
+    accept("loader", "BEGIN\nTUNNEL link west east 1\nCOMMIT")
+    for planner in ["ann", "bo"] { accept(planner, "REFRESH") }
+    scenario()
+  })
+}
+
+const turn_link = "TUNNEL west-out west surface 9"
+
+test "a rename isn't a reversal, and doesn't hide one" {
+  with_backward_link(() => {
+    accept("ann", "RENAME TUNNEL link a\nRENAME TUNNEL a tie")
+    expect send("ann", "CHECK") == "OK starved=0 reversed=0"
+    accept("ann", turn_link)
+    expect list("ann", "reversed") == ["tie west east 2.846382 was=-6.066401"]
+    expect send("ann", "CHECK\nCOMMIT") == "OK starved=0 reversed=1\nOK revision=3"
+  })
+}
+
+test "an airway doesn't take on the earlier flow of one whose name it takes" {
+  with_backward_link(() => {
+    (lines, flow): (Str, Str) = each(
+      ("RENAME TUNNEL link tie\nTUNNEL tie west east 4\nTUNNEL link west east 4", "-3.033200"),
+      ("TUNNEL tie west east 1\nDROP TUNNEL link\nRENAME TUNNEL tie link", "-6.066401"),
+    )
+    accept("ann", "SAVEPOINT s\n{lines}")
+    expect list("ann", "reversed") == ["link west east {flow} was=new"]
+    expect send("ann", "ROLLBACK TO s\nCHECK") == "OK\nOK starved=0 reversed=0"
+  })
+}
+
 // ## Privacy
 
 // Every planner draws from these, so they use the same names for airways, savepoints and cursors.

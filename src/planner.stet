@@ -71,8 +71,7 @@ pub fn Planner.respond(edit self, request: Request) -> Text {
 spec fn obeys(after: Session, before: Session, command: Command) -> Bool {
   (was, now) = (before.draft, after.draft)
   is_draft_right = match command {
-    :change(change) =>
-      now.plan.is_edit_of(was.plan, change) and identical(now, Draft { ..was, plan: now.plan })
+    :change(change) => now.is_edit_of(was, change)
     :roll_back_to(name) => identical(some(now), before.savepoint(name))
     :refresh => merge.has_both(now.plan, was.base.network, was.plan, now.base.network)
       and now.is_incomplete == was.is_incomplete
@@ -147,15 +146,19 @@ fn Planner.run(edit self, command: Command) -> Text {
     }
     :check_plan => {
       airflow = calculate(session.draft.plan, @max_rounds)
-      reply = "OK starved={airflow.starved().size} reversed={reversals.since(session.draft.base, airflow).size}"
+      reversed = reversals.since(session.draft.base, session.draft.renames, airflow)
+      reply = "OK starved={airflow.starved().size} reversed={reversed.size}"
       if airflow.network.upsets.is_empty() { return reply }
       "{reply} exposed={count_exposed(airflow, @max_rounds)}"
     }
     :open_cursor(name, view) => {
       rows = match view {
         :settings(settings) => settings.rows(session.draft.plan)
-        :results(results) =>
-          results.rows(session.draft.base, calculate(session.draft.plan, @max_rounds))
+        :results(results) => results.rows(
+          session.draft.base,
+          session.draft.renames,
+          calculate(session.draft.plan, @max_rounds),
+        )
         :trials(kind) => try_out(kind, calculate(session.draft.plan, @max_rounds), @max_rounds)
       }
 

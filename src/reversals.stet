@@ -1,21 +1,30 @@
-// Finds the airways in which a plan turns the air around.
+// Finds the airways in which a plan turns the air around. Each is compared with the airway that it
+// was in `base`, which `renames` tells.
 import ./airflow { Airflow }
 import ./laws { Flows, flow_tolerance }
 import ./network { Airway, Network }
+import ./renames { Renames }
 import ./revision { Revision }
 import ./units { Flow, Name }
 
 // The air runs against the way that it ran in `base`. If it didn't run between those junctions,
 // it's against the direction that the airway is declared in.
-pub spec fn is_turned(base: Revision, network: Network, flows: Flows, name: Name) -> Bool {
+pub spec fn is_turned(
+  base: Revision,
+  renames: Renames,
+  network: Network,
+  flows: Flows,
+  name: Name,
+) -> Bool {
   some(it) = network.airways.get(name) else return false
   some(flow) = flows.get(name) else return false
-  if ran_backward(base, name, it) { flow > 0.01 } else { flow < -0.01 }
+  if ran_backward(base, renames, name, it) { flow > 0.01 } else { flow < -0.01 }
 }
 
-spec fn ran_backward(base: Revision, name: Name, airway: Airway) -> Bool {
-  some(earlier) = base.network.airways.get(name) else return false
-  some(was) = base.flows.get(name) else return false
+spec fn ran_backward(base: Revision, renames: Renames, name: Name, airway: Airway) -> Bool {
+  some(origin) = renames.origin(base.network, name) else return false
+  some(earlier) = base.network.airways.get(origin) else return false
+  some(was) = base.flows.get(origin) else return false
   if earlier.from == airway.from and earlier.to == airway.to { return was < -0.01 }
   earlier.from == airway.to and earlier.to == airway.from and was > 0.01
 }
@@ -23,12 +32,13 @@ spec fn ran_backward(base: Revision, name: Name, airway: Airway) -> Bool {
 // The `reversed` view of `own` lists the airway, with its air running as it does in `flows`.
 pub spec fn is_listed(
   base: Revision,
+  renames: Renames,
   own: Airflow,
   network: Network,
   flows: Flows,
   name: Name,
 ) -> Bool {
-  is_turned(base, own.network, own.flows, name)
+  is_turned(base, renames, own.network, own.flows, name)
     and own.network.airways.get(name) is some(listed)
     and own.flows.get(name) is some(shown)
     and network.airways.get(name) is some(it)
@@ -41,13 +51,14 @@ pub spec fn is_listed(
 }
 
 // Returns them in order of name.
-pub fn since(base: Revision, airflow: Airflow) -> List<Name> {
+pub fn since(base: Revision, renames: Renames, airflow: Airflow) -> List<Name> {
   // No real turn of the air is missed, and air that goes on as it did isn't listed.
   claim every name, airway in airflow.network.airways {
-    if base.network.airways.get(name) is some(earlier)
+    if renames.origin(base.network, name) is some(origin)
+        and base.network.airways.get(origin) is some(earlier)
         and earlier.from == airway.from
         and earlier.to == airway.to
-        and base.flows.get(name) is some(was)
+        and base.flows.get(origin) is some(was)
         and not (-0.01 <= was <= 0.01) {
       result.has(name)
         == if was > 0 { airflow.flows[name] < -0.01 } else { airflow.flows[name] > 0.01 }
@@ -55,22 +66,24 @@ pub fn since(base: Revision, airflow: Airflow) -> List<Name> {
   }
 
   claim every name: Name {
-    result.has(name) == is_turned(base, airflow.network, airflow.flows, name)
+    result.has(name) == is_turned(base, renames, airflow.network, airflow.flows, name)
   }
 
   airflow.network.airways
-    .filter((name, airway) => is_reversed(earlier_flow(base, name, airway), airflow.flows[name]))
+    .filter(
+      (name, airway) => is_reversed(earlier_flow(base, renames, name, airway), airflow.flows[name])
+    )
     .keys()
     .sorted()
 }
 
 // Returns the airways that `own` reverses, and whose air runs the same way in `merged`.
-pub fn foreseen(base: Revision, own: Airflow, merged: Airflow) -> Set<Name> {
+pub fn foreseen(base: Revision, renames: Renames, own: Airflow, merged: Airflow) -> Set<Name> {
   claim every name: Name {
-    result.has(name) == is_listed(base, own, merged.network, merged.flows, name)
+    result.has(name) == is_listed(base, renames, own, merged.network, merged.flows, name)
   }
 
-  Set.of(since(base, own).filter(name => course(own, name) == course(merged, name)))
+  Set.of(since(base, renames, own).filter(name => course(own, name) == course(merged, name)))
 }
 
 // Returns the junctions that an airway's air runs from and to.
@@ -81,9 +94,10 @@ fn course(airflow: Airflow, name: Name) -> (Name, Name)? {
 
 // Returns the flow that an airway had in `base`, in the direction that it's declared in now. That's
 // none if it's new, or now joins other junctions.
-pub fn earlier_flow(base: Revision, name: Name, airway: Airway) -> Flow? {
-  earlier = try base.network.airways.get(name)
-  flow = try base.flows.get(name)
+pub fn earlier_flow(base: Revision, renames: Renames, name: Name, airway: Airway) -> Flow? {
+  origin = try renames.origin(base.network, name)
+  earlier = base.network.airways[origin]
+  flow = try base.flows.get(origin)
   if earlier.from == airway.from and earlier.to == airway.to { return flow }
   if earlier.from == airway.to and earlier.to == airway.from { -flow } else { none }
 }

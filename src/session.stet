@@ -4,6 +4,7 @@ import ./laws { Flows }
 import ./merge
 import ./network { Edit, Network }
 import ./rejection { Rejection }
+import ./renames { Renames }
 import ./reversals
 import ./revision { Revision }
 import ./trials
@@ -13,7 +14,12 @@ const max_savepoints = 16
 
 // A plan, and the revision that it's built on. It's incomplete if a request to change it was
 // refused. A script would go on to commit it, perhaps without the area that it had mistyped.
-pub data Draft { base: Frozen<Revision>, plan: Network, is_incomplete: Bool = false }
+pub data Draft {
+  base: Frozen<Revision>,
+  plan: Network,
+  renames: Renames = Renames(),  // From the base to the plan.
+  is_incomplete: Bool = false,
+}
 
 pub type Session { pub readonly draft: Draft, savepoints: Map<Name, Draft> = Map() }
   // Nothing else that a planner does can disturb a savepoint.
@@ -26,6 +32,7 @@ pub type Session { pub readonly draft: Draft, savepoints: Map<Name, Draft> = Map
 pub spec fn Session.is_new_on(self, latest: Frozen<Revision>) -> Bool {
   identical(@draft.base, latest)
     and identical(@draft.plan, latest.network.value)
+    and @draft.renames.is_empty()
     and not @draft.is_incomplete
     and @savepoints.is_empty()
 }
@@ -36,13 +43,26 @@ pub fn Session.begin(latest: Frozen<Revision>) -> Session {
   Session { draft: Draft { base: latest, plan: latest.network.value } }
 }
 
+// Only the plan has changed, as the edit says, and a renamed airway is still the one that it was.
+pub spec fn Draft.is_edit_of(self, before: Draft, change: Edit) -> Bool {
+  @plan.is_edit_of(before.plan, change)
+    and identical(self, Draft { ..before, plan: @plan, renames: @renames })
+    and if change is :rename_tunnel(name, new_name) {
+      @renames.is_one_more_than(before.renames, @base.network, name, new_name)
+    } else {
+      identical(@renames, before.renames)
+    }
+}
+
 pub fn Session.apply(edit self, change: Edit) fails Rejection {
   claim succeeds == (old @draft.plan).allows(change)
-  claim if succeeds { @draft.plan.is_edit_of(old @draft.plan, change) }
-  claim identical(@draft, Draft { ..old @draft, plan: @draft.plan })
+  claim if succeeds { @draft.is_edit_of(old @draft, change) }
   claim if fails { identical(@draft, old @draft) }
 
   @draft.plan.apply(change)
+  if change is :rename_tunnel(name, new_name) {
+    @draft.renames.add(@draft.base.network, name, new_name)
+  }
 }
 
 pub fn Session.set_incomplete(edit self, is_incomplete: Bool) {
@@ -105,19 +125,19 @@ pub fn Session.propose(self, latest: Revision, max_rounds: Int) -> Revision fail
 fn Draft.unseen_reversals(self, latest: Revision, merged: Airflow, max_rounds: Int) -> List<Name> {
   claim every name: Name {
     result.has(name)
-      == (reversals.is_turned(latest, merged.network, merged.flows, name)
+      == (reversals.is_turned(latest, @renames, merged.network, merged.flows, name)
         and not @shows(merged.network, merged.flows, name, max_rounds))
   }
 
-  turned = reversals.since(latest, merged)
+  turned = reversals.since(latest, @renames, merged)
   if turned.is_empty() { return turned }
 
   // If the merge brought in nothing, the plan has been balanced already.
   seen = if merged.network.value == @plan {
-    reversals.foreseen(@base, merged, merged)
+    reversals.foreseen(@base, @renames, merged, merged)
   } else {
     own = Airflow.of(Frozen.of(@plan), max_rounds) catch _ { return turned }
-    reversals.foreseen(@base, own, merged)
+    reversals.foreseen(@base, @renames, own, merged)
   }
 
   turned.filter(name => not seen.has(name))
@@ -133,7 +153,7 @@ pub spec fn Draft.shows_every_turn(
   opaque  // Callers only pass this fact on, and their proofs get lost if they look inside it.
 
   every name: Name {
-    if reversals.is_turned(latest, next.network, next.flows, name) {
+    if reversals.is_turned(latest, @renames, next.network, next.flows, name) {
       @shows(next.network, next.flows, name, max_rounds)
     }
   }
@@ -142,9 +162,12 @@ pub spec fn Draft.shows_every_turn(
 // The draft's `reversed` view lists the airway, with its air running as it does in `flows`. A view
 // that would be refused lists nothing.
 spec fn Draft.shows(self, network: Network, flows: Flows, name: Name, max_rounds: Int) -> Bool {
-  if network == @plan { return reversals.is_turned(@base, network, flows, name) }
+  if network == @plan {
+    return reversals.is_turned(@base, @renames, network, flows, name)
+  }
+
   Airflow.of(Frozen.of(@plan), max_rounds) returns own
-    and reversals.is_listed(@base, own, network, flows, name)
+    and reversals.is_listed(@base, @renames, own, network, flows, name)
 }
 
 // So a commit tells other planners nothing of the savepoints that its session had.

@@ -1,6 +1,7 @@
 // The rows that a cursor lists. They're in order of name.
 import ./airflow { Airflow }
 import ./network { Airway, Network }
+import ./renames { Renames }
 import ./reversals
 import ./revision { Revision }
 import ./trials { Shortfall }
@@ -27,12 +28,13 @@ pub fn Settings.rows(self, network: Network) -> List<Text> {
   }
 }
 
-pub fn Results.rows(self, base: Revision, airflow: Airflow) -> List<Text> {
+pub fn Results.rows(self, base: Revision, renames: Renames, airflow: Airflow) -> List<Text> {
   match self {
     :flows => airflow.network.airways.keys().sorted().map(name => flow_row(airflow, name))
     :supply => airflow.network.areas.keys().sorted().map(name => supply_row(airflow, name))
     :starved => airflow.starved().map(name => supply_row(airflow, name))
-    :reversed => reversals.since(base, airflow).map(name => reversal_row(base, airflow, name))
+    :reversed => reversals.since(base, renames, airflow)
+      .map(name => reversal_row(base, renames, airflow, name))
   }
 }
 
@@ -100,8 +102,8 @@ fn flow_row(airflow: Airflow, name: Name) -> Text {
   "{name} {airway.from} {airway.to} {airflow.flows[name]}"
 }
 
-fn reversal_row(base: Revision, airflow: Airflow, name: Name) -> Text {
-  was = reversals.earlier_flow(base, name, airflow.network.airways[name])
+fn reversal_row(base: Revision, renames: Renames, airflow: Airflow, name: Name) -> Text {
+  was = reversals.earlier_flow(base, renames, name, airflow.network.airways[name])
   "{flow_row(airflow, name)} was={was?.text() else "new"}"
 }
 
