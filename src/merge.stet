@@ -1,9 +1,12 @@
 // Brings a plan and other planners' commits together. An airway, with its door and its fan, is one
 // item, and so is an area or an upset. Two planners conflict if they changed the same item in
-// different ways.
-import ./network { Network, is_fitted }
+// different ways. Items are matched by name, once renamed airways have been given one name on all
+// sides.
+import ./network { Airway, Network, is_fitted }
 import ./rejection { Rejection }
+import ./renames { Renames }
 import ./units { Name }
+import ./upset { NewNames }
 
 // `merged` has every change that either side made to `base`, and no others.
 pub spec fn has_both(merged: Network, base: Network, mine: Network, theirs: Network) -> Bool {
@@ -135,4 +138,117 @@ fn items<V: Equal + Copy + Owned>(
   }
 
   merged
+}
+
+// ## Renamed airways
+
+// A network, and its renames since the base.
+pub data Side { network: read Network, renames: read Renames }
+
+// A merged network, and its renames since each side's.
+pub data Merged { network: Network, since_mine: Renames, since_theirs: Renames }
+
+// `merged` has every change that either side made, and no others, where each airway goes by the
+// name that the two sides agree on.
+pub spec fn joins(merged: Network, base: Network, mine: Side, theirs: Side) -> Bool {
+  if mine.renames.is_empty() and theirs.renames.is_empty() {
+    return has_both(merged, base, mine.network, theirs.network)
+  }
+
+  agreed_names(base, mine, theirs) returns names
+    and has_both(
+      merged,
+      base.renamed(names),
+      mine.network.renamed(mine.new_names(base, names)),
+      theirs.network.renamed(theirs.new_names(base, names)),
+    )
+}
+
+pub fn sides(base: Network, mine: Side, theirs: Side) -> Merged fails Rejection {
+  claim if succeeds { joins(result.network, base, mine, theirs) }
+  claim succeeds or fails :conflict(_, _) or fails :too_many(_)
+
+  if mine.renames.is_empty() and theirs.renames.is_empty() {
+    network = networks(base, mine.network, theirs.network)
+    return Merged { network, since_mine: Renames(), since_theirs: Renames() }
+  }
+
+  names = agreed_names(base, mine, theirs)
+  (my_names, their_names) = (mine.new_names(base, names), theirs.new_names(base, names))
+  network = networks(
+    base.renamed(names),
+    mine.network.renamed(my_names),
+    theirs.network.renamed(their_names),
+  ) catch :conflict("airway", name) {
+    // One side dropped this airway or a fitting in it, so my plan has no new name for it.
+    in_base = names.keys().first_where(it => names[it] == name)
+    fail Rejection.conflict("airway", in_base else name)
+  }
+
+  Merged {
+    since_mine: Renames.by(my_names, mine.network, network),
+    since_theirs: Renames.by(their_names, theirs.network, network),
+    network,
+  }
+}
+
+// An airway's name is part of its item.
+data Named { name: Name, airway: Airway }
+
+// Returns a name for each of the base's airways, which no other airway on either side is given.
+fn agreed_names(base: Network, mine: Side, theirs: Side) -> NewNames fails Rejection {
+  unchanged =
+    Map<Name, Named>.of_pairs(base.airways.map((name, airway) => (name, Named { name, airway })))
+  my_versions = mine.versions(base)
+  kept = items("airway", unchanged, my_versions, theirs.versions(base)) catch :conflict(_, name) {
+    fail Rejection.conflict("airway", my_versions.get(name)?.name else name)
+  }
+
+  var names = NewNames(), taken = Set.of(mine.added(base) + theirs.added(base))
+  for origin, it in kept {
+    if not taken.add(it.name) { fail Rejection.conflict("airway", it.name) }
+    names[origin] = it.name
+  }
+
+  // A dropped airway goes by a number if another has taken its name. It's left out of the merge,
+  // but an area or an upset that still relies on it mustn't pass to the other one.
+  var number = 0
+  for origin, _ in base.airways {
+    if kept.has(origin) { continue }
+    var name = origin
+    while not taken.add(name) {
+      number += 1
+      name = "{number}"
+    }
+
+    names[origin] = name
+  }
+
+  names
+}
+
+// Returns what this side has made of the base's airways, by their names in the base.
+fn Side.versions(self, base: Network) -> Map<Name, Named> {
+  var versions = Map<Name, Named>()
+  for name, airway in @network.airways {
+    if @renames.origin(base, name) is some(origin) { versions[origin] = Named { name, airway } }
+  }
+
+  versions
+}
+
+fn Side.added(self, base: Network) -> List<Name> {
+  @network.airways.keys().filter(name => @renames.origin(base, name) is none)
+}
+
+// Returns the agreed names that differ from this side's.
+fn Side.new_names(self, base: Network, agreed: NewNames) -> NewNames {
+  var names = NewNames()
+  for name, _ in @network.airways {
+    if @renames.origin(base, name) is some(origin) and agreed[origin] != name {
+      names[name] = agreed[origin]
+    }
+  }
+
+  names
 }

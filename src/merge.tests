@@ -70,3 +70,98 @@ test "two plans may have sixteen upsets between them, and no more" {
   expect merge_of(mine, theirs[..8]).upsets.size == 16
   expect merge_of(mine, theirs) fails :too_many("upsets")
 }
+
+// ## Renamed airways
+
+// The shaft has a door and no crew, and the twin is just like the east airway.
+fn base_mine() -> Network {
+  edited(two_crews(), [:fit_door("shaft", 5), :tunnel("twin", "foot", "top", 1)])
+}
+
+fn renames_in(edits: [Edit]) -> Renames {
+  var renames = Renames()
+  for change in edits {
+    if change is :rename_tunnel(name, new_name) { renames.add(base_mine(), name, new_name) }
+  }
+
+  renames
+}
+
+fn sides_of(mine: [Edit], theirs: [Edit]) -> Merged {
+  (my_plan, their_plan) = (edited(base_mine(), mine), edited(base_mine(), theirs))
+  (my_renames, their_renames) = (renames_in(mine), renames_in(theirs))
+  sides(
+    base_mine(),
+    Side { network: my_plan, renames: my_renames },
+    Side { network: their_plan, renames: their_renames },
+  )
+}
+
+fn rename(name: Name, new_name: Name) -> Edit { :rename_tunnel(name, new_name) }
+
+fn swap_names(a: Name, b: Name) -> List<Edit> {
+  [rename(a, "spare"), rename(b, a), rename("spare", b)]
+}
+
+fn crew(airway: Name) -> Edit { :area("crew", Area { airway, need: 1 }) }
+
+test "the other side's areas and upsets stay with a renamed airway" {
+  others: List<Edit> = [
+    crew("twin"),
+    :area("east-crew", Area { airway: "east", need: 2 }),
+    :drop_area("west-crew"),
+    :upset("slip", upset_of(9, [("raise", :off), ("shaft", :open)])),
+  ]
+  renaming: List<Edit> = each(
+    [rename("east", "e"), rename("west", "w"), rename("shaft", "a")],
+    swap_names("east", "twin"),
+    swap_names("raise", "shaft"),
+    [rename("twin", "t"), :tunnel("twin", "foot", "top", 1)],
+  )
+  expect sides_of(renaming, others).network == edited(base_mine(), others + renaming)
+  expect sides_of(others, renaming).network == edited(base_mine(), others + renaming)
+}
+
+test "a rename conflicts with any different change to its airway, which is called what I call it" {
+  (other, name): (List<Edit>, Name) = each(
+    ([:drop_tunnel("shaft")], "shaft"),
+    ([:set_door("shaft", false)], "shaft"),
+    ([rename("shaft", "b")], "b"),
+    ([rename("shaft", "a"), :drop_door("a")], "a"),
+  )
+  expect sides_of([rename("shaft", "a")], other) fails :conflict("airway", "a")
+  expect sides_of(other, [rename("shaft", "a")]) fails :conflict("airway", it) and it == name
+}
+
+test "two airways can't be given one name" {
+  other: Edit = each(rename("east", "a"), :tunnel("a", "foot", "top", 1))
+  expect sides_of([rename("twin", "a")], [other]) fails :conflict("airway", "a")
+  expect sides_of([other], [rename("twin", "a")]) fails :conflict("airway", "a")
+}
+
+test "the same renames on both sides don't conflict, and nor does one that was put back" {
+  same = swap_names("east", "west") + [rename("twin", "t"), :tunnel("twin", "a", "b", 1)]
+  merged = sides_of(same, same)
+  expect merged.network == edited(base_mine(), same)
+  expect merged.since_mine.is_empty() and merged.since_theirs.is_empty()
+  expect sides_of([rename("twin", "t"), rename("t", "twin")], [:drop_tunnel("twin")]).network
+    == edited(base_mine(), [:drop_tunnel("twin")])
+}
+
+test "an area doesn't pass to an airway that takes a dropped one's name" {
+  takeover: List<Edit> = [:tunnel("1", "a", "b", 1), :drop_tunnel("twin"), rename("east", "twin")]
+  expect sides_of(takeover, [crew("twin")]) fails :conflict("airway", "twin")
+  expect sides_of([crew("twin")], takeover) fails :conflict("airway", "twin")
+
+  merged = sides_of(takeover, [crew("east")])
+  expect merged.network == edited(base_mine(), [crew("east")] + takeover)
+  expect ["twin", "east", "1", "2"].map(it => merged.since_theirs.origin(base_mine(), Name(it)))
+    == [some("east"), none, none, none]
+}
+
+test "an upset conflicts with the dropping of its door from a renamed airway" {
+  ajar: Edit = :upset("ajar", upset_of(9, [("shaft", :open)]))
+  dropping: List<Edit> = [rename("shaft", "a"), :drop_door("a")]
+  expect sides_of([ajar], dropping) fails :conflict("airway", "shaft")
+  expect sides_of(dropping, [ajar]) fails :conflict("upset", "ajar")
+}

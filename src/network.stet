@@ -342,6 +342,36 @@ fn Network.fan(self, airway: Name) -> Fan {
   @airway(airway).fan else fail Rejection.missing("fan in", airway)
 }
 
+// ## Under other names
+
+// Gives airways their new names all at once. No two may end up with one name.
+pub fn Network.renamed(self, names: NewNames) -> Network {
+  claim every name, airway in @airways { result.airways.get(names.get(name) else name) == airway }
+  claim result.airways.size == @airways.size
+  claim every name: Name {
+    result.areas.get(name) == @areas.get(name).map(it => it.renamed(names))
+  }
+
+  claim every name: Name {
+    result.upsets.get(name) == @upsets.get(name).map(it => it.renamed(names))
+  }
+
+  var airways = Map<Name, Airway>(), areas = copy @areas, upsets = copy @upsets
+  for name, airway in @airways {
+    new_name = names.get(name) else name
+    if airways.has(new_name) { panic("the names are distinct") }
+    airways[new_name] = airway
+  }
+
+  for _, edit area in areas { area = area.renamed(names) }
+  for _, edit upset in upsets { upset = upset.renamed(names) }
+  Network { airways, areas, upsets }
+}
+
+fn Area.renamed(self, names: NewNames) -> Area {
+  Area { ..self, airway: names.get(@airway) else @airway }
+}
+
 // ## During an upset
 
 // Returns the airways and areas as they are while an upset lasts.

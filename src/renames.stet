@@ -1,6 +1,7 @@
 // Says which airway is which, between a network and an earlier one that it came from.
 import ./network { Network }
 import ./units { Name }
+import ./upset { NewNames }
 
 // A name stands for the same airway in both, unless it's listed here. Then it's with the name that
 // its airway had, or with none if a rename has freed it for a new airway.
@@ -47,4 +48,15 @@ pub fn Renames.add(edit self, base: Network, name: Name, new_name: Name) {
 fn Renames.set(edit self, base: Network, name: Name, origin: Name?) {
   goes_without_saying = if base.airways.has(name) { origin == name } else { origin is none }
   if goes_without_saying { @earlier.swap_remove(name) } else { @earlier[name] = origin }
+}
+
+// `later` came from `base` by giving its airways these names, and perhaps dropping some of them.
+pub fn Renames.by(names: NewNames, base: Network, later: Network) -> Renames {
+  var renames = Renames()
+  for name, _ in names { renames.set(base, name, none) }
+  for name, new_name in names {
+    if later.airways.has(new_name) { renames.set(base, new_name, name) }
+  }
+
+  renames
 }
