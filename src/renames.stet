@@ -11,13 +11,18 @@ pub fn Renames.new() -> Renames { Renames {} }
 
 pub fn Renames.is_empty(self) -> Bool { @earlier.is_empty() }
 
+// The earlier network may have no airway by that name.
+pub fn Renames.earlier_name(self, name: Name) -> Name? {
+  if @earlier.get(name) is some(listed) { listed } else { name }
+}
+
 // Returns the name in `base` of the airway that's now called `name`, or none if it's new.
 pub fn Renames.origin(self, base: Network, name: Name) -> Name? {
   claim if @is_empty() {
     result == if base.airways.has(name) { some(name) } else { none }
   }
 
-  earlier = if @earlier.get(name) is some(listed) { try listed } else { name }
+  earlier = try @earlier_name(name)
   if base.airways.has(earlier) { earlier } else { none }
 }
 
@@ -58,5 +63,16 @@ pub fn Renames.by(names: NewNames, base: Network, later: Network) -> Renames {
     if later.airways.has(new_name) { renames.set(base, new_name, name) }
   }
 
+  renames
+}
+
+// Takes the origin of each airway that may have been renamed. No two may have the same one.
+pub fn Renames.of(base: Network, origins: Map<Name, Name?>) -> Renames {
+  var renames = Renames()
+  for _, origin in origins {
+    if origin is some(freed) { renames.set(base, freed, none) }
+  }
+
+  for name, origin in origins { renames.set(base, name, origin) }
   renames
 }
