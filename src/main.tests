@@ -936,6 +936,94 @@ test "an airway doesn't take on the earlier flow of one whose name it takes" {
   })
 }
 
+test "a crew that's added to an airway stays in it, through any commits that rename it" {
+  with_renamed_stope(() => {
+    accept("bo", "AREA new-crew merensky 1\nAREA ug2-crew ug2 34\nUPSET slip 1 raise:on")
+    is_bo_first = each(true, false)
+    if is_bo_first { accept("bo", "COMMIT") }
+    accept("ann", "COMMIT\nBEGIN\n{swap_stopes}\nCOMMIT")
+    accept("cy", "RENAME TUNNEL raise upcast\nTUNNEL raise level-1 end 1\nCOMMIT")
+    if not is_bo_first {
+      accept("bo", if each(true, false) { "COMMIT" } else { "REFRESH\nCOMMIT" })
+    }
+
+    accept("bo", "BEGIN")
+    expect list("bo", "areas")
+      == ["merensky-crew ug2-stope 25", "new-crew ug2-stope 1", "ug2-crew merensky 34"]
+    expect list("bo", "upsets") == ["ajar 75 crosscut:open upcast:on", "slip 1 upcast:on"]
+  })
+}
+
+test "a rename never undoes another planner's change, or doubles an airway" {
+  with_sample(() => {
+    accept("ann", "RENAME TUNNEL crosscut xcut-1")
+    other = each("DROP TUNNEL crosscut", "DOOR crosscut 300", "RENAME TUNNEL crosscut xcut-2")
+    accept("bo", "{other}\nCOMMIT\nBEGIN")
+    for line in ["COMMIT", "REFRESH"] {
+      expect send("ann", line) == "ERR conflict another planner has changed the airway xcut-1"
+    }
+
+    accept("ann", "RENAME TUNNEL xcut-1 crosscut\nREFRESH")
+    expect everything("ann") == everything("bo")
+  })
+}
+
+test "of two names for one airway that commit at once, just one gets through" {
+  with_sample(() => {
+    for who in ["ann", "bo"] { accept(who, "RENAME TUNNEL crosscut {who}") }
+    replies = simulate(only: [], () => tasks.map(["ann", "bo"], who => send(who, "COMMIT")))
+    expect replies.sorted()[0].starts_with("ERR conflict ") and replies.has("OK revision=2")
+    accept("cy", "REFRESH")
+    expect list("cy", "airways").size == 8
+  })
+}
+
+test "a swap of names that's committed twice, as after `uncertain`, isn't swapped back" {
+  with_sample(() => {
+    lines = "RENAME TUNNEL ug2 ug2-stope\n{swap_stopes}\nTUNNEL ug2 far-end face 1\nCOMMIT"
+    for who in ["ann", "bo"] { accept(who, lines) }
+    accept("cy", "REFRESH")
+    expect list("cy", "areas") == ["merensky-crew ug2-stope 25", "ug2-crew merensky 33"]
+    expect list("cy", "airways").size == 9
+  })
+}
+
+test "a rename is still known after a REFRESH, and a savepoint goes back to the names before it" {
+  with_backward_link(() => {
+    accept("ann", "RENAME TUNNEL link tie\nSAVEPOINT s")
+    accept("bo", "RENAME TUNNEL shaft downcast\nCOMMIT")
+    expect send("ann", "REFRESH\nCHECK") == "OK revision=3\nOK starved=0 reversed=0"
+    expect send("ann", "FAN downcast on\nROLLBACK TO s\nFAN shaft on") == "OK\nOK\nOK"
+    expect send("ann", "COMMIT") == "OK revision=4"
+  })
+}
+
+test "a rename by either planner doesn't let an unseen reversal commit" {
+  with_backward_link(() => {
+    accept(each("ann", "bo"), "RENAME TUNNEL link tie")
+    accept("ann", "TUNNEL east-in top east 3\nCOMMIT")
+    expect send("bo", "TUNNEL west-out west surface 3\nCOMMIT")
+      == "OK\nERR reversed tie would turn around: send REFRESH and look again"
+    accept("bo", "REFRESH")
+    expect list("bo", "reversed") == ["tie west east 3.123590 was=-1.216685"]
+    expect send("bo", "COMMIT") == "OK revision=4"
+  })
+}
+
+test "a reversal has still been seen if another planner renames the airway" {
+  with_backward_link(() => {
+    accept("ann", "RENAME TUNNEL link tie\nRENAME TUNNEL shaft link\nCOMMIT")
+    expect send("bo", "{turn_link}\nCOMMIT") == "OK\nOK revision=4"
+  })
+}
+
+test "seeing one airway reversed doesn't count for another that takes its name" {
+  with_bridge(() => {
+    accept("ann", "RENAME TUNNEL link tie\nTUNNEL link east west 1\nCOMMIT")
+    expect send("bo", "{turn_link}\nCOMMIT") == "OK\n{link_turns}"
+  })
+}
+
 // ## Privacy
 
 // Every planner draws from these, so they use the same names for airways, savepoints and cursors.

@@ -167,6 +167,9 @@ pub spec fn joins(merged: Network, base: Network, mine: Side, theirs: Side) -> B
 pub fn sides(base: Network, mine: Side, theirs: Side) -> Merged fails Rejection {
   claim if succeeds { joins(result.network, base, mine, theirs) }
   claim succeeds or fails :conflict(_, _) or fails :too_many(_)
+  claim if succeeds and mine.renames.is_empty() and theirs.renames.is_empty() {
+    result.since_mine.is_empty() and result.since_theirs.is_empty()
+  }
 
   if mine.renames.is_empty() and theirs.renames.is_empty() {
     network = networks(base, mine.network, theirs.network)

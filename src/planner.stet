@@ -5,7 +5,6 @@ import server/saved_state
 import server/slots
 import ./airflow { Airflow }
 import ./cursors { Cursors }
-import ./merge
 import ./network { Network }
 import ./protocol { Command, Request }
 import ./rejection { Rejection }
@@ -73,8 +72,7 @@ spec fn obeys(after: Session, before: Session, command: Command) -> Bool {
   is_draft_right = match command {
     :change(change) => now.is_edit_of(was, change)
     :roll_back_to(name) => identical(some(now), before.savepoint(name))
-    :refresh => merge.has_both(now.plan, was.base.network, was.plan, now.base.network)
-      and now.is_incomplete == was.is_incomplete
+    :refresh => was.is_joined_in(now.plan, now.base) and now.is_incomplete == was.is_incomplete
     :dismiss => identical(now, Draft { ..was, is_incomplete: false })
     :save(_) | :release(_) | :check_plan | :open_cursor(_, _) | :fetch(_, _) | :close_cursor(_) =>
       identical(now, was)
@@ -186,9 +184,7 @@ fn commit(session: Session, max_rounds: Int) -> Int {
   claim before State.publish(_, next) {
     any saved_state.Database<State>.state(_) returned seen {
       next.number == seen.latest.number + 1
-        and merge.has_both(
-          next.network, session.draft.base.network, session.draft.plan, seen.latest.network,
-        )
+        and session.draft.is_joined_in(next.network, seen.latest)
         and next.pressures is not none
         and not session.draft.is_incomplete
         and session.draft.shows_every_turn(seen.latest, next, max_rounds)
@@ -214,9 +210,7 @@ fn commit(session: Session, max_rounds: Int) -> Int {
     // These keep the proofs of the claims above short, so that they're found on every machine.
     prove next.number == latest.number + 1 and next.pressures is not none
     prove not session.draft.is_incomplete
-    prove merge.has_both(
-      next.network, session.draft.base.network, session.draft.plan, latest.network,
-    )
+    prove session.draft.is_joined_in(next.network, latest)
     prove session.draft.shows_every_turn(latest, next, max_rounds)
     prove trials.survives_all(next.network, max_rounds)
     is_published = database.change(rules.no_caller(), (state, _) => state.publish(next)) catch e {

@@ -29,18 +29,21 @@ spec fn ran_backward(base: Revision, renames: Renames, name: Name, airway: Airwa
   earlier.from == airway.to and earlier.to == airway.from and was > 0.01
 }
 
-// The `reversed` view of `own` lists the airway, with its air running as it does in `flows`.
+// The `reversed` view of `own` lists the airway, with its air running as it does in `flows`. It
+// may have been renamed since.
 pub spec fn is_listed(
   base: Revision,
   renames: Renames,
   own: Airflow,
+  since_own: Renames,
   network: Network,
   flows: Flows,
   name: Name,
 ) -> Bool {
-  is_turned(base, renames, own.network, own.flows, name)
-    and own.network.airways.get(name) is some(listed)
-    and own.flows.get(name) is some(shown)
+  since_own.origin(own.network, name) is some(own_name)
+    and is_turned(base, renames, own.network, own.flows, own_name)
+    and own.network.airways.get(own_name) is some(listed)
+    and own.flows.get(own_name) is some(shown)
     and network.airways.get(name) is some(it)
     and flows.get(name) is some(flow)
     and if (shown > 0) == (flow > 0) {
@@ -77,13 +80,23 @@ pub fn since(base: Revision, renames: Renames, airflow: Airflow) -> List<Name> {
     .sorted()
 }
 
-// Returns the airways that `own` reverses, and whose air runs the same way in `merged`.
-pub fn foreseen(base: Revision, renames: Renames, own: Airflow, merged: Airflow) -> Set<Name> {
+// Returns the airways of `merged` that `own` reverses, and whose air runs the same way in both.
+pub fn foreseen(
+  base: Revision,
+  renames: Renames,
+  own: Airflow,
+  since_own: Renames,
+  merged: Airflow,
+) -> Set<Name> {
   claim every name: Name {
-    result.has(name) == is_listed(base, renames, own, merged.network, merged.flows, name)
+    result.has(name) == is_listed(base, renames, own, since_own, merged.network, merged.flows, name)
   }
 
-  Set.of(since(base, renames, own).filter(name => course(own, name) == course(merged, name)))
+  listed = Set.of(since(base, renames, own))
+  Set.of(merged.network.airways.keys().filter(name => {
+    own_name = since_own.origin(own.network, name) else return false
+    listed.has(own_name) and course(own, own_name) == course(merged, name)
+  }))
 }
 
 // Returns the junctions that an airway's air runs from and to.

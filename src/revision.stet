@@ -2,8 +2,10 @@
 import bytes { Bytes }
 import ./airflow { Airflow }
 import ./laws { Flows, Pressures }
+import ./lineage { Lineage }
 import ./network { Network }
 import ./rejection { Rejection }
+import ./renames { Renames }
 
 pub type Revision {
   pub readonly number: Int,
@@ -14,6 +16,8 @@ pub type Revision {
   // By junction. They show that the flows settled. A revision that was saved before they were kept
   // has none, but State.rules lets no other be published without them.
   pub readonly pressures: Pressures? = none,
+
+  pub readonly lineage: Lineage = Lineage(),
 }
   // These are all tested again when a revision is read from the disk.
   claim @network.airways.is_empty() or laws.junctions_balance(@network.value, @flows)
@@ -35,7 +39,13 @@ pub fn Revision.empty() -> Revision {
   Revision { number: 0, network: Frozen.of(Network.empty()), flows: Flows(), fresh: Flows() }
 }
 
-pub fn Revision.next(self, airflow: Airflow) -> Revision fails Rejection {
+pub fn Revision.renames_since(self, base: Revision) -> Renames {
+  @lineage.since(base.number, base.network, base.lineage)
+}
+
+// The renames are those since this revision.
+pub fn Revision.next(self, airflow: Airflow, renames: Renames = Renames()) -> Revision
+    fails Rejection {
   claim succeeds == every name, area in airflow.network.areas {
     airflow.flows[area.airway] >= area.need and airflow.fresh[name] >= area.need
   }
@@ -56,5 +66,6 @@ pub fn Revision.next(self, airflow: Airflow) -> Revision fails Rejection {
     flows: airflow.flows,
     fresh: airflow.fresh,
     pressures: airflow.pressures,
+    lineage: @lineage.next(@number + 1, airflow.network, renames),
   }
 }

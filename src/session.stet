@@ -1,7 +1,7 @@
 // A planner's private copy of the mine, and the savepoints that they can roll it back to.
 import ./airflow { Airflow }
 import ./laws { Flows }
-import ./merge
+import ./merge { Merged, Side }
 import ./network { Edit, Network }
 import ./rejection { Rejection }
 import ./renames { Renames }
@@ -71,16 +71,38 @@ pub fn Session.set_incomplete(edit self, is_incomplete: Bool) {
   @draft.is_incomplete = is_incomplete
 }
 
+// `merged` has every change that this draft or `latest` made since the base, and no others.
+pub spec fn Draft.is_joined_in(self, merged: Network, latest: Revision) -> Bool {
+  merge.joins(
+    merged,
+    @base.network,
+    Side { network: @plan, renames: @renames },
+    Side { network: latest.network, renames: latest.renames_since(@base) },
+  )
+}
+
+fn Draft.merged_with(self, latest: Revision) -> Merged fails Rejection {
+  claim if succeeds { @is_joined_in(result.network, latest) }
+
+  their_renames = latest.renames_since(@base)
+  merge.sides(
+    @base.network,
+    Side { network: @plan, renames: @renames },
+    Side { network: latest.network, renames: their_renames },
+  )
+}
+
 // Takes in what others have committed, and keeps this session's own changes.
 pub fn Session.refresh(edit self, latest: Frozen<Revision>) fails Rejection {
   claim if fails { identical(@draft, old @draft) }
   claim @draft.is_incomplete == old @draft.is_incomplete
   claim if succeeds {
-    identical(@draft.base, latest)
-      and merge.has_both(@draft.plan, old @draft.base.network, old @draft.plan, latest.network)
+    identical(@draft.base, latest) and (old @draft).is_joined_in(@draft.plan, latest)
   }
 
-  @draft.plan = merge.networks(@draft.base.network, @draft.plan, latest.network)
+  merged = @draft.merged_with(latest)
+  @draft.plan = merged.network
+  @draft.renames = merged.since_theirs
   @draft.base = latest
 }
 
@@ -88,7 +110,7 @@ pub fn Session.refresh(edit self, latest: Frozen<Revision>) fails Rejection {
 pub fn Session.propose(self, latest: Revision, max_rounds: Int) -> Revision fails Rejection {
   claim if succeeds {
     result.number == latest.number + 1
-      and merge.has_both(result.network, @draft.base.network, @draft.plan, latest.network)
+      and @draft.is_joined_in(result.network, latest)
       and laws.is_balanced(result.network, result.flows)
       and laws.fans_are_on_curves(result.network, result.flows)
       and result.pressures is some(pressures)
@@ -102,42 +124,49 @@ pub fn Session.propose(self, latest: Revision, max_rounds: Int) -> Revision fail
   claim if succeeds { trials.survives_all(result.network, max_rounds) }
   claim if succeeds { @draft.shows_every_turn(latest, result, max_rounds) }
   claim if not @draft.is_incomplete
-      and merge.networks(@draft.base.network, @draft.plan, latest.network) returns network
-      and Airflow.of(Frozen.of(network), max_rounds) returns balanced
-      and latest.next(balanced) returns sound {
+      and @draft.merged_with(latest) returns merged
+      and Airflow.of(Frozen.of(merged.network), max_rounds) returns balanced
+      and latest.next(balanced, merged.since_theirs) returns sound {
     succeeds
-      == (trials.survives_all(network, max_rounds)
+      == (trials.survives_all(merged.network, max_rounds)
         and @draft.shows_every_turn(latest, sound, max_rounds))
   }
 
   if @draft.is_incomplete { fail Rejection.incomplete }
-  merged = merge.networks(@draft.base.network, @draft.plan, latest.network)
-  airflow = Airflow.of(Frozen.of(merged), max_rounds)
-  next = latest.next(airflow)
+  Merged { network, since_mine, since_theirs } = take @draft.merged_with(latest)
+  airflow = Airflow.of(Frozen.of(network), max_rounds)
+  next = latest.next(airflow, since_theirs)
   exposed = trials.exposed(airflow.network, max_rounds)
   if exposed.first() is some(upset) { fail Rejection.exposed(upset, exposed.size - 1) }
-  unseen = @draft.unseen_reversals(latest, airflow, max_rounds)
+  unseen = @draft.unseen_reversals(latest, since_theirs, since_mine, airflow, max_rounds)
   if unseen.first() is some(airway) { fail Rejection.reversed(airway, unseen.size - 1) }
   next
 }
 
 // Returns what `merged` reverses that this draft's own view doesn't show, in order of name.
-fn Draft.unseen_reversals(self, latest: Revision, merged: Airflow, max_rounds: Int) -> List<Name> {
+fn Draft.unseen_reversals(
+  self,
+  latest: Revision,
+  since_latest: Renames,
+  since_plan: Renames,
+  merged: Airflow,
+  max_rounds: Int,
+) -> List<Name> {
   claim every name: Name {
     result.has(name)
-      == (reversals.is_turned(latest, @renames, merged.network, merged.flows, name)
-        and not @shows(merged.network, merged.flows, name, max_rounds))
+      == (reversals.is_turned(latest, since_latest, merged.network, merged.flows, name)
+        and not @shows(since_plan, merged.network, merged.flows, name, max_rounds))
   }
 
-  turned = reversals.since(latest, @renames, merged)
+  turned = reversals.since(latest, since_latest, merged)
   if turned.is_empty() { return turned }
 
   // If the merge brought in nothing, the plan has been balanced already.
-  seen = if merged.network.value == @plan {
-    reversals.foreseen(@base, @renames, merged, merged)
+  seen = if since_plan.is_empty() and merged.network.value == @plan {
+    reversals.foreseen(@base, @renames, merged, since_plan, merged)
   } else {
     own = Airflow.of(Frozen.of(@plan), max_rounds) catch _ { return turned }
-    reversals.foreseen(@base, @renames, own, merged)
+    reversals.foreseen(@base, @renames, own, since_plan, merged)
   }
 
   turned.filter(name => not seen.has(name))
@@ -152,22 +181,29 @@ pub spec fn Draft.shows_every_turn(
 ) -> Bool {
   opaque  // Callers only pass this fact on, and their proofs get lost if they look inside it.
 
-  every name: Name {
-    if reversals.is_turned(latest, @renames, next.network, next.flows, name) {
-      @shows(next.network, next.flows, name, max_rounds)
+  @merged_with(latest) returns merged and every name: Name {
+    if reversals.is_turned(latest, merged.since_theirs, next.network, next.flows, name) {
+      @shows(merged.since_mine, next.network, next.flows, name, max_rounds)
     }
   }
 }
 
 // The draft's `reversed` view lists the airway, with its air running as it does in `flows`. A view
 // that would be refused lists nothing.
-spec fn Draft.shows(self, network: Network, flows: Flows, name: Name, max_rounds: Int) -> Bool {
-  if network == @plan {
+spec fn Draft.shows(
+  self,
+  since_plan: Renames,
+  network: Network,
+  flows: Flows,
+  name: Name,
+  max_rounds: Int,
+) -> Bool {
+  if since_plan.is_empty() and network == @plan {
     return reversals.is_turned(@base, @renames, network, flows, name)
   }
 
   Airflow.of(Frozen.of(@plan), max_rounds) returns own
-    and reversals.is_listed(@base, @renames, own, network, flows, name)
+    and reversals.is_listed(@base, @renames, own, since_plan, network, flows, name)
 }
 
 // So a commit tells other planners nothing of the savepoints that its session had.
