@@ -1,7 +1,7 @@
 // These tests run the real main on a simulated network, disk and clock.
 import tasks
 import server/scenarios { close, power_loss, send_sigterm, set_disk_fault, start, write_bytes }
-import ./plain_server { Action, Item, Level, PlainServer, rows_of }
+import ./plain_server { Action, Item, Level, PlainServer, Renamable, rows_of }
 
 with scenarios
 
@@ -1128,7 +1128,13 @@ test "no request of Bo's shows Ann's edits, her refused commit, or that she's at
 // ## A plain model
 
 // Edits and commits are drawn more often than the rest, so that plans meet.
-type Event = act(Who, Action) | set(Who, Item, Level) | commit(Who) | hang_up(Who) | power_cut
+type Event =
+  | act(Who, Action)
+  | set(Who, Item, Level)
+  | rename(Who, Renamable, Level)
+  | commit(Who)
+  | hang_up(Who)
+  | power_cut
 
 fn expect_settings(connection: Str, plan: plain_server.Plan) {
   expect list(connection, "airways") + list(connection, "areas") + list(connection, "upsets")
@@ -1141,7 +1147,11 @@ fn act(edit model: PlainServer, who: Who, action: Action) {
     model.begin(who.name)
   }
 
-  expect send(who.name, action.line()).words().list().first_items(2).join(" ")
+  expect send(who.name, action.line(model.sessions[who.name].plan))
+      .words()
+      .list()
+      .first_items(2)
+      .join(" ")
     == model.answer(who.name, action)
   for name, session in model.sessions { expect_settings(name, session.plan) }
 }
@@ -1160,6 +1170,7 @@ test "the server accepts, refuses and keeps just what a plain model does" (event
       match event {
         :act(who, action) => act(edit model, who, action)
         :set(who, item, level) => act(edit model, who, :set(item, level))
+        :rename(who, airway, to) => act(edit model, who, :rename(airway, to))
         :commit(who) => act(edit model, who, :commit)
         :hang_up(who) => hang_up(edit model, who)
         :power_cut => {

@@ -165,3 +165,27 @@ test "an upset conflicts with the dropping of its door from a renamed airway" {
   expect sides_of([ajar], dropping) fails :conflict("airway", "shaft")
   expect sides_of(dropping, [ajar]) fails :conflict("upset", "ajar")
 }
+
+type Label = shaft | twin | raise | west | spare
+
+// Returns those of the edits that the mine accepts.
+fn accepted(edits: [Edit]) -> List<Edit> {
+  var network = base_mine(), kept = List<Edit>()
+  for change in edits {
+    network.apply(change) catch _ { continue }
+    kept.push(change)
+  }
+
+  kept
+}
+
+test "merging renames with new crews and upsets is the same as making the renames afterward" (
+  pairs: List<(Label, Label)>,
+  staffed: Label,
+) {
+  renaming = accepted(pairs.map(((name, new_name)) => rename(name.name, new_name.name)))
+  others =
+    accepted([crew(staffed.name), :upset("u", upset_of(9, [("raise", :on), ("shaft", :open)]))])
+  expect sides_of(renaming, others).network == edited(base_mine(), others + renaming)
+  expect sides_of(others, renaming).network == edited(base_mine(), others + renaming)
+}

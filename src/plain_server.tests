@@ -4,8 +4,19 @@
 pub type Item = north | south | crosscut | west_crew | ajar
 pub type Level = Int where 0 <= it <= 2
 
-// Each item's level.
-pub type Plan = [Level; 5]
+// The door and the upset are in one of these, and a crew is in the other.
+pub type Renamable = crosscut | west
+
+// Each item's level, and then which name each renamable airway has.
+pub type Plan = [Level; 7]
+
+const airway_names: [Str; 3] = ["crosscut", "west", "spare"]
+
+fn name_at(airway: Renamable) -> Size { 5 + Int(airway) }
+
+fn name_in(plan: Plan, airway: Renamable) -> Str { airway_names[plan[name_at(airway)]] }
+
+fn has_name_twice(plan: Plan) -> Bool { name_in(plan, :crosscut) == name_in(plan, :west) }
 
 // By level. A bypass or an upset at level 0 isn't there.
 const bypass_resistances: [F64; 3] = [0.0, 30.0, 900.0]
@@ -35,12 +46,13 @@ fn has_air(plan: Plan, door_resistance: F64, share: F64) -> Bool {
 
 // What the views `airways`, `areas` and `upsets` list.
 pub fn rows_of(plan: Plan) -> List<Text> {
+  (crosscut, west) = (name_in(plan, :crosscut), name_in(plan, :west))
   var rows: List<Text> = [
-    "crosscut foot top 0.1 door=shut,{door_resistances[plan[2]]}",
+    "{crosscut} foot top 0.1 door=shut,{door_resistances[plan[2]]}",
     "east foot top 1",
     "raise top surface 0.5 fan=on,0:1600,100:600",
     "shaft surface foot 0.5",
-    "west foot top 4",
+    "{west} foot top 4",
   ]
   for i, level in plan[..2] {
     if level > 0 {
@@ -48,13 +60,14 @@ pub fn rows_of(plan: Plan) -> List<Text> {
     }
   }
 
-  rows = rows.sorted() + ["east-crew east 15", "west-crew west {west_needs[plan[3]]}"]
-  if plan[4] > 0 { rows.push("ajar {ajar_percents[plan[4]]} crosscut:open") }
+  rows = rows.sorted() + ["east-crew east 15", "west-crew {west} {west_needs[plan[3]]}"]
+  if plan[4] > 0 { rows.push("ajar {ajar_percents[plan[4]]} {crosscut}:open") }
   rows
 }
 
 pub type Action =
   | set(Item, Level)
+  | rename(Renamable, Level)
   | save
   | go_back
   | refresh
@@ -63,14 +76,16 @@ pub type Action =
   | rollback
   | mistype
 
-pub fn Action.line(self) -> Text {
+pub fn Action.line(self, plan: Plan) -> Text {
+  (crosscut, west) = (name_in(plan, :crosscut), name_in(plan, :west))
   match self {
-    :set(:crosscut, level) => "DOOR crosscut {door_resistances[level]}"
-    :set(:west_crew, level) => "AREA west-crew west {west_needs[level]}"
+    :set(:crosscut, level) => "DOOR {crosscut} {door_resistances[level]}"
+    :set(:west_crew, level) => "AREA west-crew {west} {west_needs[level]}"
     :set(:ajar, 0) => "DROP UPSET ajar"
-    :set(:ajar, level) => "UPSET ajar {ajar_percents[level]} crosscut:open"
+    :set(:ajar, level) => "UPSET ajar {ajar_percents[level]} {crosscut}:open"
     :set(bypass, 0) => "DROP TUNNEL {bypass.name}"
     :set(bypass, level) => "TUNNEL {bypass.name} foot top {bypass_resistances[level]}"
+    :rename(airway, to) => "RENAME TUNNEL {name_in(plan, airway)} {airway_names[to]}"
     :save => "SAVEPOINT s"
     :go_back => "ROLLBACK TO s"
     :mistype => "DOR crosscut 50"
@@ -82,7 +97,7 @@ pub data Sketch { base: Plan, plan: Plan, is_incomplete: Bool = false }
 
 pub data PlainServer {
   revision: Int = 1,
-  committed: Plan = [0; 5],
+  committed: Plan = [0, 0, 0, 0, 0, 0, 1],
   sessions: Map<Text, Sketch> = Map(),
   savepoints: Map<Text, Sketch> = Map(),
 }
@@ -99,6 +114,11 @@ pub fn PlainServer.answer(edit self, who: Str, action: Action) -> Text {
     :set(item, 0) if item is :north | :south | :ajar and mine.plan[Int(item)] == 0 =>
       reply = "ERR missing"
     :set(item, level) => mine.plan[Int(item)] = level
+    :rename(airway, to) => {
+      var renamed = mine.plan
+      renamed[name_at(airway)] = to
+      if has_name_twice(renamed) { reply = "ERR occupied" } else { mine.plan = renamed }
+    }
     :save => @savepoints[who] = mine
     :go_back => if @savepoints.get(who) is some(saved) {
       mine = saved
@@ -119,7 +139,7 @@ pub fn PlainServer.answer(edit self, who: Str, action: Action) -> Text {
     }
   }
 
-  if reply is "ERR missing" | "ERR unknown" { mine.is_incomplete = true }
+  if reply is "ERR missing" | "ERR occupied" | "ERR unknown" { mine.is_incomplete = true }
   @sessions[who] = mine
   reply
 }
@@ -135,7 +155,13 @@ fn PlainServer.commit(edit self, who: Str) -> Text {
   "OK revision={@revision}"
 }
 
+// The crosscut's door and its name are one item.
+fn crosscut_in(plan: Plan) -> (Level, Level) { (plan[2], plan[name_at(:crosscut)]) }
+
 fn PlainServer.merged(self, mine: Sketch) -> Plan? {
+  (was, my, their) = (crosscut_in(mine.base), crosscut_in(mine.plan), crosscut_in(@committed))
+  if my != was and their != was and my != their { return none }
+
   var plan = @committed
   for i, level in mine.plan {
     if level == mine.base[i] { continue }
@@ -143,5 +169,5 @@ fn PlainServer.merged(self, mine: Sketch) -> Plan? {
     plan[i] = level
   }
 
-  plan
+  if has_name_twice(plan) { none } else { plan }
 }

@@ -14,6 +14,7 @@ type Step =
   | door(Place)
   | fan(Place, Bool)
   | staff(Place)
+  | rename(Place, Place)
   | save(Mark)
   | back(Mark)
 
@@ -27,6 +28,7 @@ test "rolling back gives what replaying the edits up to the savepoint gives" (st
       :fan(place, true) => :fit_fan(place.name, curve_of([(0, 9), (9, 0)]))
       :fan(place, false) => :set_fan(place.name, false)
       :staff(place) => :area("east-crew", Area { airway: place.name, need: 3 })
+      :rename(place, to) => :rename_tunnel(place.name, to.name)
       :save(mark) => {
         session.save(mark.name)
         logs[mark] = log
