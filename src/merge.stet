@@ -171,6 +171,12 @@ pub fn sides(base: Network, mine: Side, theirs: Side) -> Merged fails Rejection 
     result.since_mine.is_empty() and result.since_theirs.is_empty()
   }
 
+  claim if mine.renames.is_empty()
+      and theirs.renames.is_empty()
+      and networks(base, mine.network, theirs.network) returns _ {
+    succeeds
+  }
+
   if mine.renames.is_empty() and theirs.renames.is_empty() {
     network = networks(base, mine.network, theirs.network)
     return Merged { network, since_mine: Renames(), since_theirs: Renames() }
@@ -198,17 +204,44 @@ pub fn sides(base: Network, mine: Side, theirs: Side) -> Merged fails Rejection 
 // An airway's name is part of its item.
 data Named { name: Name, airway: Airway }
 
-// Returns a name for each of the base's airways, which no other airway on either side is given.
-fn agreed_names(base: Network, mine: Side, theirs: Side) -> NewNames fails Rejection {
-  unchanged =
-    Map<Name, Named>.of_pairs(base.airways.map((name, airway) => (name, Named { name, airway })))
-  my_versions = mine.versions(base)
-  kept = items("airway", unchanged, my_versions, theirs.versions(base)) catch :conflict(_, name) {
-    fail Rejection.conflict("airway", my_versions.get(name)?.name else name)
+// Returns the base's airways that neither side dropped, by their names in the base.
+fn kept_airways(base: Network, mine: Side, theirs: Side) -> Map<Name, Named> fails Rejection {
+  // Neither side's rename is lost, and none overrides what the other did to that airway.
+  claim if succeeds {
+    every name: Name {
+      keeps_changes(
+        result.get(name),
+        base.airways.get(name).map(airway => Named { name, airway }),
+        mine.versions(base).get(name),
+        theirs.versions(base).get(name),
+      )
+    }
   }
 
+  var unchanged = Map<Name, Named>()
+  for name, airway in base.airways { unchanged[name] = Named { name, airway } }
+  prove every name: Name {
+    unchanged.get(name) == base.airways.get(name).map(airway => Named { name, airway })
+  }
+
+  my_versions = mine.versions(base)
+  items("airway", unchanged, my_versions, theirs.versions(base)) catch :conflict(_, name) {
+    fail Rejection.conflict("airway", my_versions.get(name)?.name else name)
+  }
+}
+
+// Returns a name for each of the base's airways, which no other airway on either side is given.
+fn agreed_names(base: Network, mine: Side, theirs: Side) -> NewNames fails Rejection {
+  claim if succeeds {
+    kept_airways(base, mine, theirs) returns kept
+      and every origin, it in kept { result.get(origin) == it.name }
+  }
+
+  kept = kept_airways(base, mine, theirs)
   var names = NewNames(), taken = Set.of(mine.added(base) + theirs.added(base))
   for origin, it in kept {
+    invariant every other, version in kept { _rest.has(other) or names.get(other) == version.name }
+
     if not taken.add(it.name) { fail Rejection.conflict("airway", it.name) }
     names[origin] = it.name
   }
@@ -217,6 +250,8 @@ fn agreed_names(base: Network, mine: Side, theirs: Side) -> NewNames fails Rejec
   // but an area or an upset that still relies on it mustn't pass to the other one.
   var number = 0
   for origin, _ in base.airways {
+    invariant every other, version in kept { names.get(other) == version.name }
+
     if kept.has(origin) { continue }
     var name = origin
     while not taken.add(name) {
@@ -232,6 +267,14 @@ fn agreed_names(base: Network, mine: Side, theirs: Side) -> NewNames fails Rejec
 
 // Returns what this side has made of the base's airways, by their names in the base.
 fn Side.versions(self, base: Network) -> Map<Name, Named> {
+  claim every origin, it in result {
+    @renames.origin(base, it.name) == origin and @network.airways.get(it.name) == it.airway
+  }
+
+  claim every name, _ in @network.airways {
+    if @renames.origin(base, name) is some(origin) { result.has(origin) }
+  }
+
   var versions = Map<Name, Named>()
   for name, airway in @network.airways {
     if @renames.origin(base, name) is some(origin) { versions[origin] = Named { name, airway } }

@@ -363,6 +363,10 @@ pub fn Network.renamed(self, names: NewNames) -> Network {
     airways[new_name] = airway
   }
 
+  prove every it: Setting {
+    if is_fitted(@airways, it) { is_fitted(airways, it.renamed(names)) }
+  }
+
   for _, edit area in areas { area = area.renamed(names) }
   for _, edit upset in upsets { upset = upset.renamed(names) }
   Network { airways, areas, upsets }
