@@ -7,7 +7,7 @@ A server where mine planners try doors, fans and new tunnels in a private copy o
     stet build
     tmp/main --port 7000
 
-It listens on 127.0.0.1, and has no sign-in. `--data DIR` is where it keeps the committed mine (`data` by default), and `--max-rounds N` is how many rounds of corrections a calculation gets (10,000). A revision is saved with its pressures. Older data without them is still read, but after a new commit, a build from before they were kept won't start until it's told to drop them, as its log explains. The same goes for upsets, while the mine has any.
+It listens on 127.0.0.1, and has no sign-in. `--data DIR` is where it keeps the committed mine (`data` by default), and `--max-rounds N` is how many rounds of corrections a calculation gets (10,000). A revision is saved with its pressures. Older data without them is still read, but after a new commit, a build from before they were kept won't start until it's told to drop them, as its log explains. The same goes for upsets, while the mine has any, and for the marks by which renamed airways are recognized, while it has one of those.
 
 Any client that sends lines will do. In bash, this loads a sample mine, and then passes on what you type:
 
@@ -76,6 +76,21 @@ Each upset or risk takes one more calculation, and they're done one after anothe
 | A mesh of 9,942 airways | 6 s | 6 minutes for 1,000 tries |
 | A ladder of 9,999 airways, with 128 doors | 43 s | |
 
+## Renaming a tunnel
+
+    > BEGIN
+    OK revision=1
+    > RENAME TUNNEL ug2 ug2-stope
+    OK
+    > CURSOR crews areas
+    OK rows=2
+    > FETCH crews 10
+    OK rows=2 left=0
+    merensky-crew merensky 25
+    ug2-crew ug2-stope 33
+
+It's still the same airway, so the `reversed` view compares its flow with the one that it had under its old name. Areas and upsets that other planners put in it meanwhile stay with it. If one of them changes or drops the airway itself, or gives another airway its new name, the plans conflict. Renaming all 10,000 airways of a full mine takes about 0.2 s, and merging that with another plan about 0.05 s.
+
 ## The protocol
 
 A request is one line of words, and a `#` at its start or after a space begins a comment. The reply is `OK …`, or `ERR word …` with an explanation. Blank lines get none. A line that isn't a command gets `ERR unknown`. In a session it makes the plan incomplete, and outside one it closes the connection. Flows are in m³/s, pressures in Pa, and resistances in N·s²/m⁸.
@@ -118,7 +133,7 @@ A request is one line of words, and a `#` at its start or after a space begins a
 | `unsettled`, `off-curve` | The flows didn't settle, or a fan would run outside the points of its curve. |
 | `exposed` | In an upset, an area would get less than it requires, the flows wouldn't settle, or a fan would run off its curve. `REFRESH`, and look at the `exposed` view. |
 | `reversed` | With others' commits, an airway's air would turn around in a way that your `reversed` view doesn't list. `REFRESH` and look again. |
-| `conflict` | Someone committed a different change to the same airway, area or upset, or one of you dropped what the other's area or upset relies on. Put yours back, and `REFRESH`. |
+| `conflict` | Someone committed a different change to the same airway, area or upset, or one of you dropped what the other's area or upset relies on, or you gave one name to different airways. A rename is a change to its airway. Put yours back, and `REFRESH`. |
 | `incomplete` | An earlier edit was refused, or a line wasn't a command. |
 | `limit` | With others' commits, the mine would be too large, or have over 16 upsets. |
 | `busy`, `unsaved` | Nothing was saved, so try again. |
@@ -137,14 +152,15 @@ The proofs start from a parsed request, and stop short of the reply's text. They
 - Only a `COMMIT` changes what's saved. It publishes that session's plan, merged with the revision that it replaces, and never an incomplete plan. It's confirmed only after the store has saved it.
 - Each airway that a commit reverses against the latest revision is also reversed in the session's own plan, with its air running from the same junction to the same junction. A plan that's otherwise sound, and survives its upsets, is never refused as reversed if that's so. Where the merge leaves the plan as it is, one calculation stands for both. That the order of edits doesn't alter a calculation is only tested.
 - A merge keeps every change that either side made, and makes no others. It's refused only if both changed one item in different ways, if one dropped an airway that the other has an area in, if one dropped a door or a fan that the other's upset sets, or for size. That's so for a refresh too.
+- If either side has renamed an airway, the plans are first put under agreed names, and then merged in that way. No rename is lost, and none overrides the other side's change to that airway. Putting a plan under other names keeps every airway, with its areas and upsets. That no two airways get one name is checked on every call. Telling which airway is which across commits, and when a rename is refused as a conflict, are only tested, and what's said above of reversals rests on the first.
 
 **A session**
 - `BEGIN` gives exactly the committed airways, areas and upsets. A full `ROLLBACK` leaves no plan, savepoint or cursor, and saves nothing.
-- An edit changes the one airway, area or upset that it names, as it says, and no other. A well-formed edit is refused only if what it needs is missing, a tunnel's ends are the same, an area or an upset is in the way, or the mine is full. Every area is in an airway that exists, and every upset's doors and fans exist.
+- An edit changes the one airway, area or upset that it names, as it says, and no other. A rename changes just that airway's name, wherever the airways, areas and upsets have it. A well-formed edit is refused only if what it needs is missing, a tunnel's ends are the same, an area or an upset is in the way, another airway has the new name, or it adds to a mine that's full. Every area is in an airway that exists, and every upset's doors and fans exist.
 - `ROLLBACK TO` restores exactly the plan that was saved, and only replacing or releasing a savepoint can alter it.
 - A refused request leaves the airways, areas, upsets and savepoints as they were, and so do `CHECK` and the cursors, whatever upsets and risks they try.
 - A line that the parser refuses as unknown leaves a session's plan, savepoints and cursors as they were, makes the plan incomplete, and isn't taken as a reason to close. With no session, it is.
-- An airway that keeps its ends, and carried over 0.01 m³/s, is found to be reversed exactly when over 0.01 m³/s now runs the other way. That's so if its ends were swapped too. A new, moved or still one is found exactly when over 0.01 m³/s runs against its declared direction.
+- An airway that keeps its ends, and carried over 0.01 m³/s, is found to be reversed exactly when over 0.01 m³/s now runs the other way. That's so if its ends were swapped, or the session renamed it, too. A new, moved or still one is found exactly when over 0.01 m³/s runs against its declared direction.
 
 **Privacy**
 - Outside a commit, all that a connection can reach of other planners' work is the committed mine. What a commit saves doesn't depend on the session's savepoints.
@@ -171,7 +187,8 @@ An area's fresh air is checked to be no more than its own airway's flow, and is 
 - **That a safe plan commits,** which needs the solver to settle. Drawn networks do, unless their fan curves are nearly vertical. On drawn scripts for two planners, the server accepts, refuses and keeps just what a plain model does.
 - **That replies keep a session private.** Drawn scripts are played with and without the sessions that one planner didn't commit, and the other has to get the same bytes.
 - **What `CHECK`, `exposed` and `risks` report.** They use the commit's proved test of an upset, and it's proved that a list of risks to try has exactly the shut doors and running fans. The limit on tries, the counts, the rows and the choice of the worst area are only tested. On drawn settings, an upset's air is what making those edits by hand gives.
+- **Renames among planners.** On drawn runs of commits that rename, drop and declare airways, each airway is recognized in every earlier revision that had it. Merging drawn renames with another's new areas and upsets gives what renaming afterward would, and the plain model's planners rename airways too. That a rename leaves the flows as they were is only tested, on examples.
 - **Failures.** Simulations test commits that race, crashes and disk faults.
 - **The rest:** parsing, which refusals make a plan incomplete, which refusal comes first and what it names, the rows of cursors and the text of replies.
 
-test/largest.py runs the largest mines through the built server, and checks their flows and fresh air with its own arithmetic. It also has a full mine refused for reversals that its planner hadn't seen. test/upsets.py runs the most upsets and risks, and has another planner commit while risks are worked out. slow/risks.py does that on the largest mesh.
+test/largest.py runs the largest mines through the built server, and checks their flows and fresh air with its own arithmetic. It also has a full mine refused for reversals that its planner hadn't seen. test/upsets.py runs the most upsets and risks, and has another planner commit while risks are worked out. slow/risks.py does that on the largest mesh. test/renames.py renames every airway of the largest mines, while another planner has a session.
