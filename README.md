@@ -148,11 +148,17 @@ The proofs start from a parsed request, and stop short of the reply's text. They
 **What's committed**
 - No revision can exist in which an area's calculated flow, or its calculated fresh air, is below its need. Balanced flows that meet every need are never refused as starved. How much of a flow is fresh is only tested.
 - Every revision that's published has passed the three checks below. A revision is only ever replaced by the one with the next number.
-- No commit publishes a mine in which an upset fails, whoever wrote the upset. Each is calculated with just its own doors and fans set, passes the three checks below, and gives every area at least its percent of its need in calculated fresh air. If they all do, they don't stop a plan that's otherwise sound. Upsets aren't tried again when a revision is read from the disk.
+- No commit publishes a mine in which an upset fails, whoever wrote the upset. Each upset is calculated on the plan with just its own settings applied, passes the three checks below, and gives every area at least its percent of its need in calculated fresh air. Upsets that pass never stop a plan that's otherwise sound. Upsets aren't tried again when a revision is read from the disk.
 - Only a `COMMIT` changes what's saved. It publishes that session's plan, merged with the revision that it replaces, and never an incomplete plan. It's confirmed only after the store has saved it.
-- Each airway that a commit reverses against the latest revision is also reversed in the session's own plan, with its air running from the same junction to the same junction. A plan that's otherwise sound, and survives its upsets, is never refused as reversed if that's so. Where the merge leaves the plan as it is, one calculation stands for both. That the order of edits doesn't alter a calculation is only tested.
-- A merge keeps every change that either side made, and makes no others. It's refused only if both changed one item in different ways, if one dropped an airway that the other has an area in, if one dropped a door or a fan that the other's upset sets, or for size. That's so for a refresh too.
-- If either side has renamed an airway, the plans are first put under agreed names, and then merged in that way. No rename is lost, and none overrides the other side's change to that airway. Putting a plan under other names keeps every airway, with its areas and upsets. That no two airways get one name is checked on every call. Telling which airway is which across commits, and when a rename is refused as a conflict, are only tested, and what's said above of reversals rests on the first.
+- Each airway that a commit reverses against the latest revision is also reversed in the session's own plan, with its air running from the same junction to the same junction. Such reversals never stop a plan that's otherwise sound. If the merge leaves the plan as it is, the commit's calculation stands for the session's too. That the order of edits doesn't alter a calculation is only tested.
+
+**Merging, in a commit or a refresh**
+- Where neither side has renamed an airway, a merge keeps every change that either side made, and makes no others. It's a conflict only if both changed one item in different ways, or one dropped an airway, a door or a fan that the other's area or upset relies on. The only other refusal is for size.
+- With renames, a merge should also lose no rename, and let none override the other side's change to that airway. That's only partly proved. The merge chooses a name for each airway, gives both plans those names, and then merges them. It's proved that the choice keeps to this rule, that renaming loses no airway, area or upset, and that the last step keeps every change. It's only tested that both plans get the chosen names, and that only real conflicts are refused.
+
+**Which airway is which**
+- Merges and reversals both depend on recognizing an airway after others' commits, or after a `REFRESH`. Where airways have been renamed, that isn't proved.
+- It's known to go wrong when an airway is renamed and later dropped, and a new tunnel has its old name. A session from before the rename can then put a crew in the new tunnel, or drop it, with no conflict. REVIEWS.md has the cases.
 
 **A session**
 - `BEGIN` gives exactly the committed airways, areas and upsets. A full `ROLLBACK` leaves no plan, savepoint or cursor, and saves nothing.
@@ -160,7 +166,7 @@ The proofs start from a parsed request, and stop short of the reply's text. They
 - `ROLLBACK TO` restores exactly the plan that was saved, and only replacing or releasing a savepoint can alter it.
 - A refused request leaves the airways, areas, upsets and savepoints as they were, and so do `CHECK` and the cursors, whatever upsets and risks they try.
 - A line that the parser refuses as unknown leaves a session's plan, savepoints and cursors as they were, makes the plan incomplete, and isn't taken as a reason to close. With no session, it is.
-- An airway that keeps its ends, and carried over 0.01 m³/s, is found to be reversed exactly when over 0.01 m³/s now runs the other way. That's so if its ends were swapped, or the session renamed it, too. A new, moved or still one is found exactly when over 0.01 m³/s runs against its declared direction.
+- An airway that keeps its ends, and carried over 0.01 m³/s, is found to be reversed exactly when over 0.01 m³/s now runs the other way. That's so if its ends were swapped, or the session renamed it, too. A new, moved or still one is found exactly when over 0.01 m³/s runs against its declared direction. A tunnel counts as new if it's declared under a name that a rename has freed, even if the session had dropped the same tunnel under that name.
 
 **Privacy**
 - Outside a commit, all that a connection can reach of other planners' work is the committed mine. What a commit saves doesn't depend on the session's savepoints.
@@ -187,7 +193,7 @@ An area's fresh air is checked to be no more than its own airway's flow, and is 
 - **That a safe plan commits,** which needs the solver to settle. Drawn networks do, unless their fan curves are nearly vertical. On drawn scripts for two planners, the server accepts, refuses and keeps just what a plain model does.
 - **That replies keep a session private.** Drawn scripts are played with and without the sessions that one planner didn't commit, and the other has to get the same bytes.
 - **What `CHECK`, `exposed` and `risks` report.** They use the commit's proved test of an upset, and it's proved that a list of risks to try has exactly the shut doors and running fans. The limit on tries, the counts, the rows and the choice of the worst area are only tested. On drawn settings, an upset's air is what making those edits by hand gives.
-- **Renames among planners.** On drawn runs of commits that rename, drop and declare airways, each airway is recognized in every earlier revision that had it. Merging drawn renames with another's new areas and upsets gives what renaming afterward would, and the plain model's planners rename airways too. That a rename leaves the flows as they were is only tested, on examples.
+- **Renames among planners.** On drawn runs of commits that rename, drop and declare airways, each airway is recognized in every earlier revision that had it. Those runs don't check that a new tunnel is never taken for a dropped one. Merging drawn renames with another's new areas and upsets gives what renaming afterward would, and the plain model's planners rename airways too. That a rename leaves the flows as they were is only tested, on examples.
 - **Failures.** Simulations test commits that race, crashes and disk faults.
 - **The rest:** parsing, which refusals make a plan incomplete, which refusal comes first and what it names, the rows of cursors and the text of replies.
 
