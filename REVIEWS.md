@@ -63,3 +63,28 @@ NOTES.md allows each of these, but they could hurt.
 - A data folder reached through a link, a second server on it (refused), and a journal cut in half (refused as damaged).
 - A `CHECK` and a `COMMIT` while eight other planners ran `risks` on meshes of 9,942 airways. Both were answered at once.
 - Odd numbers, tabs, CRLF, bytes that aren't UTF-8, the longest names and lines, and airways called `surface` and `open`.
+
+## 2027-01-07, at c526f64
+
+No new bug. This review looked where the last one didn't. The code hasn't changed, so the two bugs above still stand. Cases start with examples/mine.txt as revision 1, as above.
+
+### For the owner to decide
+
+NOTES.md or README.md allows each of these, but they could hurt.
+
+- **A mistyped edit that begins like another request doesn't hold up a commit.** Commit `DOOR crosscut open; FAN haulage 0:1500 40:1100 80:0`. Then `BEGIN; CLOSE DOOR crosscut; COMMIT` gives `ERR bad write CLOSE cursor`, and `OK revision=3`, with the door still open. `SHUT DOOR crosscut` does make the plan incomplete. Two lines that are run together, as in `CHECK AREA night ug2 50`, also let it commit, without the crew. That fits the list in NOTES.md of what makes a plan incomplete, and a test asks for it. But rule 8 says that a mistyped command never lets a script commit without that line. Should every `ERR bad` hold a plan back, or should rule 8 promise less?
+- **Splitting a tunnel hides its reversal.** Commit `TUNNEL link return-1 level-1 100`, which carries -3.965894. After `FAN link 0:3000 40:0`, the `reversed` view lists it. Now put a junction in its middle, by `TUNNEL link return-1 mid 50; TUNNEL link2 mid level-1 50`. The air still runs the other way, at 3.263900, but `CHECK` gives `reversed=0`, and it commits. An airway with one end moved counts as new. Should it be compared at the end that stayed?
+- **Many `risks` at once hold up commits for minutes, even after their planners have left.** The mine was the mesh of 9,942 airways from test/largest.py, with 900 doors, on four cores. A `CHECK` or a `COMMIT` takes 0.3 s alone, and took about 2 s beside 8 `risks`, and 12 to 29 s beside 16. Then 40 planners each asked for `risks` and disconnected. One commit with no edits took 41 s, and the one behind it took 357 s. A small plan's `CHECK` was still answered at once. There are no quotas, but should a `risks` stop when its planner leaves?
+- **Moving a tunnel takes another planner's new crew with it.** B sends `BEGIN; AREA night crosscut 1`, and A commits `TUNNEL crosscut level-2 return-2 0.4`. B's commit succeeds, with the crew on the other level. Should that conflict, as dropping the tunnel does?
+- **An old revision isn't balanced again when it's read.** The build at 9d0d600 wrongly commits the three level fans of the ticket in a35d8cd, with a crew that needs 0.025 and gets 0.018257. Today's build opens that data with the crew in it. The planner finds out only from a view or a refused commit.
+
+### What else was tried, with no fault
+
+- **Settling.** About 36,000 drawn mines of up to 9,000 airways: levels, bord and pillar, ladders, trees and tangles, with up to 40 boosters. Also 250,000 small ones whose fans' curves are nearly vertical, down to a millionth wide. None was unsettled, and none took over 5 s.
+- **Accuracy.** 35,000 drawn meshes of up to 17 junctions and four fans, against a separate solver with 70 digits. Every flow was within a millionth, all fresh air within four millionths, and every `off-curve` was right.
+- **Three planners.** 3,500 drawn runs, with 116,000 tries at a commit and 77,000 refreshes, among savepoints, doors, fans, upsets and renames. The verdicts and views matched a model that knows which airway is which. To stay clear of bugs 1 and 2, a run either dropped tunnels or reused names, and never both.
+- **A crowd.** 1,000 planners each committed a new area at once. The 998 that fitted were kept, and two got `ERR limit`.
+- **The largest mine,** with 10,000 renamed airways, each with a door and the longest curve, through 200 commits and a kill. Memory and disk stayed level. Dense recirculating tangles committed within 10 s.
+- **Saved data** from four earlier builds opened unchanged, and those builds refused the newer data without harming it. A write that failed gave `ERR unsaved`, and the commit worked later. With the folder removed or replaced while in use, no commit was confirmed.
+- **A damaged last commit.** The server refuses to start if a byte of it is changed, or if it's cut short after a clean stop. Cut short after a kill, it's dropped as a torn write, and the log says so.
+- **A script whose sender closes its side** gets all its replies. A last line with no newline isn't run, and gets no reply.
