@@ -1024,6 +1024,60 @@ test "seeing one airway reversed doesn't count for another that takes its name" 
   })
 }
 
+// ## Names that are used again
+
+// Another planner commits each of these in turn.
+fn commit_each(plans: [Str]) {
+  for lines in plans { accept("loader", "BEGIN\n{lines}\nCOMMIT") }
+}
+
+fn expect_conflict(connection: Str, airway: Str) {
+  for line in ["COMMIT", "REFRESH"] {
+    expect send(connection, line) == "ERR conflict another planner has changed the airway {airway}"
+  }
+}
+
+test "a crew doesn't land in a new tunnel that has the name of its renamed and dropped stope" {
+  with_sample(() => {
+    accept("bo", "AREA night ug2 5")
+    commit_each([
+      "RENAME TUNNEL ug2 ug2-old",
+      "TUNNEL ug2 level-1 return-1 30",
+      "DROP AREA ug2-crew\nDROP TUNNEL ug2-old",
+    ])
+    expect_conflict("bo", "ug2")
+  })
+}
+
+test "a crew, an upset or a setting doesn't land in a new tunnel that has a dropped one's name" {
+  with_sample(() => {
+    accept("bo", each("AREA night crosscut 1", "UPSET ajar 1 crosscut:open", "DOOR crosscut 500"))
+    commit_each([
+      "DROP TUNNEL crosscut",
+      each(
+        "TUNNEL crosscut level-1 return-2 300",
+        "TUNNEL crosscut level-1 return-1 0.4\nDOOR crosscut 400",
+      ),
+    ])
+    expect_conflict("bo", "crosscut")
+  })
+}
+
+test "dropping an old airway leaves the new tunnel that has its name" {
+  with_sample(() => {
+    accept("bo", "DROP TUNNEL crosscut")
+    again = "TUNNEL crosscut level-1 return-1 0.4\nDOOR crosscut 400"
+    if each(true, false) {
+      commit_each(["RENAME TUNNEL crosscut old", "{again}\nDROP TUNNEL old"])
+    } else {
+      commit_each(["DROP TUNNEL crosscut", again])
+    }
+
+    expect send("bo", "COMMIT\nBEGIN") == "OK revision=4\nOK revision=4"
+    expect list("bo", "airways")[0] == "crosscut level-1 return-1 0.4 door=shut,400"
+  })
+}
+
 // ## Privacy
 
 // Every planner draws from these, so they use the same names for airways, savepoints and cursors.
