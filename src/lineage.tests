@@ -1,32 +1,37 @@
 import ./network { Edit }
 import ./samples { edited }
-import ./units { SquareLaw }
 
 type Place = a | b | c | d
 type Step = dig(Place) | fill(Place) | rename(Place, Place) | commit
 
-data Committed { network: Network, lineage: Lineage }
+// An airway's id is the revision that added it, and its name there.
+data Committed { network: Network, lineage: Lineage, ids: Map<Name, (Int, Name)> }
 
-// Each airway that's dug gets a resistance of its own, which tells it apart whatever it's called.
-// Revision 0 has the airways a, b and c.
+// Revision 0 has the airways a, b and c, with no marks, as in old data.
 fn history_of(steps: [Step]) -> List<Committed> {
   var plan = edited(Network.empty(), [
-    :tunnel("a", "x", "y", 0.1),
-    :tunnel("b", "x", "y", 0.2),
-    :tunnel("c", "x", "y", 0.3),
+    :tunnel("a", "x", "y", 1),
+    :tunnel("b", "x", "y", 1),
+    :tunnel("c", "x", "y", 1),
   ])
-  var history: List<Committed> = [Committed { network: plan, lineage: Lineage() }]
+  var ids = Map<Name, (Int, Name)>.of_pairs(plan.airways.map((name, _) => (name, (0, name))))
+  var history: List<Committed> = [Committed { network: plan, lineage: Lineage(), ids }]
   var renames = Renames()
-  for at, step in steps {
+  for step in steps {
     latest = history[history.size - 1]
     change: Edit = match step {
-      :dig(place) if plan.airways.has(place.name) => continue
-      :dig(place) => :tunnel(place.name, "x", "y", SquareLaw.units(at + 1))
+      :dig(place) => :tunnel(place.name, "x", "y", 1)
       :fill(place) => :drop_tunnel(place.name)
       :rename(place, to) => :rename_tunnel(place.name, to.name)
       :commit => {
         lineage = latest.lineage.next(history.size, plan, renames)
-        history.push(Committed { network: plan, lineage })
+        ids.clear()
+        for name, _ in plan.airways {
+          origin = renames.origin(latest.network, name)
+          ids[name] = if origin is some(it) { latest.ids[it] } else { (history.size, name) }
+        }
+
+        history.push(Committed { network: plan, lineage, ids })
         renames = Renames()
         continue
       }
@@ -44,13 +49,9 @@ fn expect_airways_recognized(steps: [Step]) {
   for number, base in history {
     for later in history[number..] {
       renames = later.lineage.since(number, base.network, base.lineage)
-      var origins = Set<Name>()
-      for name, airway in later.network.airways {
-        origin = renames.origin(base.network, name)
-        if origin is some(it) { expect origins.add(it) }
-        for earlier_name, earlier in base.network.airways {
-          if earlier == airway { expect origin == earlier_name }
-        }
+      for name, id in later.ids {
+        expect renames.origin(base.network, name)
+          == base.ids.keys().first_where(it => base.ids[it] == id)
       }
 
       expect later.lineage.marks.size <= later.network.airways.size
@@ -58,7 +59,7 @@ fn expect_airways_recognized(steps: [Step]) {
   }
 }
 
-test "an airway is recognized in every revision that had it, and no two are taken for one" (
+test "an airway is recognized in every revision that had it, and is new to all the others" (
   commits: List<List<Step>>,
 ) {
   expect_airways_recognized(commits.flat_map(steps => steps + [:commit]))
@@ -79,7 +80,9 @@ test "a freed name is new, and a dropped airway's name doesn't make another the 
   expect origins_in(0, [:fill(:a), :dig(:d), :rename(:d, :a), :commit])[0] is none
 }
 
-test "an airway that's dropped and declared again is the same one, whatever it was once called" {
-  expect origins_in(1, [:rename(:a, :d), :commit, :fill(:d), :commit, :dig(:d), :dig(:a), :commit])
+test "an airway that's dropped and declared again is only the same one within a commit" {
+  expect origins_in(1, [:rename(:a, :d), :commit, :fill(:d), :dig(:d), :dig(:a), :commit])
     == [none, some("b"), some("c"), some("d")]
+  expect origins_in(1, [:rename(:a, :d), :commit, :fill(:d), :commit, :dig(:d), :dig(:a), :commit])
+    == [none, some("b"), some("c"), none]
 }
