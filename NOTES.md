@@ -17,6 +17,7 @@
 11. Every upset's doors and fans exist.
 12. A rename changes nothing in the mine but that one name.
 13. A refused rename leaves my airways, areas and upsets as they were.
+14. My crews and drops never land on a different airway from the one that I meant.
 
 ## Other rules
 - There's no sign-in, and the server listens only on its own machine. Any planner may change anything, which includes lowering what an area needs, or dropping an area or an upset.
@@ -34,7 +35,8 @@
 - Names have 1 to 32 letters, digits, dots, hyphens or underscores, and case matters. A resistance is from 0.000001 to 1,000,000, and a need from 0.000001 to 100,000. A curve's flows and pressures are from 0 to 100,000. Pressures have up to 3 decimal places, and the rest up to 6. Anything else is refused, and not rounded.
 - A tunnel joins two different junctions. Declaring it again keeps its door and fan, and dropping it drops them. It can't be dropped while an area is in it. A door or a fan can't be dropped while an upset names it, and nor can its tunnel.
 - A `RENAME` is refused as `bad` first, then as `missing`, and then as `occupied`. Only another airway makes a name taken. An airway may be renamed to its own name, and in a mine that's full. Airways are calculated in order of name, so a rename may move a flow or its fresh air by a millionth.
-- A renamed airway is still the same airway, whoever renamed it and however often. Its flow is compared with the one that it had under its earlier name, and it doesn't stand in for a dropped airway whose name it takes. A tunnel that's declared under a name that a rename has freed is new. One that's dropped and declared again under the same name is the same airway. So to a session that's several commits behind, a new tunnel that's committed under the name of one that was dropped in an earlier commit counts as that one.
+- A renamed airway is still the same airway, whoever renamed it and however often. Its flow is compared with the one that it had under its earlier name, and it doesn't stand in for a dropped airway whose name it takes. A tunnel that's declared under a name that a rename has freed is new. One that a session drops and declares again under the same name is the same airway.
+- Once a commit has renamed or dropped an airway, any other tunnel that gets its name is a different airway. That holds for every session, however far behind, and whatever becomes of the first airway.
 - An upset has a whole percent from 1 to 100, and 1 to 8 settings, with no door or fan set twice. Their order means nothing, and one may repeat what the plan says. A mine may have 16 upsets. An `UPSET` is refused as `bad` first, then as `missing`, and then as `limit`.
 - An upset's air is what the plan would get with just those settings applied. Each area then requires that percent of its need, rounded up to a millionth. The upset fails if an area gets less fresh air than that, the flows don't settle, or a fan runs off its curve. Reversals in an upset don't matter.
 - `risks` opens each shut door and stops each running fan, one at a time, against full needs, whatever upsets exist. Risks never stop a commit. Over 1,000 tries is `ERR limit`, unless the plan itself is refused as unsettled or off-curve. The work goes on to its end even if the planner leaves.

@@ -7,7 +7,7 @@ A server where mine planners try doors, fans and new tunnels in a private copy o
     stet build
     tmp/main --port 7000
 
-It listens on 127.0.0.1, and has no sign-in. `--data DIR` is where it keeps the committed mine (`data` by default), and `--max-rounds N` is how many rounds of corrections a calculation gets (10,000). A revision is saved with its pressures. Older data without them is still read, but after a new commit, a build from before they were kept won't start until it's told to drop them, as its log explains. The same goes for upsets, while the mine has any, and for the marks by which renamed airways are recognized, while it has one of those.
+It listens on 127.0.0.1, and has no sign-in. `--data DIR` is where it keeps the committed mine (`data` by default), and `--max-rounds N` is how many rounds of corrections a calculation gets (10,000). A revision is saved with its pressures. Older data without them is still read, but after a new commit, a build from before they were kept won't start until it's told to drop them, as its log explains. The same goes for upsets, while the mine has any, and for the marks by which airways are recognized, which each new or renamed airway gets.
 
 Any client that sends lines will do. In bash, this loads a sample mine, and then passes on what you type:
 
@@ -158,7 +158,6 @@ The proofs start from a parsed request, and stop short of the reply's text. They
 
 **Which airway is which**
 - Merges and reversals both depend on recognizing an airway after others' commits, or after a `REFRESH`. Where airways have been renamed, that isn't proved.
-- It's known to go wrong when an airway is renamed and later dropped, and a new tunnel has its old name. A session from before the rename can then put a crew in the new tunnel, or drop it, with no conflict. REVIEWS.md has the cases.
 
 **A session**
 - `BEGIN` gives exactly the committed airways, areas and upsets. A full `ROLLBACK` leaves no plan, savepoint or cursor, and saves nothing.
@@ -193,7 +192,7 @@ An area's fresh air is checked to be no more than its own airway's flow, and is 
 - **That a safe plan commits,** which needs the solver to settle. Drawn networks do, unless their fan curves are nearly vertical. On drawn scripts for two planners, the server accepts, refuses and keeps just what a plain model does.
 - **That replies keep a session private.** Drawn scripts are played with and without the sessions that one planner didn't commit, and the other has to get the same bytes.
 - **What `CHECK`, `exposed` and `risks` report.** They use the commit's proved test of an upset, and it's proved that a list of risks to try has exactly the shut doors and running fans. The limit on tries, the counts, the rows and the choice of the worst area are only tested. On drawn settings, an upset's air is what making those edits by hand gives.
-- **Renames among planners.** On drawn runs of commits that rename, drop and declare airways, each airway is recognized in every earlier revision that had it. Those runs don't check that a new tunnel is never taken for a dropped one. Merging drawn renames with another's new areas and upsets gives what renaming afterward would, and the plain model's planners rename airways too. That a rename leaves the flows as they were is only tested, on examples.
+- **Renames among planners.** On drawn runs of commits that rename, drop and declare airways, each airway is recognized in every earlier revision that had it, and is new to all the others. Merging drawn renames with another's new areas and upsets gives what renaming afterward would, and the plain model's planners rename airways too. That a rename leaves the flows as they were is only tested, on examples.
 - **Failures.** Simulations test commits that race, crashes and disk faults.
 - **The rest:** parsing, which refusals make a plan incomplete, which refusal comes first and what it names, the rows of cursors and the text of replies.
 

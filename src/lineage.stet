@@ -1,13 +1,14 @@
-// Lets a renamed airway be recognized in any earlier revision, so that a session can catch up with
-// many commits at once. An airway gets a mark when it's first renamed, and keeps it until it's
-// dropped, so there are never more marks than airways.
+// Lets an airway be recognized in any earlier revision, so that a session can catch up with many
+// commits at once. An airway gets a mark when it's first committed, and keeps it until it's
+// dropped, so there are never more marks than airways. One in older data may have no mark. Then
+// it's known by its name, and gets a mark when it's renamed.
 import bytes { Bytes }
 import ./network { Network }
 import ./renames { Renames }
 import ./units { Name }
 
-// The revision that first renamed an airway. `from` is none if the airway was new in it, and took a
-// name that another had. No two airways have the same mark.
+// The revision that marked an airway, and its names before and after that. `from` is none if the
+// airway was new. No two airways have the same mark.
 data Mark { revision: Int, from: Name?, to: Name }
 
 // By each airway's present name.
@@ -19,14 +20,27 @@ pub fn Lineage.new() -> Lineage { Lineage {} }
 
 pub spec fn Lineage.is_empty(self) -> Bool { @marks.is_empty() }
 
-// Returns the lineage of the revision that has this number and network.
-pub fn Lineage.next(self, revision: Int, network: Network, renames: Renames) -> Lineage {
-  claim if @is_empty() and renames.is_empty() { result.is_empty() }
+// The revision that added an airway, if that's known.
+pub spec fn Lineage.added_in(self, name: Name) -> Int? {
+  if @marks.get(name) is some(mark) and mark.from is none { mark.revision } else { none }
+}
 
-  if @marks.is_empty() and renames.is_empty() { return Lineage() }
+// This is the lineage of `base`. Returns that of the revision that has this number and network.
+pub fn Lineage.next(
+  self,
+  base: Network,
+  revision: Int,
+  network: Network,
+  renames: Renames,
+) -> Lineage {
+  claim every name, _ in network.airways {
+    result.added_in(name)
+      == if renames.origin(base, name) is some(earlier) { @added_in(earlier) } else { revision }
+  }
+
   var marks = Map<Name, Mark>()
   for name, _ in network.airways {
-    from = renames.earlier_name(name)
+    from = renames.origin(base, name)
     if from is some(earlier) and @marks.get(earlier) is some(mark) {
       marks[name] = mark
     } else if from != name {
@@ -41,15 +55,20 @@ pub fn Lineage.next(self, revision: Int, network: Network, renames: Renames) -> 
 pub fn Lineage.since(self, revision: Int, base: Network, earlier: Lineage) -> Renames {
   claim if @is_empty() { result.is_empty() }
 
-  if @marks.is_empty() { return Renames() }
-  names_then = Map<Mark, Name>.of_pairs(earlier.marks.map((name, mark) => (mark, name)))
-
-  // Several airways may have been renamed from one name in turn. The first is the one that had it.
-  var origins = Map<Name, Name?>(), found = Set<Name>()
-  for it in @marks.entry_list().sorted_by(it => it.value.revision) {
-    origin = if it.value.revision <= revision { names_then.get(it.value) } else { it.value.from }
-    origins[it.key] = if origin is some(name) and found.add(name) { origin } else { none }
+  // An airway that was added later is never taken for one of that revision's, whatever it's called.
+  claim every name: Name {
+    if @added_in(name) is some(added) and added > revision { result.origin(base, name) is none }
   }
 
-  Renames.of(base, origins)
+  names_then = Map<Mark, Name>.of_pairs(earlier.marks.map((name, mark) => (mark, name)))
+  var renames = Renames()
+  for name, mark in @marks {
+    renames.set(
+      base,
+      name,
+      if mark.revision <= revision { names_then.get(mark) } else { mark.from },
+    )
+  }
+
+  renames
 }

@@ -24,7 +24,7 @@ fn history_of(steps: [Step]) -> List<Committed> {
       :fill(place) => :drop_tunnel(place.name)
       :rename(place, to) => :rename_tunnel(place.name, to.name)
       :commit => {
-        lineage = latest.lineage.next(history.size, plan, renames)
+        lineage = latest.lineage.next(latest.network, history.size, plan, renames)
         ids.clear()
         for name, _ in plan.airways {
           origin = renames.origin(latest.network, name)

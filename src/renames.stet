@@ -4,17 +4,12 @@ import ./units { Name }
 import ./upset { NewNames }
 
 // A name stands for the same airway in both, unless it's listed here. Then it's with the name that
-// its airway had, or with none if a rename has freed it for a new airway.
+// its airway had, or with none if it has passed to a new airway.
 pub type Renames { earlier: Map<Name, Name?> = Map() }
 
 pub fn Renames.new() -> Renames { Renames {} }
 
 pub fn Renames.is_empty(self) -> Bool { @earlier.is_empty() }
-
-// The earlier network may have no airway by that name.
-pub fn Renames.earlier_name(self, name: Name) -> Name? {
-  if @earlier.get(name) is some(listed) { listed } else { name }
-}
 
 // Returns the name in `base` of the airway that's now called `name`, or none if it's new.
 pub fn Renames.origin(self, base: Network, name: Name) -> Name? {
@@ -22,7 +17,7 @@ pub fn Renames.origin(self, base: Network, name: Name) -> Name? {
     result == if base.airways.has(name) { some(name) } else { none }
   }
 
-  earlier = try @earlier_name(name)
+  earlier = try (if @earlier.get(name) is some(listed) { listed } else { some(name) })
   if base.airways.has(earlier) { earlier } else { none }
 }
 
@@ -50,7 +45,7 @@ pub fn Renames.add(edit self, base: Network, name: Name, new_name: Name) {
 }
 
 // Only what differs is listed, so a long run of renames takes no more room than one.
-fn Renames.set(edit self, base: Network, name: Name, origin: Name?) {
+pub fn Renames.set(edit self, base: Network, name: Name, origin: Name?) {
   goes_without_saying = if base.airways.has(name) { origin == name } else { origin is none }
   if goes_without_saying { @earlier.swap_remove(name) } else { @earlier[name] = origin }
 }
@@ -63,16 +58,5 @@ pub fn Renames.by(names: NewNames, base: Network, later: Network) -> Renames {
     if later.airways.has(new_name) { renames.set(base, new_name, name) }
   }
 
-  renames
-}
-
-// Takes the origin of each airway that may have been renamed. No two may have the same one.
-pub fn Renames.of(base: Network, origins: Map<Name, Name?>) -> Renames {
-  var renames = Renames()
-  for _, origin in origins {
-    if origin is some(freed) { renames.set(base, freed, none) }
-  }
-
-  for name, origin in origins { renames.set(base, name, origin) }
   renames
 }

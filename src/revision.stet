@@ -66,6 +66,6 @@ pub fn Revision.next(self, airflow: Airflow, renames: Renames = Renames()) -> Re
     flows: airflow.flows,
     fresh: airflow.fresh,
     pressures: airflow.pressures,
-    lineage: @lineage.next(@number + 1, airflow.network, renames),
+    lineage: @lineage.next(@network, @number + 1, airflow.network, renames),
   }
 }
