@@ -309,6 +309,20 @@ test "a mistyped command keeps the session, and its plan doesn't commit without 
   })
 }
 
+test "a mistyped edit that begins like another request doesn't let the plan commit without it" {
+  with_sample(() => {
+    commit_each(["DOOR crosscut open\nFAN haulage 0:1500 40:1100 80:0"])
+    (line, reply): (Str, Str) = each(
+      ("CLOSE DOOR crosscut", "ERR bad write CLOSE cursor"),
+      ("CHECK AREA night ug2 50", "ERR bad write CHECK"),
+      ("COMMIT now", "ERR bad write COMMIT"),
+      ("CLOSE crosscut", "ERR missing there's no cursor crosscut"),
+    )
+    expect send("loader", "BEGIN\n{line}\nCOMMIT") == "OK revision=2\n{reply}\n{incomplete}"
+    expect send("loader", "DISMISS\nCOMMIT") == "OK\nOK revision=3"
+  })
+}
+
 test "bytes that aren't text keep a session open, but QUIT and a line that's too long don't" {
   with_mine(() => {
     accept("ann", "BEGIN")
