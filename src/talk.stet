@@ -41,15 +41,22 @@ fn answer(edit planner: Planner, line: [u8]) -> (Text, Bool)? {
     any protocol.parse(sent) returned parsed { sent == line and parsed == request }
   }
 
-  // A line that isn't a command never costs a session its work, nor lets it commit without the
+  // A line that can't be parsed never costs a session its work, nor lets it commit without the
   // line.
-  claim if protocol.parse(line) fails :unknown {
-    result is some((_, is_last))
-      and if (old planner).has_session() {
-        not is_last and planner.is_held_back(old planner)
-      } else {
-        is_last
-      }
+  claim if (old planner).has_session() and protocol.parse(line) fails {
+    result is some((_, false)) and planner.is_held_back(old planner)
+  }
+
+  claim if not (old planner).has_session() and protocol.parse(line) fails :unknown {
+    result is some((_, true))
+  }
+
+  // Nor does a refused edit or CLOSE, or anything else that's refused as bad.
+  claim every Planner.respond(_, request) failed reason {
+    if (old planner).has_session()
+        and (reason is :bad(_) or request is :in_session(:change(_) | :close_cursor(_))) {
+      planner.is_held_back(old planner)
+    }
   }
 
   {
