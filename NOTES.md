@@ -43,7 +43,7 @@
 - An airway, its door and its fan are one item when plans conflict. Two planners who make the same change don't conflict. A new area conflicts with the dropping of its airway. Each upset is an item of its own, and conflicts with the dropping of a door or a fan that it names.
 - An airway's name is part of that item, so a rename conflicts with any different change to the airway, which includes dropping it or giving it another name. Two plans also conflict if they give one name to different airways. A rename doesn't change an area or an upset, so another planner's stay with the airway, under its new name. A refusal for a conflict calls an airway what my plan does.
 - Restating a setting isn't a change, and nor is renaming an airway and then renaming it back. If I declare an area just as it was, and someone else drops it, my commit succeeds without it.
-- A refused edit, `SAVEPOINT`, `ROLLBACK` or `BEGIN` makes a plan incomplete, and so does a line that isn't a command. Rolling back to a savepoint from before it clears that, as `DISMISS` does.
+- A refused edit, `SAVEPOINT`, `ROLLBACK`, `BEGIN` or `CLOSE` makes a plan incomplete, and so does any line that isn't a command or is refused as `bad`, whatever its first word. No other refusal does. Rolling back to a savepoint from before it clears that, as `DISMISS` does.
 - Rolling back to a savepoint also undoes a later `REFRESH`, and keeps all the other savepoints.
 - Every commit makes a new revision, even if it changes nothing. Only the latest is kept. A commit waits up to 5 minutes for its turn.
 - A session may have 16 savepoints and 16 cursors, and using a name again replaces the old one. They end with the session. A fetch gives up to 1,000 rows.

@@ -93,7 +93,7 @@ It's still the same airway, so the `reversed` view compares its flow with the on
 
 ## The protocol
 
-A request is one line of words, and a `#` at its start or after a space begins a comment. The reply is `OK …`, or `ERR word …` with an explanation. Blank lines get none. A line that isn't a command gets `ERR unknown`. In a session it makes the plan incomplete, and outside one it closes the connection. Flows are in m³/s, pressures in Pa, and resistances in N·s²/m⁸.
+A request is one line of words, and a `#` at its start or after a space begins a comment. The reply is `OK …`, or `ERR word …` with an explanation. Blank lines get none. A line that isn't a command gets `ERR unknown`. In a session it makes the plan incomplete, and outside one it closes the connection. Any line that gets `ERR bad` also makes the plan incomplete, and so does a `CLOSE` that names no open cursor. Flows are in m³/s, pressures in Pa, and resistances in N·s²/m⁸.
 
 | Request | What it does |
 |-|-|
@@ -110,7 +110,7 @@ A request is one line of words, and a `#` at its start or after a space begins a
 | `FETCH name count` | Replies `OK rows=N left=M`, and then N lines. |
 | `SAVEPOINT name` | Remembers the plan. `ROLLBACK TO name` restores it, and `RELEASE name` forgets it. |
 | `REFRESH` | Brings in what others have committed. Until then, `CHECK` and cursors don't see it. |
-| `DISMISS` | Lets the plan commit without an edit that was refused, or a line that wasn't a command. |
+| `DISMISS` | Lets the plan commit without an edit that was refused, or a line that was mistyped. |
 | `COMMIT` | Merges the plan with the latest revision, balances that, and saves it if it's safe. If it's refused, the session stays open. |
 | `ROLLBACK` | Ends the session, and discards the plan. So does closing the connection. |
 | `REVISION` | Gives the latest revision's number. |
@@ -134,7 +134,7 @@ A request is one line of words, and a `#` at its start or after a space begins a
 | `exposed` | In an upset, an area would get less than it requires, the flows wouldn't settle, or a fan would run off its curve. `REFRESH`, and look at the `exposed` view. |
 | `reversed` | With others' commits, an airway's air would turn around in a way that your `reversed` view doesn't list. `REFRESH` and look again. |
 | `conflict` | Someone committed a different change to the same airway, area or upset, or one of you dropped what the other's area or upset relies on, or you gave one name to different airways. A rename is a change to its airway. Put yours back, and `REFRESH`. |
-| `incomplete` | An earlier edit was refused, or a line wasn't a command. |
+| `incomplete` | An earlier edit or `CLOSE` was refused, or a line got `ERR unknown` or `ERR bad`. |
 | `limit` | With others' commits, the mine would be too large, or have over 16 upsets. |
 | `busy`, `unsaved` | Nothing was saved, so try again. |
 | `uncertain` | It may have been saved. Send the same commit again, before any other edit. |
@@ -164,7 +164,7 @@ The proofs start from a parsed request, and stop short of the reply's text. They
 - An edit changes the one airway, area or upset that it names, as it says, and no other. A rename changes just that airway's name, wherever the airways, areas and upsets have it. A well-formed edit is refused only if what it needs is missing, a tunnel's ends are the same, an area or an upset is in the way, another airway has the new name, or it adds to a mine that's full. Every area is in an airway that exists, and every upset's doors and fans exist.
 - `ROLLBACK TO` restores exactly the plan that was saved, and only replacing or releasing a savepoint can alter it.
 - A refused request leaves the airways, areas, upsets and savepoints as they were, and so do `CHECK` and the cursors, whatever upsets and risks they try.
-- A line that the parser refuses as unknown leaves a session's plan, savepoints and cursors as they were, makes the plan incomplete, and isn't taken as a reason to close. With no session, it is.
+- A line that the parser refuses, a request that's refused as bad, and a refused edit or `CLOSE` each leave a session's plan, savepoints and cursors as they were, and make the plan incomplete. In a session, a line that the parser refuses isn't taken as a reason to close. With no session, an unknown one is.
 - An airway that keeps its ends, and carried over 0.01 m³/s, is found to be reversed exactly when over 0.01 m³/s now runs the other way. That's so if its ends were swapped, or the session renamed it, too. A new, moved or still one is found exactly when over 0.01 m³/s runs against its declared direction. A tunnel counts as new if it's declared under a name that a rename has freed, even if the session had dropped the same tunnel under that name.
 
 **Privacy**
@@ -194,6 +194,6 @@ An area's fresh air is checked to be no more than its own airway's flow, and is 
 - **What `CHECK`, `exposed` and `risks` report.** They use the commit's proved test of an upset, and it's proved that a list of risks to try has exactly the shut doors and running fans. The limit on tries, the counts, the rows and the choice of the worst area are only tested. On drawn settings, an upset's air is what making those edits by hand gives.
 - **Renames among planners.** On drawn runs of commits that rename, drop and declare airways, each airway is recognized in every earlier revision that had it, and is new to all the others. Merging drawn renames with another's new areas and upsets gives what renaming afterward would, and the plain model's planners rename airways too. That a rename leaves the flows as they were is only tested, on examples.
 - **Failures.** Simulations test commits that race, crashes and disk faults.
-- **The rest:** parsing, which refusals make a plan incomplete, which refusal comes first and what it names, the rows of cursors and the text of replies.
+- **The rest:** parsing, which other refusals make a plan incomplete, which refusal comes first and what it names, the rows of cursors and the text of replies.
 
 test/largest.py runs the largest mines through the built server, and checks their flows and fresh air with its own arithmetic. It also has a full mine refused for reversals that its planner hadn't seen. test/upsets.py runs the most upsets and risks, and has another planner commit while risks are worked out. slow/risks.py does that on the largest mesh. test/renames.py renames every airway of the largest mines, while another planner has a session.

@@ -247,7 +247,7 @@ test "equal fans with level curves get equal shares, and a crew is judged by its
 
 const incomplete = "ERR incomplete an earlier request was refused: send DISMISS to go on without it"
 
-test "a script with a refused edit doesn't commit the rest, until that's dismissed" {
+test "a script with a refused edit or a typo doesn't commit the rest, until that's dismissed" {
   with_mine(() => {
     slip = each(
       "AREA crew east 1,5",
@@ -263,6 +263,17 @@ test "a script with a refused edit doesn't commit the rest, until that's dismiss
       "CHEKC#2",
       "ÄREA crew east 15",
       "BEGIN",
+      "CURSOR c all",
+      "FETCH c 0",
+      "RELEASE",
+      "CLOSE c",
+      "CHECK it",
+      "CHECK#2",
+      "REFRESH it",
+      "REVISION 1",
+      "COMMIT it",
+      "DISMISS it",
+      "QUIT it",
     )
     replies = send("ann", "BEGIN\n{slip}\nDOOR crosscut 500\nCHECK\nREFRESH\nCOMMIT").lines()
     expect replies.last() == incomplete
@@ -270,19 +281,12 @@ test "a script with a refused edit doesn't commit the rest, until that's dismiss
   })
 }
 
-test "a refused question, or a refused edit that was rolled back, doesn't stop a commit" {
+test "a well-formed question, or a refused edit that was rolled back, doesn't stop a commit" {
   with_mine(() => {
     question = each(
       "FETCH nothing 1",
-      "CURSOR c all",
-      "CLOSE c",
       "RELEASE t",
-      "CHECK it",
-      "REFRESH it",
-      "REVISION 1",
-      "COMMIT it",
-      "DISMISS it",
-      "QUIT it",
+      "FAN raise 60:1500 100:600\nCHECK\nFAN raise 0:1600 100:600",
     )
     lines = "BEGIN\nSAVEPOINT s\nDOOR nowhere 5\nROLLBACK TO s\n{question}\nCOMMIT"
     expect send("ann", lines).lines().last() == "OK revision=2"

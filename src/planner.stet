@@ -23,6 +23,7 @@ pub fn Planner.new(max_rounds: Int) -> Planner { Planner { max_rounds } }
 // Returns the reply.
 pub fn Planner.respond(edit self, request: Request) -> Text {
   claim if fails or request is :revision | :quit { identical(@session, old @session) }
+  claim if fails { identical(@cursors, old @cursors) }
 
   // A rollback leaves nothing of a session, and the next one has just what's committed.
   claim if request is :rollback { @session is none and succeeds == (old @session is not none) }

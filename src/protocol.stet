@@ -21,28 +21,33 @@ pub type Command =
   | fetch(Name, FetchSize)
   | close_cursor(Name)
 
+// Whether a plan might differ for want of this request. A CLOSE may have been meant for a door.
+pub fn Request.may_shape_plan(self) -> Bool {
+  self is :begin | :in_session(:change(_) | :save(_) | :roll_back_to(_) | :close_cursor(_))
+}
+
 // A request's first word is one of these, in capitals.
-table Verb  | shapes_plan: Bool | usage: Str {
-  revision  | false             | "REVISION"
-  quit      | false             | "QUIT"
-  begin     | true              | "BEGIN"
-  tunnel    | true              | "TUNNEL name from to resistance"
-  door      | true              | "DOOR airway resistance|open|shut"
-  fan       | true              | "FAN airway on|off, or FAN airway flow:pressure flow:pressure ..."
-  area      | true              | "AREA name airway need"
-  upset     | true              | "UPSET name percent airway:open|shut|on|off ..."
-  rename    | true              | "RENAME TUNNEL old new"
-  drop      | true              | "DROP TUNNEL|DOOR|FAN|AREA|UPSET name"
-  savepoint | true              | "SAVEPOINT name"
-  release   | false             | "RELEASE savepoint"
-  refresh   | false             | "REFRESH"
-  check     | false             | "CHECK"
-  cursor    | false             | "CURSOR name airways|areas|upsets|flows|supply|starved|reversed|exposed|risks"
-  fetch     | false             | "FETCH cursor count, with a count from 1 to 1000"
-  close     | false             | "CLOSE cursor"
-  dismiss   | false             | "DISMISS"
-  commit    | false             | "COMMIT"
-  rollback  | true              | "ROLLBACK, or ROLLBACK TO savepoint"
+table Verb  | usage: Str {
+  revision  | "REVISION"
+  quit      | "QUIT"
+  begin     | "BEGIN"
+  tunnel    | "TUNNEL name from to resistance"
+  door      | "DOOR airway resistance|open|shut"
+  fan       | "FAN airway on|off, or FAN airway flow:pressure flow:pressure ..."
+  area      | "AREA name airway need"
+  upset     | "UPSET name percent airway:open|shut|on|off ..."
+  rename    | "RENAME TUNNEL old new"
+  drop      | "DROP TUNNEL|DOOR|FAN|AREA|UPSET name"
+  savepoint | "SAVEPOINT name"
+  release   | "RELEASE savepoint"
+  refresh   | "REFRESH"
+  check     | "CHECK"
+  cursor    | "CURSOR name airways|areas|upsets|flows|supply|starved|reversed|exposed|risks"
+  fetch     | "FETCH cursor count, with a count from 1 to 1000"
+  close     | "CLOSE cursor"
+  dismiss   | "DISMISS"
+  commit    | "COMMIT"
+  rollback  | "ROLLBACK, or ROLLBACK TO savepoint"
 }
 
 // Returns none for a blank line or a comment, so that a file of commands can have both.
@@ -61,11 +66,6 @@ pub fn parse(line: [u8]) -> Request? {
     (:rollback, []) => :rollback
     else => :in_session(parse_command(verb, words[1..]))
   }
-}
-
-// Whether a plan would differ for want of this line, even if the rest of it can't be parsed.
-pub fn shapes_plan(line: [u8]) -> Bool {
-  words_of(line) is some([first, ..]) and verb_named(first) is some(verb) and verb.shapes_plan
 }
 
 fn words_of(line: [u8]) -> List<Str>? {

@@ -38,7 +38,7 @@ pub fn handle_connection(edit connection: listener.Connection, max_rounds: Int)
 fn answer(edit planner: Planner, line: [u8]) -> (Text, Bool)? {
   // Only what the planner sent is carried out, so nothing commits a plan for them.
   claim before Planner.respond(_, request) {
-    any protocol.parse(sent) returned parsed { sent == line and parsed == request }
+    any protocol.parse(sent) returned it { sent == line and it == request }
   }
 
   // A line that can't be parsed never costs a session its work, nor lets it commit without the
@@ -59,16 +59,21 @@ fn answer(edit planner: Planner, line: [u8]) -> (Text, Bool)? {
     }
   }
 
-  {
-    request = try protocol.parse(line)
-    (planner.respond(request), request is :quit)
-  } catch reason {
-    // An unknown command may have been meant as an edit.
-    if reason is :unknown or protocol.shapes_plan(line) { planner.note_refused_change() }
+  parsed = protocol.parse(line) catch reason {
+    // It may have been meant as an edit, whatever its first word.
+    planner.note_refused_change()
 
     // With no session, the client that sent it may be speaking another protocol.
-    ("ERR {reason.reply()}", reason is :unknown and not planner.has_session())
+    return ("ERR {reason.reply()}", reason is :unknown and not planner.has_session())
   }
+
+  request = try parsed
+  reply = planner.respond(request) catch reason {
+    if reason is :bad(_) or request.may_shape_plan() { planner.note_refused_change() }
+    return ("ERR {reason.reply()}", false)
+  }
+
+  (reply, request is :quit)
 }
 
 pub fn send_goodbye(socket: net.Conn, reason: listener.EndReason) {
