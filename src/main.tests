@@ -1096,6 +1096,56 @@ test "dropping an old airway leaves the new tunnel that has its name" {
   })
 }
 
+test "a plan that's put back can REFRESH, though another airway had borrowed a name" {
+  with_sample(() => {
+    accept("bo", "DROP TUNNEL crosscut\nRENAME TUNNEL merensky crosscut")
+    commit_each(["DOOR crosscut 500"])
+    expect_conflict("bo", "crosscut")
+    accept("bo", "RENAME TUNNEL crosscut merensky")
+    accept("bo", "TUNNEL crosscut level-1 return-1 0.4\nDOOR crosscut 400")
+    expect send("bo", "REFRESH") == "OK revision=2"
+    expect list("bo", "airways")[0] == "crosscut level-1 return-1 0.4 door=shut,500"
+  })
+}
+
+// The link carries -3.965894 m³/s, and Ann and Bo each have a session on that.
+fn with_sample_link(scenario: fn()) {
+  with_sample(() => {
+    commit_each(["TUNNEL link return-1 level-1 100"])
+    for planner in ["ann", "bo"] { accept(planner, "REFRESH") }
+    scenario()
+  })
+}
+
+test "a dropped tunnel that's declared again shows its reversal, whatever borrowed its name" {
+  with_sample_link(() => {
+    (borrow, give_back): (Str, Str) = each(
+      ("RENAME TUNNEL crosscut link", "RENAME TUNNEL link crosscut"),
+      ("TUNNEL spare a b 1\nRENAME TUNNEL spare link", "DROP TUNNEL link"),
+      (
+        "RENAME TUNNEL crosscut link\nDROP TUNNEL link",
+        "TUNNEL link level-1 return-1 0.4\nDOOR link 400\nRENAME TUNNEL link crosscut",
+      ),
+    )
+    accept("ann", "DROP TUNNEL link\n{borrow}")
+    if each(false, true) {
+      commit_each(["RENAME TUNNEL shaft downcast"])
+      accept("ann", "REFRESH")
+    }
+
+    accept("ann", "{give_back}\nTUNNEL link return-1 level-1 100\nFAN link 0:3000 40:0")
+    expect list("ann", "reversed") == ["link return-1 level-1 3.263900 was=-3.965894"]
+  })
+}
+
+test "of two airways that were dropped under one name, the last is the one that's declared again" {
+  with_sample_link(() => {
+    accept("ann", "DROP TUNNEL crosscut\nRENAME TUNNEL link crosscut\nDROP TUNNEL crosscut")
+    accept("ann", "TUNNEL crosscut return-1 level-1 100\nFAN crosscut 0:3000 40:0")
+    expect list("ann", "reversed").map(row => row.ends_with(" was=-3.965894")) == [true]
+  })
+}
+
 // ## Privacy
 
 // Every planner draws from these, so they use the same names for airways, savepoints and cursors.
