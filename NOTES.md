@@ -35,14 +35,15 @@
 - Names have 1 to 32 letters, digits, dots, hyphens or underscores, and case matters. A resistance is from 0.000001 to 1,000,000, and a need from 0.000001 to 100,000. A curve's flows and pressures are from 0 to 100,000. Pressures have up to 3 decimal places, and the rest up to 6. Anything else is refused, and not rounded.
 - A tunnel joins two different junctions. Declaring it again keeps its door and fan, and dropping it drops them. It can't be dropped while an area is in it. A door or a fan can't be dropped while an upset names it, and nor can its tunnel.
 - A `RENAME` is refused as `bad` first, then as `missing`, and then as `occupied`. Only another airway makes a name taken. An airway may be renamed to its own name, and in a mine that's full. Airways are calculated in order of name, so a rename may move a flow or its fresh air by a millionth.
-- A renamed airway is still the same airway, whoever renamed it and however often. Its flow is compared with the one that it had under its earlier name, and it doesn't stand in for a dropped airway whose name it takes. A tunnel that's declared under a name that a rename has freed is new. One that a session drops and declares again under the same name is the same airway.
+- A renamed airway is still the same airway, whoever renamed it and however often. Its flow is compared with the one that it had under its earlier name, and it doesn't stand in for a dropped airway whose name it takes. Renaming an airway and renaming it back leaves the plan as if neither line had been sent.
+- A tunnel that a session drops and declares again under the same name is the same airway, even if another airway borrowed the name, or there was a `REFRESH`, in between. If several committed airways were dropped under that name, it's the last of those that are still dropped. Any other tunnel that's added is new, even if a rename freed its name.
 - Once a commit has renamed or dropped an airway, any other tunnel that gets its name is a different airway. That holds for every session, however far behind, and whatever becomes of the first airway.
 - An upset has a whole percent from 1 to 100, and 1 to 8 settings, with no door or fan set twice. Their order means nothing, and one may repeat what the plan says. A mine may have 16 upsets. An `UPSET` is refused as `bad` first, then as `missing`, and then as `limit`.
 - An upset's air is what the plan would get with just those settings applied. Each area then requires that percent of its need, rounded up to a millionth. The upset fails if an area gets less fresh air than that, the flows don't settle, or a fan runs off its curve. Reversals in an upset don't matter.
 - `risks` opens each shut door and stops each running fan, one at a time, against full needs, whatever upsets exist. Risks never stop a commit. Over 1,000 tries is `ERR limit`, unless the plan itself is refused as unsettled or off-curve. The work goes on to its end even if the planner leaves.
 - An airway, its door and its fan are one item when plans conflict. Two planners who make the same change don't conflict. A new area conflicts with the dropping of its airway. Each upset is an item of its own, and conflicts with the dropping of a door or a fan that it names.
 - An airway's name is part of that item, so a rename conflicts with any different change to the airway, which includes dropping it or giving it another name. Two plans also conflict if they give one name to different airways. A rename doesn't change an area or an upset, so another planner's stay with the airway, under its new name. A refusal for a conflict calls an airway what my plan does.
-- Restating a setting isn't a change, and nor is renaming an airway and then renaming it back. If I declare an area just as it was, and someone else drops it, my commit succeeds without it.
+- Restating a setting isn't a change. If I declare an area just as it was, and someone else drops it, my commit succeeds without it.
 - A refused edit, `SAVEPOINT`, `ROLLBACK`, `BEGIN` or `CLOSE` makes a plan incomplete, and so does any line that isn't a command or is refused as `bad`, whatever its first word. No other refusal does. Rolling back to a savepoint from before it clears that, as `DISMISS` does.
 - Rolling back to a savepoint also undoes a later `REFRESH`, and keeps all the other savepoints.
 - Every commit makes a new revision, even if it changes nothing. Only the latest is kept. A commit waits up to 5 minutes for its turn.

@@ -91,6 +91,14 @@ Each upset or risk takes one more calculation, and they're done one after anothe
 
 It's still the same airway, so the `reversed` view compares its flow with the one that it had under its old name. Areas and upsets that other planners put in it meanwhile stay with it. If one of them changes or drops the airway itself, or gives another airway its new name, the plans conflict. Renaming all 10,000 airways of a full mine takes about 0.2 s, and merging that with another plan about 0.05 s.
 
+## Putting a plan back
+
+After a conflict, undo your own change and send `REFRESH`. `ROLLBACK TO` always does that exactly. By hand, rename an airway back, or declare a dropped tunnel again, with its door and fan. That has these limits:
+
+- A tunnel only comes back under the name that it was dropped under. If you renamed `a` to `b` and dropped it, declare `b`, and then rename that to `a`. A tunnel that's declared as `a` is new, and so is one that's declared under a fresh name and then renamed.
+- If you dropped several under one name, they come back last first. Rename each one away before you declare the next.
+- Once the drop is committed, by you or by anyone, the airway is gone for good, and a tunnel that gets its name is a different one.
+
 ## The protocol
 
 A request is one line of words, and a `#` at its start or after a space begins a comment. The reply is `OK …`, or `ERR word …` with an explanation. Blank lines get none. A line that isn't a command gets `ERR unknown`. In a session it makes the plan incomplete, and outside one it closes the connection. Any line that gets `ERR bad` also makes the plan incomplete, and so does a `CLOSE` that names no open cursor. Flows are in m³/s, pressures in Pa, and resistances in N·s²/m⁸.
@@ -133,7 +141,7 @@ A request is one line of words, and a `#` at its start or after a space begins a
 | `unsettled`, `off-curve` | The flows didn't settle, or a fan would run outside the points of its curve. |
 | `exposed` | In an upset, an area would get less than it requires, the flows wouldn't settle, or a fan would run off its curve. `REFRESH`, and look at the `exposed` view. |
 | `reversed` | With others' commits, an airway's air would turn around in a way that your `reversed` view doesn't list. `REFRESH` and look again. |
-| `conflict` | Someone committed a different change to the same airway, area or upset, or one of you dropped what the other's area or upset relies on, or you gave one name to different airways. A rename is a change to its airway. Put yours back, and `REFRESH`. |
+| `conflict` | Someone committed a different change to the same airway, area or upset, or one of you dropped what the other's area or upset relies on, or you gave one name to different airways. A rename is a change to its airway. [Put yours back](#putting-a-plan-back), and `REFRESH`. |
 | `incomplete` | An earlier edit or `CLOSE` was refused, or a line got `ERR unknown` or `ERR bad`. |
 | `limit` | With others' commits, the mine would be too large, or have over 16 upsets. |
 | `busy`, `unsaved` | Nothing was saved, so try again. |
@@ -165,7 +173,7 @@ The proofs start from a parsed request, and stop short of the reply's text. They
 - `ROLLBACK TO` restores exactly the plan that was saved, and only replacing or releasing a savepoint can alter it.
 - A refused request leaves the airways, areas, upsets and savepoints as they were, and so do `CHECK` and the cursors, whatever upsets and risks they try.
 - A line that the parser refuses, a request that's refused as bad, and a refused edit or `CLOSE` each leave a session's plan, savepoints and cursors as they were, and make the plan incomplete. In a session, a line that the parser refuses isn't taken as a reason to close. With no session, an unknown one is.
-- An airway that keeps its ends, and carried over 0.01 m³/s, is found to be reversed exactly when over 0.01 m³/s now runs the other way. That's so if its ends were swapped, or the session renamed it, too. A new, moved or still one is found exactly when over 0.01 m³/s runs against its declared direction. A tunnel counts as new if it's declared under a name that a rename has freed, even if the session had dropped the same tunnel under that name.
+- An airway that keeps its ends, and carried over 0.01 m³/s, is found to be reversed exactly when over 0.01 m³/s now runs the other way. That's so if its ends were swapped, or the session renamed it, too. A new, moved or still one is found exactly when over 0.01 m³/s runs against its declared direction.
 
 **Privacy**
 - Outside a commit, all that a connection can reach of other planners' work is the committed mine. What a commit saves doesn't depend on the session's savepoints.

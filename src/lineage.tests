@@ -37,8 +37,7 @@ fn history_of(steps: [Step]) -> List<Committed> {
       }
     }
 
-    plan.apply(change) catch _ { continue }
-    if change is :rename_tunnel(name, new_name) { renames.add(latest.network, name, new_name) }
+    renames.follow(latest.network, edit plan, change) catch _ { continue }
   }
 
   history

@@ -79,11 +79,8 @@ fn base_mine() -> Network {
 }
 
 fn renames_in(edits: [Edit]) -> Renames {
-  var renames = Renames()
-  for change in edits {
-    if change is :rename_tunnel(name, new_name) { renames.add(base_mine(), name, new_name) }
-  }
-
+  var renames = Renames(), plan = base_mine()
+  for change in edits { renames.follow(base_mine(), edit plan, change) }
   renames
 }
 

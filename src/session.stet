@@ -33,6 +33,7 @@ pub spec fn Session.is_new_on(self, latest: Frozen<Revision>) -> Bool {
   identical(@draft.base, latest)
     and identical(@draft.plan, latest.network.value)
     and @draft.renames.is_empty()
+    and (every name: Name { @draft.renames.dropped_as(name).is_empty() })
     and not @draft.is_incomplete
     and @savepoints.is_empty()
 }
@@ -43,15 +44,11 @@ pub fn Session.begin(latest: Frozen<Revision>) -> Session {
   Session { draft: Draft { base: latest, plan: latest.network.value } }
 }
 
-// Only the plan has changed, as the edit says, and a renamed airway is still the one that it was.
+// Only the plan has changed, as the edit says, and its airways are still the ones that they were.
 pub spec fn Draft.is_edit_of(self, before: Draft, change: Edit) -> Bool {
   @plan.is_edit_of(before.plan, change)
     and identical(self, Draft { ..before, plan: @plan, renames: @renames })
-    and if change is :rename_tunnel(name, new_name) {
-      @renames.is_one_more_than(before.renames, @base.network, name, new_name)
-    } else {
-      identical(@renames, before.renames)
-    }
+    and @renames.follows(before.renames, @base.network, before.plan, change)
 }
 
 pub fn Session.apply(edit self, change: Edit) fails Rejection {
@@ -59,10 +56,7 @@ pub fn Session.apply(edit self, change: Edit) fails Rejection {
   claim if succeeds { @draft.is_edit_of(old @draft, change) }
   claim if fails { identical(@draft, old @draft) }
 
-  @draft.plan.apply(change)
-  if change is :rename_tunnel(name, new_name) {
-    @draft.renames.add(@draft.base.network, name, new_name)
-  }
+  @draft.renames.follow(@draft.base.network, edit @draft.plan, change)
 }
 
 pub fn Session.set_incomplete(edit self, is_incomplete: Bool) {
@@ -100,7 +94,14 @@ pub fn Session.refresh(edit self, latest: Frozen<Revision>) fails Rejection {
     identical(@draft.base, latest) and (old @draft).is_joined_in(@draft.plan, latest)
   }
 
-  merged = @draft.merged_with(latest)
+  var merged = @draft.merged_with(latest)
+
+  // Had they renamed an airway that this plan drops, that would have been a conflict.
+  theirs = latest.renames_since(@draft.base)
+  merged.since_theirs.keep_dropped(@draft.renames, name => {
+    latest.network.airways.has(name) and theirs.origin(@draft.base.network, name) == name
+  })
+
   @draft.plan = merged.network
   @draft.renames = merged.since_theirs
   @draft.base = latest
