@@ -1146,6 +1146,32 @@ test "of two airways that were dropped under one name, the last is the one that'
   })
 }
 
+// ## Moved tunnels
+
+test "a split tunnel is compared at the junction that it keeps, and its other half is new" {
+  with_sample_link(() => {
+    accept("ann", "TUNNEL link return-1 mid 50\nTUNNEL link2 mid level-1 50\nFAN link 0:3000 40:0")
+    expect list("ann", "reversed") == ["link return-1 mid 3.263900 was=-3.965894"]
+    expect send("ann", "CHECK") == "OK starved=0 reversed=1"
+    accept("ann", "DROP FAN link")
+    expect list("ann", "reversed") == ["link2 mid level-1 -3.965894 was=new"]
+    accept("ann", "TUNNEL link mid return-1 50\nFAN link2 0:3000 40:0")
+    expect list("ann", "reversed") == ["link mid return-1 -3.263900 was=3.965894"]
+    expect send("ann", "COMMIT") == "OK revision=3"
+  })
+}
+
+test "splitting a tunnel doesn't let its unseen reversal commit" {
+  with_backward_link(() => {
+    accept("ann", "TUNNEL east-in top east 3\nCOMMIT")
+    accept("bo", "TUNNEL link west mid 0.5\nTUNNEL link2 mid east 0.5")
+    expect send("bo", "TUNNEL west-out west surface 3\nCOMMIT") == "OK\n{link_turns}"
+    accept("bo", "REFRESH")
+    expect list("bo", "reversed") == ["link west mid 3.123590 was=-1.216685"]
+    expect send("bo", "COMMIT") == "OK revision=4"
+  })
+}
+
 // ## Privacy
 
 // Every planner draws from these, so they use the same names for airways, savepoints and cursors.
