@@ -7,8 +7,8 @@ import ./renames { Renames }
 import ./revision { Revision }
 import ./units { Flow, Name }
 
-// The air runs against the way that it ran in `base`. If it didn't run between those junctions,
-// it's against the direction that the airway is declared in.
+// The air runs against the way that it ran in `base`, at a junction that the airway has kept. If it
+// didn't run at any, it's against the direction that the airway is declared in.
 pub spec fn is_turned(
   base: Revision,
   renames: Renames,
@@ -25,8 +25,17 @@ spec fn ran_backward(base: Revision, renames: Renames, name: Name, airway: Airwa
   some(origin) = renames.origin(base.network, name) else return false
   some(earlier) = base.network.airways.get(origin) else return false
   some(was) = base.flows.get(origin) else return false
-  if earlier.from == airway.from and earlier.to == airway.to { return was < -0.01 }
-  earlier.from == airway.to and earlier.to == airway.from and was > 0.01
+  if earlier.from == airway.from or earlier.to == airway.to { return was < -0.01 }
+  (earlier.from == airway.to or earlier.to == airway.from) and was > 0.01
+}
+
+// Over 0.01 m³/s runs along the airway toward this junction.
+spec fn runs_to(junction: Name, airway: Airway, flow: Flow) -> Bool {
+  (junction == airway.to and flow > 0.01) or (junction == airway.from and flow < -0.01)
+}
+
+spec fn runs_from(junction: Name, airway: Airway, flow: Flow) -> Bool {
+  (junction == airway.from and flow > 0.01) or (junction == airway.to and flow < -0.01)
 }
 
 // The `reversed` view of `own` lists the airway, with its air running as it does in `flows`. It
@@ -55,7 +64,26 @@ pub spec fn is_listed(
 
 // Returns them in order of name.
 pub fn since(base: Revision, renames: Renames, airflow: Airflow) -> List<Name> {
-  // No real turn of the air is missed, and air that goes on as it did isn't listed.
+  // At any junction that a tunnel keeps, no turn of the air is missed, and air that goes on as it
+  // did isn't listed.
+  claim every name, airway in airflow.network.airways {
+    if renames.origin(base.network, name) is some(origin)
+        and base.network.airways.get(origin) is some(earlier)
+        and base.flows.get(origin) is some(was)
+        and earlier.from != earlier.to
+        and airway.from != airway.to {
+      every junction in [airway.from, airway.to] {
+        (if runs_to(junction, earlier, was) {
+          result.has(name) == runs_from(junction, airway, airflow.flows[name])
+        })
+          and if runs_from(junction, earlier, was) {
+            result.has(name) == runs_to(junction, airway, airflow.flows[name])
+          }
+      }
+    }
+  }
+
+  // So it is for an airway that keeps both its ends.
   claim every name, airway in airflow.network.airways {
     if renames.origin(base.network, name) is some(origin)
         and base.network.airways.get(origin) is some(earlier)
