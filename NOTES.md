@@ -18,6 +18,7 @@
 12. A rename changes nothing in the mine but that one name.
 13. A refused rename leaves my airways, areas and upsets as they were.
 14. My crews and drops never land on a different airway from the one that I meant.
+15. Taking back a rename, or moving one end of a tunnel, never hides its reversal.
 
 ## Other rules
 - There's no sign-in, and the server listens only on its own machine. Any planner may change anything, which includes lowering what an area needs, or dropping an area or an upset.
@@ -28,7 +29,8 @@
 - Streams mix evenly at a junction. Fresh air is rounded down to a millionth, after allowing a trillionth of the airway's flow for error in the arithmetic. Air that has no way on to the surface is never fresh.
 - A flow is reversed if it runs against its direction in an earlier revision. For a view that's the one that the session is built on, and for a commit it's the latest. If the airway is new, or its air was still, the direction is the one in which it was declared.
 - A reversal that the session's own view lists, from the same junction to the same junction, doesn't stop a commit, whether or not a cursor was opened. A view that would be refused as unsettled or off-curve lists nothing. `ERR reversed` names the first unlisted airway by the name that it has after a `REFRESH`, and comes after `incomplete`, `conflict`, `limit`, `unsettled`, `off-curve`, `starved` and `exposed`.
-- A flow of 0.01 m³/s or less is still air, and isn't a reversal. Swapping an airway's ends isn't one either, and an airway that's moved to other junctions counts as new.
+- A flow of 0.01 m³/s or less is still air, and isn't a reversal. Swapping an airway's ends isn't one either.
+- An airway that keeps just one of its junctions is compared there. It's reversed if its air ran toward that junction and now runs away from it, or the other way round, and `was=` is signed for the airway as it's now declared. One that keeps neither counts as new, and so does the other half of a split tunnel.
 - Air has one density, there's no natural draft, and an open door or a stopped fan adds no resistance.
 - A fan's curve has 2 to 32 points, joined by straight lines. Its pressure may not rise with flow, so the stall region has to be left out.
 - A fan may not run off its curve. Its pressure there is unknown, so such a plan is refused.

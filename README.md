@@ -91,6 +91,12 @@ Each upset or risk takes one more calculation, and they're done one after anothe
 
 It's still the same airway, so the `reversed` view compares its flow with the one that it had under its old name. Areas and upsets that other planners put in it meanwhile stay with it. If one of them changes or drops the airway itself, or gives another airway its new name, the plans conflict. Renaming all 10,000 airways of a full mine takes about 0.2 s, and merging that with another plan about 0.05 s.
 
+## Moving or splitting a tunnel
+
+An airway that keeps one of its junctions is compared there. It's reversed if its air ran toward that junction and now runs away from it, or the other way round. `was=` gives its earlier flow, signed for the airway as it's now declared.
+
+An airway that keeps neither junction counts as new, and so does the other half of a split tunnel. A new airway is listed only if its air runs against its declared direction, whichever way the air ran there before.
+
 ## Putting a plan back
 
 After a conflict, undo your own change and send `REFRESH`. `ROLLBACK TO` always does that exactly. By hand, rename an airway back, or declare a dropped tunnel again, with its door and fan. That has these limits:
@@ -173,7 +179,7 @@ The proofs start from a parsed request, and stop short of the reply's text. They
 - `ROLLBACK TO` restores exactly the plan that was saved, and only replacing or releasing a savepoint can alter it.
 - A refused request leaves the airways, areas, upsets and savepoints as they were, and so do `CHECK` and the cursors, whatever upsets and risks they try.
 - A line that the parser refuses, a request that's refused as bad, and a refused edit or `CLOSE` each leave a session's plan, savepoints and cursors as they were, and make the plan incomplete. In a session, a line that the parser refuses isn't taken as a reason to close. With no session, an unknown one is.
-- An airway that keeps its ends, and carried over 0.01 m³/s, is found to be reversed exactly when over 0.01 m³/s now runs the other way. That's so if its ends were swapped, or the session renamed it, too. A new, moved or still one is found exactly when over 0.01 m³/s runs against its declared direction.
+- An airway that keeps its ends, and carried over 0.01 m³/s, is found to be reversed exactly when over 0.01 m³/s now runs the other way. That's so if its ends were swapped, or the session renamed it, too. One that keeps just one junction is judged in the same way at that junction. One that's new, keeps neither or was still is found exactly when over 0.01 m³/s runs against its declared direction.
 
 **Privacy**
 - Outside a commit, all that a connection can reach of other planners' work is the committed mine. What a commit saves doesn't depend on the session's savepoints.

@@ -134,13 +134,13 @@ fn course(airflow: Airflow, name: Name) -> (Name, Name)? {
 }
 
 // Returns the flow that an airway had in `base`, in the direction that it's declared in now. That's
-// none if it's new, or now joins other junctions.
+// none if it's new, or has kept neither junction.
 pub fn earlier_flow(base: Revision, renames: Renames, name: Name, airway: Airway) -> Flow? {
   origin = try renames.origin(base.network, name)
   earlier = base.network.airways[origin]
   flow = try base.flows.get(origin)
-  if earlier.from == airway.from and earlier.to == airway.to { return flow }
-  if earlier.from == airway.to and earlier.to == airway.from { -flow } else { none }
+  if earlier.from == airway.from or earlier.to == airway.to { return flow }
+  if earlier.from == airway.to or earlier.to == airway.from { -flow } else { none }
 }
 
 // A flow within the tolerance is still air. Where there was no flow to go by, the air is expected
