@@ -1172,6 +1172,65 @@ test "splitting a tunnel doesn't let its unseen reversal commit" {
   })
 }
 
+const move_crosscut = "TUNNEL crosscut level-2 return-2 0.4"
+
+test "a crew that's put in a tunnel conflicts with moving that elsewhere, whoever commits first" {
+  with_sample(() => {
+    accept("bo", each("AREA night crosscut 1", "AREA merensky-crew crosscut 1"))
+    name = each("crosscut", "lower")
+    accept("ann", "{move_crosscut}\nRENAME TUNNEL crosscut {name}")
+    (first, second, airway) = each(("ann", "bo", "crosscut"), ("bo", "ann", name))
+    expect send(first, "COMMIT") == "OK revision=2"
+    expect_conflict(second, airway)
+  })
+}
+
+test "a new crew isn't taken to another level one junction at a time, or with the mover's own" {
+  with_sample(() => {
+    accept("bo", "AREA night crosscut 1")
+    if each(true, false) {
+      commit_each(["TUNNEL crosscut level-2 return-1 0.4", move_crosscut])
+    } else {
+      commit_each(["{move_crosscut}\nAREA day crosscut 1"])
+    }
+
+    expect_conflict("bo", "crosscut")
+  })
+}
+
+test "a new crew stays in a tunnel that keeps a junction" {
+  with_sample(() => {
+    accept("bo", "AREA night crosscut 1")
+    commit_each(["TUNNEL crosscut level-1 mid 0.2\nTUNNEL crosscut2 mid return-1 0.2"])
+    expect send("bo", "COMMIT\nBEGIN") == "OK revision=3\nOK revision=3"
+    expect list("bo", "supply")[1] == "night crosscut 1 2.022018"
+  })
+}
+
+test "a move doesn't conflict if both made it, both put the crew there, or it was there before" {
+  with_sample(() => {
+    (bo, ann): (Text, Text) = each(
+      ("{move_crosscut}\nAREA night crosscut 1", move_crosscut),
+      ("AREA night crosscut 1", "{move_crosscut}\nAREA night crosscut 1"),
+      ("AREA day crosscut 0.5", move_crosscut),
+    )
+    commit_each(["AREA day crosscut 1"])
+    accept("bo", "REFRESH\n{bo}")
+    accept("ann", "REFRESH\n{ann}")
+    for who in each(["ann", "bo"], ["bo", "ann"]) { accept(who, "COMMIT") }
+  })
+}
+
+test "of a new crew and a move of its tunnel that commit at once, just one gets through" {
+  with_sample(() => {
+    accept("bo", "AREA night crosscut 1")
+    accept("ann", move_crosscut)
+    replies = simulate(only: [], () => tasks.map(["ann", "bo"], who => send(who, "COMMIT")))
+    expect replies.sorted()
+      == ["ERR conflict another planner has changed the airway crosscut", "OK revision=2"]
+  })
+}
+
 // ## Privacy
 
 // Every planner draws from these, so they use the same names for airways, savepoints and cursors.
