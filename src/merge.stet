@@ -8,7 +8,8 @@ import ./renames { Renames }
 import ./units { Name }
 import ./upset { NewNames }
 
-// `merged` has every change that either side made to `base`, and no others.
+// `merged` has every change that either side made to `base`, and no others, and each side's newly
+// placed crews are where it put them.
 pub spec fn has_both(merged: Network, base: Network, mine: Network, theirs: Network) -> Bool {
   (every name: Name {
     keeps_changes(
@@ -34,6 +35,28 @@ pub spec fn has_both(merged: Network, base: Network, mine: Network, theirs: Netw
         theirs.upsets.get(name),
       )
     }
+    and leaves_in_place(merged, base, mine, theirs)
+    and leaves_in_place(merged, base, theirs, mine)
+}
+
+// An area that only `staffed` has put in an airway is still by a junction that it saw there.
+spec fn leaves_in_place(merged: Network, base: Network, staffed: Network, other: Network) -> Bool {
+  every name, area in staffed.areas {
+    if is_in_neither(name, area.airway, base, other) {
+      merged.areas.get(name) == area
+        and staffed.airways.get(area.airway) is some(seen)
+        and merged.airways.get(area.airway) is some(now)
+        and not is_elsewhere(now, seen)
+    }
+  }
+}
+
+spec fn is_in_neither(area: Name, airway: Name, base: Network, other: Network) -> Bool {
+  base.areas.get(area)?.airway != airway and other.areas.get(area)?.airway != airway
+}
+
+spec fn is_elsewhere(now: Airway, was: Airway) -> Bool {
+  now.from != was.from and now.from != was.to and now.to != was.from and now.to != was.to
 }
 
 spec fn keeps_changes<V: Exact + Equal>(merged: V?, base: V?, mine: V?, theirs: V?) -> Bool {
@@ -52,6 +75,18 @@ spec fn strands(airway: Name, base: Network, staffed: Network, dropped: Network)
   base.airways.has(airway)
     and not dropped.airways.has(airway)
     and any _, area in staffed.areas { area.airway == airway }
+}
+
+// One side alone has put an area in this airway, and the other alone has moved the airway away from
+// both its junctions.
+spec fn carries_off(airway: Name, base: Network, staffed: Network, moved: Network) -> Bool {
+  base.airways.get(airway) is some(was)
+    and staffed.airways.get(airway) == was
+    and moved.airways.get(airway) is some(now)
+    and is_elsewhere(now, was)
+    and any name, area in staffed.areas {
+      area.airway == airway and is_in_neither(name, airway, base, moved)
+    }
 }
 
 // One side has an upset that sets a door or a fan, and the other has dropped that. The name is the
@@ -77,6 +112,8 @@ pub fn networks(base: Network, mine: Network, theirs: Network) -> Network fails 
       or clashes(base.upsets.get(name), mine.upsets.get(name), theirs.upsets.get(name))
       or strands(name, base, mine, theirs)
       or strands(name, base, theirs, mine)
+      or carries_off(name, base, mine, theirs)
+      or carries_off(name, base, theirs, mine)
       or unfits(name, base, mine, theirs)
       or unfits(name, base, theirs, mine)
   }

@@ -47,7 +47,20 @@ pub fn Sketch.merged_with(self, theirs: Mine) -> Mine? {
   crews = try both(@base.crews, mine.crews, theirs.crews)
   if Set.of(tunnels.map((_, it) => it.name)).size < tunnels.size { return none }
   if crews.any((_, place) => not tunnels.has(place)) { return none }
+  if carries_off(@base, mine, theirs) or carries_off(@base, theirs, mine) { return none }
   Mine { tunnels, crews }
+}
+
+// Only tunnels that are two levels apart have no junction in common.
+fn carries_off(base: Mine, staffed: Mine, moved: Mine) -> Bool {
+  staffed.crews.any((crew, place) => {
+    base.crews.get(crew) != place
+      and moved.crews.get(crew) != place
+      and base.tunnels.get(place) is some(was)
+      and moved.tunnels.get(place) is some(now)
+      and (now.level - was.level).abs() == 2
+      and staffed.tunnels[place] != now
+  })
 }
 
 fn both<K: Key + Plain, V: Equal + Plain>(
