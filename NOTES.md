@@ -44,6 +44,7 @@
 - An upset's air is what the plan would get with just those settings applied. Each area then requires that percent of its need, rounded up to a millionth. The upset fails if an area gets less fresh air than that, the flows don't settle, or a fan runs off its curve. Reversals in an upset don't matter.
 - `risks` opens each shut door and stops each running fan, one at a time, against full needs, whatever upsets exist. Risks never stop a commit. Over 1,000 tries is `ERR limit`, unless the plan itself is refused as unsettled or off-curve. The work goes on to its end even if the planner leaves.
 - An airway, its door and its fan are one item when plans conflict. Two planners who make the same change don't conflict. A new area conflicts with the dropping of its airway. Each upset is an item of its own, and conflicts with the dropping of a door or a fan that it names.
+- If just one of two planners has put an area in an airway, as a new area or from another airway, and the other has moved that airway so that it keeps neither junction, they conflict. Each area is judged by itself, so it's no matter that the mover put another there. If the airway keeps a junction, both made the same move, or the area only has a new need, they don't.
 - An airway's name is part of that item, so a rename conflicts with any different change to the airway, which includes dropping it or giving it another name. Two plans also conflict if they give one name to different airways. A rename doesn't change an area or an upset, so another planner's stay with the airway, under its new name. A refusal for a conflict calls an airway what my plan does.
 - Restating a setting isn't a change. If I declare an area just as it was, and someone else drops it, my commit succeeds without it.
 - A refused edit, `SAVEPOINT`, `ROLLBACK`, `BEGIN` or `CLOSE` makes a plan incomplete, and so does any line that isn't a command or is refused as `bad`, whatever its first word. No other refusal does. Rolling back to a savepoint from before it clears that, as `DISMISS` does.

@@ -97,6 +97,8 @@ An airway that keeps one of its junctions is compared there. It's reversed if it
 
 An airway that keeps neither junction counts as new, and so does the other half of a split tunnel. A new airway is listed only if its air runs against its declared direction, whichever way the air ran there before.
 
+Moving an airway away from both its junctions conflicts with another planner's putting an area in it, whoever commits first. The areas that you could see in it go along.
+
 ## Putting a plan back
 
 After a conflict, undo your own change and send `REFRESH`. `ROLLBACK TO` always does that exactly. By hand, rename an airway back, or declare a dropped tunnel again, with its door and fan. That has these limits:
@@ -147,7 +149,7 @@ A request is one line of words, and a `#` at its start or after a space begins a
 | `unsettled`, `off-curve` | The flows didn't settle, or a fan would run outside the points of its curve. |
 | `exposed` | In an upset, an area would get less than it requires, the flows wouldn't settle, or a fan would run off its curve. `REFRESH`, and look at the `exposed` view. |
 | `reversed` | With others' commits, an airway's air would turn around in a way that your `reversed` view doesn't list. `REFRESH` and look again. |
-| `conflict` | Someone committed a different change to the same airway, area or upset, or one of you dropped what the other's area or upset relies on, or you gave one name to different airways. A rename is a change to its airway. [Put yours back](#putting-a-plan-back), and `REFRESH`. |
+| `conflict` | Someone committed a different change to the same airway, area or upset, or one of you dropped what the other's area or upset relies on, or one of you put an area in an airway that the other moved away from both its junctions, or you gave one name to different airways. A rename is a change to its airway. [Put yours back](#putting-a-plan-back), and `REFRESH`. |
 | `incomplete` | An earlier edit or `CLOSE` was refused, or a line got `ERR unknown` or `ERR bad`. |
 | `limit` | With others' commits, the mine would be too large, or have over 16 upsets. |
 | `busy`, `unsaved` | Nothing was saved, so try again. |

@@ -122,10 +122,13 @@ pub fn networks(base: Network, mine: Network, theirs: Network) -> Network fails 
   areas = items("area", base.areas, mine.areas, theirs.areas)
   upsets = items("upset", base.upsets, mine.upsets, theirs.upsets)
 
-  // One planner may have put an area in an airway that the other dropped.
+  // One planner may have put an area in an airway that the other dropped, or moved elsewhere.
   for _, area in areas {
     if not airways.has(area.airway) { fail Rejection.conflict("airway", area.airway) }
   }
+
+  refuse_if_moved(base, mine, theirs)
+  refuse_if_moved(base, theirs, mine)
 
   // Or an upset may set a door or a fan that the other dropped. The refusal names their change.
   for name, upset in upsets {
@@ -137,6 +140,27 @@ pub fn networks(base: Network, mine: Network, theirs: Network) -> Network fails 
   }
 
   Network.of(airways, areas, upsets)
+}
+
+fn refuse_if_moved(base: Network, staffed: Network, moved: Network) fails Rejection {
+  claim if succeeds {
+    every name: Name { not carries_off(name, base, staffed, moved) }
+  }
+
+  claim if fails {
+    fails :conflict(_, name) and carries_off(name, base, staffed, moved)
+  }
+
+  for name, area in staffed.areas {
+    if base.areas.get(name)?.airway == area.airway { continue }
+    if moved.areas.get(name)?.airway == area.airway { continue }
+    seen: read Airway = staffed.airways[area.airway]
+    if base.airways.get(area.airway) == seen
+        and moved.airways.get(area.airway) is some(now)
+        and not now.meets(seen) {
+      fail Rejection.conflict("airway", area.airway)
+    }
+  }
 }
 
 fn items<V: Equal + Copy + Owned>(
@@ -226,9 +250,10 @@ pub fn sides(base: Network, mine: Side, theirs: Side) -> Merged fails Rejection 
     mine.network.renamed(my_names),
     theirs.network.renamed(their_names),
   ) catch :conflict("airway", name) {
-    // One side dropped this airway or a fitting in it, so my plan has no new name for it.
-    in_base = names.keys().first_where(it => names[it] == name)
-    fail Rejection.conflict("airway", in_base else name)
+    // The refusal calls it what my plan does, or what the base does if I dropped it.
+    origin =
+      names.keys().first_where(it => names[it] == name) else fail Rejection.conflict("airway", name)
+    fail Rejection.conflict("airway", mine.versions(base).get(origin)?.name else origin)
   }
 
   Merged {

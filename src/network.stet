@@ -27,6 +27,11 @@ pub fn Airway.total_resistance(self) -> F64 {
   )
 }
 
+// Whether the two have a junction in common.
+pub fn Airway.meets(self, other: Airway) -> Bool {
+  @from == other.from or @from == other.to or @to == other.from or @to == other.to
+}
+
 pub fn Airway.running_curve(self) -> read Curve? {
   if @fan is some(fan) and fan.is_on { fan.curve } else { none }
 }
