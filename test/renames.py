@@ -1,9 +1,9 @@
 #!/usr/bin/env python3
-"""Renames every airway of the largest mines in the built server, while another planner has a session.
+"""Renames, replaces and moves every airway of the largest mines, while other planners have sessions.
 
 The test runner sets PROGRAM and PORT.
 """
-from largest import Client, all_fans, mesh, name_of, start_server
+from largest import MAX_AREAS, Client, all_fans, declarations, mesh, name_of, start_server
 from upsets import MAX_SETTINGS, MAX_UPSETS, load_with_doors, timed
 
 
@@ -70,6 +70,57 @@ def try_full_mine():
         server.wait()
 
 
+def try_reused_names():
+    """Every airway is put back, then replaced by an equal new one, and then moved."""
+    airways = mesh()
+    names = [name_of(at) for at in range(len(airways))]
+    drops = [f"DROP TUNNEL {name}" for name in names]
+    server = start_server("renames-reused")
+    try:
+        planner, staffer, dropper = Client(), Client(), Client()
+        planner.accept(["BEGIN"] + declarations(airways) + ["COMMIT", "BEGIN"])
+        settings, flows = planner.rows("airways"), planner.rows("flows")
+        crews = [f"AREA {row[0]} {row[0]} 0.001" for row in flows if float(row[3]) > 0.05][:MAX_AREAS]
+        staffer.accept(["BEGIN"] + crews)
+        dropper.accept(["BEGIN"] + drops)
+
+        # They're all dropped under one name, and so they come back last first.
+        for name in names:
+            planner.accept([f"RENAME TUNNEL {name} pile", "DROP TUNNEL pile"])
+        timed("reused: REFRESH", lambda: planner.accept(["REFRESH"]))
+        for name in reversed(names):
+            planner.accept(["TUNNEL pile a b 1", f"RENAME TUNNEL pile {name}"])
+        planner.accept(declarations(airways))
+        assert planner.rows("reversed") == []
+
+        planner.accept(drops + ["COMMIT", "BEGIN"] + declarations(airways) + ["COMMIT"])
+        assert timed("reused: the crews' commit", lambda: staffer.ask("COMMIT")).startswith("ERR conflict")
+        assert timed("reused: the drops' commit", lambda: dropper.ask("COMMIT")) == "OK revision=4"
+        planner.accept(["BEGIN"])
+        assert planner.rows("airways") == settings
+
+        # No airway of a mesh joins two even junctions, so this leaves each of them an end.
+        staffer.accept(["ROLLBACK", "BEGIN"] + crews + ["SAVEPOINT s"])
+        planner.accept(declarations(moved(airways, lambda at: at % 2 == 0 and 0 < at < airways[1].start)))
+        assert timed("moved: reversed", lambda: planner.rows("reversed")) == []
+        planner.accept(["COMMIT"])
+        timed("moved: the crews' REFRESH", lambda: staffer.accept(["REFRESH", "ROLLBACK TO s"]))
+        planner.accept(["BEGIN"] + declarations(moved(airways, lambda at: True)) + ["COMMIT"])
+        assert timed("moved: the crews' commit", lambda: staffer.ask("COMMIT")).startswith("ERR conflict")
+    finally:
+        server.kill()
+        server.wait()
+
+
+def moved(airways, is_moved):
+    """Gives some junctions new names, which moves their airways and leaves the flows as they were."""
+    def junction(at):
+        return f"new{at}" if at != "surface" and is_moved(at) else at
+
+    return [it._replace(start=junction(it.start), end=junction(it.end)) for it in airways]
+
+
 if __name__ == "__main__":
     try_mesh()
     try_full_mine()
+    try_reused_names()
