@@ -1146,6 +1146,17 @@ test "of two airways that were dropped under one name, the last is the one that'
   })
 }
 
+test "a tunnel that another planner has dropped too doesn't come back after a REFRESH" {
+  with_sample_link(() => {
+    link = "TUNNEL link return-1 level-1 100"
+    accept("ann", "DROP TUNNEL link")
+    commit_each(["DROP TUNNEL link", link])
+    accept("ann", "REFRESH\nRENAME TUNNEL link tie\n{link}")
+    expect list("ann", "reversed").map(row => row.starts_with("link ") and row.ends_with("=new"))
+      == [true]
+  })
+}
+
 // ## Moved tunnels
 
 test "a split tunnel is compared at the junction that it keeps, and its other half is new" {
