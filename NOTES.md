@@ -1,7 +1,7 @@
 # Notes
 
 ## Open questions
-- Should a rename conflict with another planner's change to that airway's ends, resistance, door or fan? The ticket doesn't say. It does for now, since an airway is one item when plans conflict. Their areas and upsets follow the rename.
+None.
 
 ## Rules that must always hold
 1. No plan commits if it leaves a working area short of air, whatever its fans' curves.
@@ -42,14 +42,16 @@
 - Once a commit has renamed or dropped an airway, any other tunnel that gets its name is a different airway. That holds for every session, however far behind, and whatever becomes of the first airway.
 - An upset has a whole percent from 1 to 100, and 1 to 8 settings, with no door or fan set twice. Their order means nothing, and one may repeat what the plan says. A mine may have 16 upsets. An `UPSET` is refused as `bad` first, then as `missing`, and then as `limit`.
 - An upset's air is what the plan would get with just those settings applied. Each area then requires that percent of its need, rounded up to a millionth. The upset fails if an area gets less fresh air than that, the flows don't settle, or a fan runs off its curve. Reversals in an upset don't matter.
-- `risks` opens each shut door and stops each running fan, one at a time, against full needs, whatever upsets exist. Risks never stop a commit. Over 1,000 tries is `ERR limit`, unless the plan itself is refused as unsettled or off-curve. The work goes on to its end even if the planner leaves.
+- `risks` opens each shut door and stops each running fan, one at a time, against full needs, whatever upsets exist. Risks never stop a commit. Over 1,000 tries is `ERR limit`, unless the plan itself is refused as unsettled or off-curve. The work goes on to its end even if the planner leaves, and many `risks` at once can hold up commits for minutes.
 - An airway, its door and its fan are one item when plans conflict. Two planners who make the same change don't conflict. A new area conflicts with the dropping of its airway. Each upset is an item of its own, and conflicts with the dropping of a door or a fan that it names.
-- If just one of two planners has put an area in an airway, as a new area or from another airway, and the other has moved that airway so that it keeps neither junction, they conflict. Each area is judged by itself, so it's no matter that the mover put another there. If the airway keeps a junction, both made the same move, or the area only has a new need, they don't.
-- An airway's name is part of that item, so a rename conflicts with any different change to the airway, which includes dropping it or giving it another name. Two plans also conflict if they give one name to different airways. A rename doesn't change an area or an upset, so another planner's stay with the airway, under its new name. A refusal for a conflict calls an airway what my plan does.
+- If just one of two planners has put an area in an airway, as a new area or from another airway, and the other has moved that airway so that it keeps neither junction, they conflict. Each area is judged by itself, even if the mover put another there. If the airway keeps a junction, both made the same move, or the area only has a new need, they don't.
+- An airway's name is part of that item, so a rename conflicts with another planner's change to that airway's ends, resistance, door or fan, and with dropping it or giving it another name. Two plans also conflict if they give one name to different airways. A rename doesn't change an area or an upset, so another planner's stay with the airway, under its new name. A refusal for a conflict calls an airway what my plan does.
+- Two planners' equal new tunnels are one airway if they have the same name when the plans merge. They count as two once one is renamed.
 - Restating a setting isn't a change. If I declare an area just as it was, and someone else drops it, my commit succeeds without it.
 - A refused edit, `SAVEPOINT`, `ROLLBACK`, `BEGIN` or `CLOSE` makes a plan incomplete, and so does any line that isn't a command or is refused as `bad`, whatever its first word. No other refusal does. Rolling back to a savepoint from before it clears that, as `DISMISS` does.
 - Rolling back to a savepoint also undoes a later `REFRESH`, and keeps all the other savepoints.
 - Every commit makes a new revision, even if it changes nothing. Only the latest is kept. A commit waits up to 5 minutes for its turn.
+- A saved revision isn't balanced again when it's read. Its saved flows are checked, so one that an earlier build got wrong can still open.
 - A session may have 16 savepoints and 16 cursors, and using a name again replaces the old one. They end with the session. A fetch gives up to 1,000 rows.
 - A line that isn't a command closes a connection that has no session.
 - The connection closes, and its session is lost, after a line that has over 4,096 bytes, after a line that takes 30 seconds to arrive, after a minute of not reading replies, after an hour of silence, at a shutdown, and if it needs more memory than the server has left.

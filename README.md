@@ -67,7 +67,7 @@ Doors get left open, and fans trip. The `risks` view tries each such slip by its
     > COMMIT
     OK revision=2
 
-Each upset or risk takes one more calculation, and they're done one after another. Other planners are served meanwhile, though commits still take turns. These times were measured on a machine with four cores:
+Each upset or risk takes one more calculation, and they're done one after another. Other planners are served meanwhile, though commits still take turns, and many `risks` at once can hold them up for minutes. These times were measured on a machine with four cores:
 
 | Mine | `CHECK`, `COMMIT` or `exposed`, with 16 upsets | `risks` |
 |-|-|-|
@@ -89,7 +89,7 @@ Each upset or risk takes one more calculation, and they're done one after anothe
     merensky-crew merensky 25
     ug2-crew ug2-stope 33
 
-It's still the same airway, so the `reversed` view compares its flow with the one that it had under its old name. Areas and upsets that other planners put in it meanwhile stay with it. If one of them changes or drops the airway itself, or gives another airway its new name, the plans conflict. Renaming all 10,000 airways of a full mine takes about 0.2 s, and merging that with another plan about 0.05 s.
+It's still the same airway, so the `reversed` view compares its flow with the one that it had under its old name. Areas and upsets that other planners put in it meanwhile stay with it. If one of them changes or drops the airway itself, or gives another airway its new name, the plans conflict. Once a commit has renamed or dropped an airway, any other tunnel that gets its name is a different airway, to every session. Renaming all 10,000 airways of a full mine takes about 0.2 s, and merging that with another plan about 0.05 s.
 
 ## Moving or splitting a tunnel
 
@@ -169,11 +169,13 @@ The proofs start from a parsed request, and stop short of the reply's text. They
 - Each airway that a commit reverses against the latest revision is also reversed in the session's own plan, with its air running from the same junction to the same junction. Such reversals never stop a plan that's otherwise sound. If the merge leaves the plan as it is, the commit's calculation stands for the session's too. That the order of edits doesn't alter a calculation is only tested.
 
 **Merging, in a commit or a refresh**
-- Where neither side has renamed an airway, a merge keeps every change that either side made, and makes no others. It's a conflict only if both changed one item in different ways, or one dropped an airway, a door or a fan that the other's area or upset relies on. The only other refusal is for size.
-- With renames, a merge should also lose no rename, and let none override the other side's change to that airway. That's only partly proved. The merge chooses a name for each airway, gives both plans those names, and then merges them. It's proved that the choice keeps to this rule, that renaming loses no airway, area or upset, and that the last step keeps every change. It's only tested that both plans get the chosen names, and that only real conflicts are refused.
+- Where no airway has been renamed, and no name has passed to a new tunnel, a merge keeps every change that either side made, and makes no others. If just one side has put an area in an airway, that airway still has a junction that it had in their plan. It's a conflict only if both changed one item in different ways, one dropped an airway, a door or a fan that the other's area or upset relies on, or one alone put an area in an airway that the other alone moved away from both its junctions. The only other refusal is for size.
+- With renames or reused names, a merge should also lose no rename, and let none override the other side's change to that airway. That's only partly proved. The merge chooses a name for each airway, gives both plans those names, and then merges them. It's proved that the choice keeps to this rule, that renaming loses no airway, area or upset, and that the last step keeps every change, and leaves newly placed areas by a junction that their planner saw. It's only tested that both plans get the chosen names, and that only real conflicts are refused.
 
 **Which airway is which**
-- Merges and reversals both depend on recognizing an airway after others' commits, or after a `REFRESH`. Where airways have been renamed, that isn't proved.
+- In a session, a renamed airway is still the one that it was. A tunnel that's added is the last committed one that's still dropped under its name, or else it's new. No edit changes which airway any other is.
+- An airway that a commit counts as new is never taken for one in an earlier revision, whatever it's called.
+- Merges and reversals also depend on a merge saying which airways are new, on recognizing the rest after others' commits, and on a `REFRESH` keeping track of what was renamed and dropped. Those are only tested.
 
 **A session**
 - `BEGIN` gives exactly the committed airways, areas and upsets. A full `ROLLBACK` leaves no plan, savepoint or cursor, and saves nothing.
@@ -197,7 +199,7 @@ The solver isn't proved, so its answer is checked. It's proved that no flows are
 
 Those checks bound a flow only loosely where there's little resistance: 0.01 Pa drives 1 m³/s through a resistance of 0.01. That flows are closer than that is only tested.
 
-A revision is checked again when it's read from the disk, for those and for every area's need. One that was saved before pressures were kept skips the second check.
+A revision is checked again when it's read from the disk, for those and for every area's need, but it isn't balanced again. One that was saved before pressures were kept skips the second check.
 
 An area's fresh air is checked to be no more than its own airway's flow, and is 0 if that runs backward.
 
@@ -208,7 +210,7 @@ An area's fresh air is checked to be no more than its own airway's flow, and is 
 - **That a safe plan commits,** which needs the solver to settle. Drawn networks do, unless their fan curves are nearly vertical. On drawn scripts for two planners, the server accepts, refuses and keeps just what a plain model does.
 - **That replies keep a session private.** Drawn scripts are played with and without the sessions that one planner didn't commit, and the other has to get the same bytes.
 - **What `CHECK`, `exposed` and `risks` report.** They use the commit's proved test of an upset, and it's proved that a list of risks to try has exactly the shut doors and running fans. The limit on tries, the counts, the rows and the choice of the worst area are only tested. On drawn settings, an upset's air is what making those edits by hand gives.
-- **Renames among planners.** On drawn runs of commits that rename, drop and declare airways, each airway is recognized in every earlier revision that had it, and is new to all the others. Merging drawn renames with another's new areas and upsets gives what renaming afterward would, and the plain model's planners rename airways too. That a rename leaves the flows as they were is only tested, on examples.
+- **Renames among planners.** Three drawn planners who rename, drop, declare, move and staff tunnels get just the airways and conflicts of a model that numbers its tunnels. On drawn runs of commits that rename, drop and declare airways, each airway is recognized in every earlier revision that had it, and is new to all the others. Merging drawn renames with another's new areas and upsets gives what renaming afterward would, and the plain model's planners rename airways too. That a rename leaves the flows as they were is only tested, on examples.
 - **Failures.** Simulations test commits that race, crashes and disk faults.
 - **The rest:** parsing, which other refusals make a plan incomplete, which refusal comes first and what it names, the rows of cursors and the text of replies.
 
