@@ -174,8 +174,8 @@ The proofs start from a parsed request, and stop short of the reply's text. They
 
 **Which airway is which**
 - In a session, a renamed airway is still the one that it was. A tunnel that's added is the last committed one that's still dropped under its name, or else it's new. No edit changes which airway any other is.
-- An airway that a commit counts as new is never taken for one in an earlier revision, whatever it's called.
-- Merges and reversals also depend on a merge saying which airways are new, on recognizing the rest after others' commits, and on a `REFRESH` keeping track of what was renamed and dropped. Those are only tested.
+- A new airway is marked with its revision's number, and keeps that mark. An airway with such a mark is never taken for one in an earlier revision, whatever it's called.
+- Merges and reversals also depend on a commit saying which airways are new, and in which revision, on recognizing the rest after others' commits, and on a `REFRESH` keeping track of what was renamed and dropped. Those are only tested.
 
 **A session**
 - `BEGIN` gives exactly the committed airways, areas and upsets. A full `ROLLBACK` leaves no plan, savepoint or cursor, and saves nothing.
