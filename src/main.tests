@@ -293,6 +293,34 @@ test "a well-formed question, or a refused edit that was rolled back, doesn't st
   })
 }
 
+test "a seventeenth savepoint makes the plan incomplete, and a seventeenth cursor doesn't" {
+  with_sample(() => {
+    for i in 1..=16 { accept("ann", "SAVEPOINT s{i}") }
+    expect send("ann", "SAVEPOINT s17") == "ERR limit there would be too many savepoints"
+    expect send("ann", "COMMIT\nDISMISS\nCOMMIT") == "{incomplete}\nOK\nOK revision=2"
+
+    for i in 1..=16 { accept("bo", "CURSOR c{i} areas") }
+    expect send("bo", "CURSOR c17 areas") == "ERR limit there would be too many cursors"
+    expect send("bo", "COMMIT") == "OK revision=3"
+  })
+}
+
+test "with no session, a refused command keeps the connection, and holds back no later plan" {
+  with_sample(() => {
+    expect send("dee", "CHECK now") == "ERR bad write CHECK"
+    expect send("dee", "CLOSE c") == "ERR no-session send BEGIN first"
+    expect send("dee", "BEGIN\nCOMMIT") == "OK revision=1\nOK revision=2"
+  })
+}
+
+test "a savepoint that's made after a refused line brings the incomplete plan back" {
+  with_sample(() => {
+    expect send("ann", "DOOR nowhere 5") == "ERR missing there's no airway nowhere"
+    accept("ann", "SAVEPOINT s\nDISMISS\nROLLBACK TO s")
+    expect send("ann", "COMMIT\nDISMISS\nCOMMIT") == "{incomplete}\nOK\nOK revision=2"
+  })
+}
+
 const sample_mine: [u8] = embed "../examples/mine.txt"
 const unknown = "ERR unknown that isn't a command"
 
@@ -1081,6 +1109,27 @@ test "a crew, an upset or a setting doesn't land in a new tunnel that has a drop
   })
 }
 
+test "a crew doesn't land in an airway that's renamed to a dropped one's name" {
+  with_sample(() => {
+    accept("ann", "AREA night crosscut 1")
+    commit_each(["TUNNEL 1 level-1 face 1\nDROP TUNNEL crosscut\nRENAME TUNNEL haulage crosscut"])
+    expect_conflict("ann", "crosscut")
+    expect send("ann", "AREA night haulage 1\nCOMMIT\nBEGIN") == "OK\nOK revision=3\nOK revision=3"
+    expect list("ann", "supply").has("night crosscut 1 35.436358")
+  })
+}
+
+test "two planners' equal new tunnels count as two once one is renamed" {
+  with_sample(() => {
+    tunnel = "TUNNEL new1 level-1 return-1 100"
+    accept("bo", tunnel)
+    commit_each([tunnel, "RENAME TUNNEL new1 east"])
+    expect send("bo", "COMMIT\nBEGIN") == "OK revision=4\nOK revision=4"
+    flows = list("bo", "flows")
+    for name in ["east", "new1"] { expect flows.has("{name} level-1 return-1 3.887379") }
+  })
+}
+
 test "dropping an old airway leaves the new tunnel that has its name" {
   with_sample(() => {
     accept("bo", "DROP TUNNEL crosscut")
@@ -1146,6 +1195,18 @@ test "of two airways that were dropped under one name, the last is the one that'
   })
 }
 
+test "a tunnel only comes back under the name that it was dropped under, even after ROLLBACK TO" {
+  with_sample_link(() => {
+    accept("ann", "RENAME TUNNEL link tie\nDROP TUNNEL tie\nSAVEPOINT s")
+    accept("ann", "TUNNEL tie return-1 level-1 100")
+    expect list("ann", "reversed") == []
+    accept("ann", "ROLLBACK TO s\nTUNNEL link return-1 level-1 100")
+    expect list("ann", "reversed") == ["link return-1 level-1 -3.965894 was=new"]
+    accept("ann", "ROLLBACK TO s\nTUNNEL tie return-1 level-1 100\nRENAME TUNNEL tie link")
+    expect list("ann", "reversed") == []
+  })
+}
+
 test "a tunnel that another planner has dropped too doesn't come back after a REFRESH" {
   with_sample_link(() => {
     link = "TUNNEL link return-1 level-1 100"
@@ -1179,6 +1240,21 @@ test "splitting a tunnel doesn't let its unseen reversal commit" {
     expect send("bo", "TUNNEL west-out west surface 3\nCOMMIT") == "OK\n{link_turns}"
     accept("bo", "REFRESH")
     expect list("bo", "reversed") == ["link west mid 3.123590 was=-1.216685"]
+    expect send("bo", "COMMIT") == "OK revision=4"
+  })
+}
+
+test "a reversal has to be seen again if another planner moves one end of its airway" {
+  with_sample_link(() => {
+    accept("bo", "DROP AREA ug2-crew\nTUNNEL merensky level-1 return-1 0.01")
+    accept("bo", "FAN merensky 0:3000 400:0")
+    seen = list("bo", "reversed")
+    expect seen.size == 6 and seen.has("link return-1 level-1 3.497673 was=-3.965894")
+
+    accept("ann", "TUNNEL link return-2 level-1 100\nCOMMIT")
+    expect send("bo", "COMMIT") == link_turns
+    accept("bo", "REFRESH")
+    expect list("bo", "reversed").has("link return-2 level-1 3.370846 was=-3.825269")
     expect send("bo", "COMMIT") == "OK revision=4"
   })
 }
