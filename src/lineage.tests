@@ -1,4 +1,5 @@
 import ./network { Edit }
+import ./plan { Plan }
 import ./samples { edited }
 
 type Place = a | b | c | d
@@ -9,14 +10,14 @@ data Committed { network: Network, lineage: Lineage, ids: Map<Name, (Int, Name)>
 
 // Revision 0 has the airways a, b and c, with no marks, as in old data.
 fn history_of(steps: [Step]) -> List<Committed> {
-  var plan = edited(Network.empty(), [
+  first = edited(Network.empty(), [
     :tunnel("a", "x", "y", 1),
     :tunnel("b", "x", "y", 1),
     :tunnel("c", "x", "y", 1),
   ])
-  var ids = Map<Name, (Int, Name)>.of_pairs(plan.airways.map((name, _) => (name, (0, name))))
-  var history: List<Committed> = [Committed { network: plan, lineage: Lineage(), ids }]
-  var renames = Renames()
+  var ids = Map<Name, (Int, Name)>.of_pairs(first.airways.map((name, _) => (name, (0, name))))
+  var history: List<Committed> = [Committed { network: first, lineage: Lineage(), ids }]
+  var plan = Plan(first)
   for step in steps {
     latest = history[history.size - 1]
     change: Edit = match step {
@@ -24,20 +25,20 @@ fn history_of(steps: [Step]) -> List<Committed> {
       :fill(place) => :drop_tunnel(place.name)
       :rename(place, to) => :rename_tunnel(place.name, to.name)
       :commit => {
-        lineage = latest.lineage.next(latest.network, history.size, plan, renames)
+        lineage = latest.lineage.next(latest.network, history.size, plan.network, plan.renames)
         ids.clear()
-        for name, _ in plan.airways {
-          origin = renames.origin(latest.network, name)
+        for name, _ in plan.network.airways {
+          origin = plan.renames.origin(latest.network, name)
           ids[name] = if origin is some(it) { latest.ids[it] } else { (history.size, name) }
         }
 
-        history.push(Committed { network: plan, lineage, ids })
-        renames = Renames()
+        history.push(Committed { network: plan.network, lineage, ids })
+        plan = Plan(plan.network)
         continue
       }
     }
 
-    renames.follow(latest.network, edit plan, change) catch _ { continue }
+    plan.apply(latest.network, change) catch _ { continue }
   }
 
   history

@@ -1,4 +1,5 @@
 import ./network { Area, Edit, max_airways }
+import ./plan { Plan }
 import ./samples { edited, two_crews, upset_of }
 import ./upset { Percent }
 
@@ -78,20 +79,15 @@ fn base_mine() -> Network {
   edited(two_crews(), [:fit_door("shaft", 5), :tunnel("twin", "foot", "top", 1)])
 }
 
-fn renames_in(edits: [Edit]) -> Renames {
-  var renames = Renames(), plan = base_mine()
-  for change in edits { renames.follow(base_mine(), edit plan, change) }
-  renames
+fn plan_of(edits: [Edit]) -> Plan {
+  var plan = Plan(base_mine())
+  for change in edits { plan.apply(base_mine(), change) }
+  plan
 }
 
 fn sides_of(mine: [Edit], theirs: [Edit]) -> Merged {
-  (my_plan, their_plan) = (edited(base_mine(), mine), edited(base_mine(), theirs))
-  (my_renames, their_renames) = (renames_in(mine), renames_in(theirs))
-  sides(
-    base_mine(),
-    Side { network: my_plan, renames: my_renames },
-    Side { network: their_plan, renames: their_renames },
-  )
+  (my_plan, their_plan) = (plan_of(mine), plan_of(theirs))
+  sides(base_mine(), my_plan.as_side(), their_plan.as_side())
 }
 
 fn rename(name: Name, new_name: Name) -> Edit { :rename_tunnel(name, new_name) }

@@ -73,7 +73,8 @@ spec fn obeys(after: Session, before: Session, command: Command) -> Bool {
   is_draft_right = match command {
     :change(change) => now.is_edit_of(was, change)
     :roll_back_to(name) => identical(some(now), before.savepoint(name))
-    :refresh => was.is_joined_in(now.plan, now.base) and now.is_incomplete == was.is_incomplete
+    :refresh =>
+      was.is_joined_in(now.plan.network, now.base) and now.is_incomplete == was.is_incomplete
     :dismiss => identical(now, Draft { ..was, is_incomplete: false })
     :save(_) | :release(_) | :check_plan | :open_cursor(_, _) | :fetch(_, _) | :close_cursor(_) =>
       identical(now, was)
@@ -144,21 +145,22 @@ fn Planner.run(edit self, command: Command) -> Text {
       "OK"
     }
     :check_plan => {
-      airflow = calculate(session.draft.plan, @max_rounds)
-      reversed = reversals.since(session.draft.base, session.draft.renames, airflow)
+      airflow = calculate(session.draft.plan.network, @max_rounds)
+      reversed = reversals.since(session.draft.base, session.draft.plan.renames, airflow)
       reply = "OK starved={airflow.starved().size} reversed={reversed.size}"
       if airflow.network.upsets.is_empty() { return reply }
       "{reply} exposed={count_exposed(airflow, @max_rounds)}"
     }
     :open_cursor(name, view) => {
       rows = match view {
-        :settings(settings) => settings.rows(session.draft.plan)
+        :settings(settings) => settings.rows(session.draft.plan.network)
         :results(results) => results.rows(
           session.draft.base,
-          session.draft.renames,
-          calculate(session.draft.plan, @max_rounds),
+          session.draft.plan.renames,
+          calculate(session.draft.plan.network, @max_rounds),
         )
-        :trials(kind) => try_out(kind, calculate(session.draft.plan, @max_rounds), @max_rounds)
+        :trials(kind) =>
+          try_out(kind, calculate(session.draft.plan.network, @max_rounds), @max_rounds)
       }
 
       count = rows.size

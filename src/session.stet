@@ -3,6 +3,7 @@ import ./airflow { Airflow }
 import ./laws { Flows }
 import ./merge { Merged, Side }
 import ./network { Edit, Network }
+import ./plan { Plan }
 import ./rejection { Rejection }
 import ./renames { Renames }
 import ./reversals
@@ -14,12 +15,7 @@ const max_savepoints = 16
 
 // A plan, and the revision that it's built on. It's incomplete if a request to change it was
 // refused. A script would go on to commit it, perhaps without the area that it had mistyped.
-pub data Draft {
-  base: Frozen<Revision>,
-  plan: Network,
-  renames: Renames = Renames(),  // From the base to the plan.
-  is_incomplete: Bool = false,
-}
+pub data Draft { base: Frozen<Revision>, plan: Plan, is_incomplete: Bool = false }
 
 pub type Session { pub readonly draft: Draft, savepoints: Map<Name, Draft> = Map() }
   // Nothing else that a planner does can disturb a savepoint.
@@ -31,9 +27,7 @@ pub type Session { pub readonly draft: Draft, savepoints: Map<Name, Draft> = Map
 // The session has exactly that revision's airways, areas and upsets, and nothing of its own.
 pub spec fn Session.is_new_on(self, latest: Frozen<Revision>) -> Bool {
   identical(@draft.base, latest)
-    and identical(@draft.plan, latest.network.value)
-    and @draft.renames.is_empty()
-    and (every name: Name { @draft.renames.dropped_as(name).is_empty() })
+    and @draft.plan.is_new_on(latest.network)
     and not @draft.is_incomplete
     and @savepoints.is_empty()
 }
@@ -41,22 +35,21 @@ pub spec fn Session.is_new_on(self, latest: Frozen<Revision>) -> Bool {
 pub fn Session.begin(latest: Frozen<Revision>) -> Session {
   claim result.is_new_on(latest)
 
-  Session { draft: Draft { base: latest, plan: latest.network.value } }
+  Session { draft: Draft { base: latest, plan: Plan(latest.network) } }
 }
 
-// Only the plan has changed, as the edit says, and its airways are still the ones that they were.
+// Only the plan has changed, as the edit says.
 pub spec fn Draft.is_edit_of(self, before: Draft, change: Edit) -> Bool {
-  @plan.is_edit_of(before.plan, change)
-    and identical(self, Draft { ..before, plan: @plan, renames: @renames })
-    and @renames.follows(before.renames, @base.network, before.plan, change)
+  @plan.is_edit_of(before.plan, @base.network, change)
+    and identical(self, Draft { ..before, plan: @plan })
 }
 
 pub fn Session.apply(edit self, change: Edit) fails Rejection {
-  claim succeeds == (old @draft.plan).allows(change)
+  claim succeeds == (old @draft.plan.network).allows(change)
   claim if succeeds { @draft.is_edit_of(old @draft, change) }
   claim if fails { identical(@draft, old @draft) }
 
-  @draft.renames.follow(@draft.base.network, edit @draft.plan, change)
+  @draft.plan.apply(@draft.base.network, change)
 }
 
 pub fn Session.set_incomplete(edit self, is_incomplete: Bool) {
@@ -67,23 +60,20 @@ pub fn Session.set_incomplete(edit self, is_incomplete: Bool) {
 
 // `merged` has every change that this draft or `latest` made since the base, and no others.
 pub spec fn Draft.is_joined_in(self, merged: Network, latest: Revision) -> Bool {
-  merge.joins(
-    merged,
-    @base.network,
-    Side { network: @plan, renames: @renames },
-    Side { network: latest.network, renames: latest.renames_since(@base) },
-  )
+  merge.joins(merged, @base.network, @plan.as_side(), Side {
+    network: latest.network,
+    renames: latest.renames_since(@base),
+  })
 }
 
 fn Draft.merged_with(self, latest: Revision) -> Merged fails Rejection {
   claim if succeeds { @is_joined_in(result.network, latest) }
 
   their_renames = latest.renames_since(@base)
-  merge.sides(
-    @base.network,
-    Side { network: @plan, renames: @renames },
-    Side { network: latest.network, renames: their_renames },
-  )
+  merge.sides(@base.network, @plan.as_side(), Side {
+    network: latest.network,
+    renames: their_renames,
+  })
 }
 
 // Takes in what others have committed, and keeps this session's own changes.
@@ -91,19 +81,12 @@ pub fn Session.refresh(edit self, latest: Frozen<Revision>) fails Rejection {
   claim if fails { identical(@draft, old @draft) }
   claim @draft.is_incomplete == old @draft.is_incomplete
   claim if succeeds {
-    identical(@draft.base, latest) and (old @draft).is_joined_in(@draft.plan, latest)
+    identical(@draft.base, latest) and (old @draft).is_joined_in(@draft.plan.network, latest)
   }
 
-  var merged = @draft.merged_with(latest)
-
-  // Had they renamed an airway that this plan drops, that would have been a conflict.
-  theirs = latest.renames_since(@draft.base)
-  merged.since_theirs.keep_dropped(@draft.renames, name => {
-    latest.network.airways.has(name) and theirs.origin(@draft.base.network, name) == name
-  })
-
-  @draft.plan = merged.network
-  @draft.renames = merged.since_theirs
+  their_renames = latest.renames_since(@draft.base)
+  theirs = Side { network: latest.network, renames: their_renames }
+  @draft.plan = @draft.plan.rebased(@draft.base.network, theirs)
   @draft.base = latest
 }
 
@@ -163,11 +146,11 @@ fn Draft.unseen_reversals(
   if turned.is_empty() { return turned }
 
   // If the merge brought in nothing, the plan has been balanced already.
-  seen = if since_plan.is_empty() and merged.network.value == @plan {
-    reversals.foreseen(@base, @renames, merged, since_plan, merged)
+  seen = if since_plan.is_empty() and merged.network.value == @plan.network {
+    reversals.foreseen(@base, @plan.renames, merged, since_plan, merged)
   } else {
-    own = Airflow.of(Frozen.of(@plan), max_rounds) catch _ { return turned }
-    reversals.foreseen(@base, @renames, own, since_plan, merged)
+    own = Airflow.of(Frozen.of(@plan.network), max_rounds) catch _ { return turned }
+    reversals.foreseen(@base, @plan.renames, own, since_plan, merged)
   }
 
   turned.filter(name => not seen.has(name))
@@ -199,12 +182,12 @@ spec fn Draft.shows(
   name: Name,
   max_rounds: Int,
 ) -> Bool {
-  if since_plan.is_empty() and network == @plan {
-    return reversals.is_turned(@base, @renames, network, flows, name)
+  if since_plan.is_empty() and network == @plan.network {
+    return reversals.is_turned(@base, @plan.renames, network, flows, name)
   }
 
-  Airflow.of(Frozen.of(@plan), max_rounds) returns own
-    and reversals.is_listed(@base, @renames, own, since_plan, network, flows, name)
+  Airflow.of(Frozen.of(@plan.network), max_rounds) returns own
+    and reversals.is_listed(@base, @plan.renames, own, since_plan, network, flows, name)
 }
 
 // So a commit tells other planners nothing of the savepoints that its session had.

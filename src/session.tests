@@ -38,7 +38,7 @@ test "rolling back gives what replaying the edits up to the savepoint gives" (st
       :back(mark) => {
         log = logs.get(mark) else continue
         session.roll_back_to(mark.name)
-        expect session.draft.plan == edited(two_crews(), log)
+        expect session.draft.plan.network == edited(two_crews(), log)
         continue
       }
     }
@@ -130,9 +130,9 @@ fn make(edit sketch: Sketch, move: Move, unused: Int) -> List<Edit>? {
 }
 
 fn expect_agrees(draft: Draft, sketch: Sketch) {
-  expect draft.plan == network_of(sketch.plan)
+  expect draft.plan.network == network_of(sketch.plan)
   for number, it in sketch.plan.tunnels {
-    expect draft.renames.origin(draft.base.network, it.name.name)
+    expect draft.plan.renames.origin(draft.base.network, it.name.name)
       == sketch.base.tunnels.get(number).map(was => Name(was.name.name))
   }
 }
