@@ -207,7 +207,7 @@ fn items<V: Equal + Copy + Owned>(
 pub data Side { network: read Network, renames: read Renames }
 
 // A merged network, and its renames since each side's.
-pub data Merged { network: Network, since_mine: Renames, since_theirs: Renames }
+pub data Merged { network: Frozen<Network>, since_mine: Renames, since_theirs: Renames }
 
 // `merged` has every change that either side made, and no others, where each airway goes by the
 // name that the two sides agree on.
@@ -239,7 +239,7 @@ pub fn sides(base: Network, mine: Side, theirs: Side) -> Merged fails Rejection 
   }
 
   if mine.renames.is_empty() and theirs.renames.is_empty() {
-    network = networks(base, mine.network, theirs.network)
+    network = Frozen.of(networks(base, mine.network, theirs.network))
     return Merged { network, since_mine: Renames(), since_theirs: Renames() }
   }
 
@@ -259,7 +259,7 @@ pub fn sides(base: Network, mine: Side, theirs: Side) -> Merged fails Rejection 
   Merged {
     since_mine: Renames.by(my_names, mine.network, network),
     since_theirs: Renames.by(their_names, theirs.network, network),
-    network,
+    network: Frozen.of(network),
   }
 }
 

@@ -111,8 +111,8 @@ test "the other side's areas and upsets stay with a renamed airway" {
     swap_names("raise", "shaft"),
     [rename("twin", "t"), :tunnel("twin", "foot", "top", 1)],
   )
-  expect sides_of(renaming, others).network == edited(base_mine(), others + renaming)
-  expect sides_of(others, renaming).network == edited(base_mine(), others + renaming)
+  expect sides_of(renaming, others).network.value == edited(base_mine(), others + renaming)
+  expect sides_of(others, renaming).network.value == edited(base_mine(), others + renaming)
 }
 
 test "a rename conflicts with any different change to its airway, which is called what I call it" {
@@ -135,9 +135,9 @@ test "two airways can't be given one name" {
 test "the same renames on both sides don't conflict, and nor does one that was put back" {
   same = swap_names("east", "west") + [rename("twin", "t"), :tunnel("twin", "a", "b", 1)]
   merged = sides_of(same, same)
-  expect merged.network == edited(base_mine(), same)
+  expect merged.network.value == edited(base_mine(), same)
   expect merged.since_mine.is_empty() and merged.since_theirs.is_empty()
-  expect sides_of([rename("twin", "t"), rename("t", "twin")], [:drop_tunnel("twin")]).network
+  expect sides_of([rename("twin", "t"), rename("t", "twin")], [:drop_tunnel("twin")]).network.value
     == edited(base_mine(), [:drop_tunnel("twin")])
 }
 
@@ -147,7 +147,7 @@ test "an area doesn't pass to an airway that takes a dropped one's name" {
   expect sides_of([crew("twin")], takeover) fails :conflict("airway", "twin")
 
   merged = sides_of(takeover, [crew("east")])
-  expect merged.network == edited(base_mine(), [crew("east")] + takeover)
+  expect merged.network.value == edited(base_mine(), [crew("east")] + takeover)
   expect ["twin", "east", "1", "2"].map(it => merged.since_theirs.origin(base_mine(), Name(it)))
     == [some("east"), none, none, none]
 }
@@ -179,6 +179,6 @@ test "merging renames with new crews and upsets is the same as making the rename
   renaming = accepted(pairs.map(((name, new_name)) => rename(name.name, new_name.name)))
   others =
     accepted([crew(staffed.name), :upset("u", upset_of(9, [("raise", :on), ("shaft", :open)]))])
-  expect sides_of(renaming, others).network == edited(base_mine(), others + renaming)
-  expect sides_of(others, renaming).network == edited(base_mine(), others + renaming)
+  expect sides_of(renaming, others).network.value == edited(base_mine(), others + renaming)
+  expect sides_of(others, renaming).network.value == edited(base_mine(), others + renaming)
 }

@@ -118,5 +118,5 @@ pub fn Plan.rebased(self, base: Network, theirs: Side) -> Plan fails Rejection {
     if not kept.is_empty() { dropped[name] = kept }
   }
 
-  Plan { network: merged.network, renames: merged.since_theirs, dropped }
+  Plan { network: merged.network.into_owned(), renames: merged.since_theirs, dropped }
 }

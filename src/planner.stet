@@ -146,7 +146,7 @@ fn Planner.run(edit self, command: Command) -> Text {
     }
     :check_plan => {
       airflow = calculate(session.draft.plan.network, @max_rounds)
-      reversed = reversals.since(session.draft.base, session.draft.plan.renames, airflow)
+      reversed = reversals.since(session.draft.baseline(), airflow)
       reply = "OK starved={airflow.starved().size} reversed={reversed.size}"
       if airflow.network.upsets.is_empty() { return reply }
       "{reply} exposed={count_exposed(airflow, @max_rounds)}"
@@ -154,11 +154,8 @@ fn Planner.run(edit self, command: Command) -> Text {
     :open_cursor(name, view) => {
       rows = match view {
         :settings(settings) => settings.rows(session.draft.plan.network)
-        :results(results) => results.rows(
-          session.draft.base,
-          session.draft.plan.renames,
-          calculate(session.draft.plan.network, @max_rounds),
-        )
+        :results(results) =>
+          results.rows(session.draft.baseline(), calculate(session.draft.plan.network, @max_rounds))
         :trials(kind) =>
           try_out(kind, calculate(session.draft.plan.network, @max_rounds), @max_rounds)
       }

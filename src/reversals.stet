@@ -1,28 +1,26 @@
-// Finds the airways in which a plan turns the air around. Each is compared with the airway that it
-// was in `base`, which `renames` tells.
+// Finds the airways in which a plan turns the air around.
 import ./airflow { Airflow }
 import ./laws { Flows, flow_tolerance }
+import ./merge { Merged }
 import ./network { Airway, Network }
 import ./renames { Renames }
 import ./revision { Revision }
 import ./units { Flow, Name }
 
-// The air runs against the way that it ran in `base`, at a junction that the airway has kept. If it
-// didn't run at any, it's against the direction that the airway is declared in.
-pub spec fn is_turned(
-  base: Revision,
-  renames: Renames,
-  network: Network,
-  flows: Flows,
-  name: Name,
-) -> Bool {
+// The revision that a network's air is compared with, and that network's renames since then.
+pub data Baseline { revision: read Revision, renames: read Renames }
+
+// The air runs against the way that it ran in the baseline, at a junction that the airway has kept.
+// If it didn't run at any, it's against the direction that the airway is declared in.
+pub spec fn is_turned(baseline: Baseline, network: Network, flows: Flows, name: Name) -> Bool {
   some(it) = network.airways.get(name) else return false
   some(flow) = flows.get(name) else return false
-  if ran_backward(base, renames, name, it) { flow > 0.01 } else { flow < -0.01 }
+  if ran_backward(baseline, name, it) { flow > 0.01 } else { flow < -0.01 }
 }
 
-spec fn ran_backward(base: Revision, renames: Renames, name: Name, airway: Airway) -> Bool {
-  some(origin) = renames.origin(base.network, name) else return false
+spec fn ran_backward(baseline: Baseline, name: Name, airway: Airway) -> Bool {
+  base = baseline.revision
+  some(origin) = baseline.renames.origin(base.network, name) else return false
   some(earlier) = base.network.airways.get(origin) else return false
   some(was) = base.flows.get(origin) else return false
   if earlier.from == airway.from or earlier.to == airway.to { return was < -0.01 }
@@ -38,22 +36,20 @@ spec fn runs_from(junction: Name, airway: Airway, flow: Flow) -> Bool {
   (junction == airway.from and flow > 0.01) or (junction == airway.to and flow < -0.01)
 }
 
-// The `reversed` view of `own` lists the airway, with its air running as it does in `flows`. It
-// may have been renamed since.
+// The `reversed` view of `own` lists the airway, with its air running as it does in `flows`, which
+// are the merged network's. The merge may have renamed it.
 pub spec fn is_listed(
-  base: Revision,
-  renames: Renames,
+  baseline: Baseline,
   own: Airflow,
-  since_own: Renames,
-  network: Network,
+  merged: Merged,
   flows: Flows,
   name: Name,
 ) -> Bool {
-  since_own.origin(own.network, name) is some(own_name)
-    and is_turned(base, renames, own.network, own.flows, own_name)
+  merged.since_mine.origin(own.network, name) is some(own_name)
+    and is_turned(baseline, own.network, own.flows, own_name)
     and own.network.airways.get(own_name) is some(listed)
     and own.flows.get(own_name) is some(shown)
-    and network.airways.get(name) is some(it)
+    and merged.network.airways.get(name) is some(it)
     and flows.get(name) is some(flow)
     and if (shown > 0) == (flow > 0) {
       listed.from == it.from and listed.to == it.to
@@ -63,11 +59,13 @@ pub spec fn is_listed(
 }
 
 // Returns them in order of name.
-pub fn since(base: Revision, renames: Renames, airflow: Airflow) -> List<Name> {
+pub fn since(baseline: Baseline, airflow: Airflow) -> List<Name> {
+  spec base = baseline.revision
+
   // At any junction that a tunnel keeps, no turn of the air is missed, and air that goes on as it
   // did isn't listed.
   claim every name, airway in airflow.network.airways {
-    if renames.origin(base.network, name) is some(origin)
+    if baseline.renames.origin(base.network, name) is some(origin)
         and base.network.airways.get(origin) is some(earlier)
         and base.flows.get(origin) is some(was)
         and earlier.from != earlier.to
@@ -85,7 +83,7 @@ pub fn since(base: Revision, renames: Renames, airflow: Airflow) -> List<Name> {
 
   // So it is for an airway that keeps both its ends.
   claim every name, airway in airflow.network.airways {
-    if renames.origin(base.network, name) is some(origin)
+    if baseline.renames.origin(base.network, name) is some(origin)
         and base.network.airways.get(origin) is some(earlier)
         and earlier.from == airway.from
         and earlier.to == airway.to
@@ -97,46 +95,42 @@ pub fn since(base: Revision, renames: Renames, airflow: Airflow) -> List<Name> {
   }
 
   claim every name: Name {
-    result.has(name) == is_turned(base, renames, airflow.network, airflow.flows, name)
+    result.has(name) == is_turned(baseline, airflow.network, airflow.flows, name)
   }
 
   airflow.network.airways
     .filter(
-      (name, airway) => is_reversed(earlier_flow(base, renames, name, airway), airflow.flows[name])
+      (name, airway) => is_reversed(earlier_flow(baseline, name, airway), airflow.flows[name])
     )
     .keys()
     .sorted()
 }
 
-// Returns the airways of `merged` that `own` reverses, and whose air runs the same way in both.
-pub fn foreseen(
-  base: Revision,
-  renames: Renames,
-  own: Airflow,
-  since_own: Renames,
-  merged: Airflow,
-) -> Set<Name> {
+// Returns the merged airways that `own` reverses, and whose air runs the same way in `flows`.
+pub fn foreseen(baseline: Baseline, own: Airflow, merged: Merged, flows: Flows) -> Set<Name> {
   claim every name: Name {
-    result.has(name) == is_listed(base, renames, own, since_own, merged.network, merged.flows, name)
+    result.has(name) == is_listed(baseline, own, merged, flows, name)
   }
 
-  listed = Set.of(since(base, renames, own))
+  listed = Set.of(since(baseline, own))
   Set.of(merged.network.airways.keys().filter(name => {
-    own_name = since_own.origin(own.network, name) else return false
-    listed.has(own_name) and course(own, own_name) == course(merged, name)
+    own_name = merged.since_mine.origin(own.network, name) else return false
+    listed.has(own_name)
+      and course(own.network, own.flows, own_name) == course(merged.network, flows, name)
   }))
 }
 
 // Returns the junctions that an airway's air runs from and to.
-fn course(airflow: Airflow, name: Name) -> (Name, Name)? {
-  airway = try airflow.network.airways.get(name)
-  if airflow.flows[name] > 0 { (airway.from, airway.to) } else { (airway.to, airway.from) }
+fn course(network: Network, flows: Flows, name: Name) -> (Name, Name)? {
+  airway = try network.airways.get(name)
+  if flows[name] > 0 { (airway.from, airway.to) } else { (airway.to, airway.from) }
 }
 
-// Returns the flow that an airway had in `base`, in the direction that it's declared in now. That's
-// none if it's new, or has kept neither junction.
-pub fn earlier_flow(base: Revision, renames: Renames, name: Name, airway: Airway) -> Flow? {
-  origin = try renames.origin(base.network, name)
+// Returns the flow that an airway had in the baseline, in the direction that it's declared in now.
+// That's none if it's new, or has kept neither junction.
+pub fn earlier_flow(baseline: Baseline, name: Name, airway: Airway) -> Flow? {
+  base = baseline.revision
+  origin = try baseline.renames.origin(base.network, name)
   earlier = base.network.airways[origin]
   flow = try base.flows.get(origin)
   if earlier.from == airway.from or earlier.to == airway.to { return flow }

@@ -5,7 +5,11 @@ import ./samples { curve_of, edited, two_crews }
 fn reversed_by(committed: [Edit], planned: [Edit]) -> List<Name> {
   network = edited(two_crews(), committed)
   base = Revision.empty().next(Airflow.of(Frozen.of(network), 1_000))
-  since(base, Renames(), Airflow.of(Frozen.of(edited(network, planned)), 1_000))
+  renames = Renames()
+  since(
+    Baseline { revision: base, renames },
+    Airflow.of(Frozen.of(edited(network, planned)), 1_000),
+  )
 }
 
 fn booster() -> Edit { :fit_fan("east", curve_of([(0, 3000), (100, 2000)])) }

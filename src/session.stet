@@ -5,8 +5,7 @@ import ./merge { Merged, Side }
 import ./network { Edit, Network }
 import ./plan { Plan }
 import ./rejection { Rejection }
-import ./renames { Renames }
-import ./reversals
+import ./reversals { Baseline }
 import ./revision { Revision }
 import ./trials
 import ./units { Name }
@@ -16,6 +15,9 @@ const max_savepoints = 16
 // A plan, and the revision that it's built on. It's incomplete if a request to change it was
 // refused. A script would go on to commit it, perhaps without the area that it had mistyped.
 pub data Draft { base: Frozen<Revision>, plan: Plan, is_incomplete: Bool = false }
+
+// What the draft's own `reversed` view compares its air with.
+pub fn Draft.baseline(self) -> Baseline { Baseline { revision: @base, renames: @plan.renames } }
 
 pub type Session { pub readonly draft: Draft, savepoints: Map<Name, Draft> = Map() }
   // Nothing else that a planner does can disturb a savepoint.
@@ -60,20 +62,17 @@ pub fn Session.set_incomplete(edit self, is_incomplete: Bool) {
 
 // `merged` has every change that this draft or `latest` made since the base, and no others.
 pub spec fn Draft.is_joined_in(self, merged: Network, latest: Revision) -> Bool {
-  merge.joins(merged, @base.network, @plan.as_side(), Side {
-    network: latest.network,
-    renames: latest.renames_since(@base),
-  })
+  mine = Side { network: @plan.network, renames: @plan.renames }
+  theirs = Side { network: latest.network, renames: latest.renames_since(@base) }
+  merge.joins(merged, @base.network, mine, theirs)
 }
 
 fn Draft.merged_with(self, latest: Revision) -> Merged fails Rejection {
   claim if succeeds { @is_joined_in(result.network, latest) }
 
   their_renames = latest.renames_since(@base)
-  merge.sides(@base.network, @plan.as_side(), Side {
-    network: latest.network,
-    renames: their_renames,
-  })
+  theirs = Side { network: latest.network, renames: their_renames }
+  merge.sides(@base.network, @plan.as_side(), theirs)
 }
 
 // Takes in what others have committed, and keeps this session's own changes.
@@ -109,7 +108,7 @@ pub fn Session.propose(self, latest: Revision, max_rounds: Int) -> Revision fail
   claim if succeeds { @draft.shows_every_turn(latest, result, max_rounds) }
   claim if not @draft.is_incomplete
       and @draft.merged_with(latest) returns merged
-      and Airflow.of(Frozen.of(merged.network), max_rounds) returns balanced
+      and Airflow.of(merged.network, max_rounds) returns balanced
       and latest.next(balanced, merged.since_theirs) returns sound {
     succeeds
       == (trials.survives_all(merged.network, max_rounds)
@@ -117,40 +116,41 @@ pub fn Session.propose(self, latest: Revision, max_rounds: Int) -> Revision fail
   }
 
   if @draft.is_incomplete { fail Rejection.incomplete }
-  Merged { network, since_mine, since_theirs } = take @draft.merged_with(latest)
-  airflow = Airflow.of(Frozen.of(network), max_rounds)
-  next = latest.next(airflow, since_theirs)
+  merged = @draft.merged_with(latest)
+  airflow = Airflow.of(merged.network, max_rounds)
+  next = latest.next(airflow, merged.since_theirs)
   exposed = trials.exposed(airflow.network, max_rounds)
   if exposed.first() is some(upset) { fail Rejection.exposed(upset, exposed.size - 1) }
-  unseen = @draft.unseen_reversals(latest, since_theirs, since_mine, airflow, max_rounds)
+  unseen = @draft.unseen_reversals(latest, merged, airflow, max_rounds)
   if unseen.first() is some(airway) { fail Rejection.reversed(airway, unseen.size - 1) }
   next
 }
 
-// Returns what `merged` reverses that this draft's own view doesn't show, in order of name.
+// Returns what the merge reverses that this draft's own view doesn't show, in order of name.
 fn Draft.unseen_reversals(
   self,
   latest: Revision,
-  since_latest: Renames,
-  since_plan: Renames,
-  merged: Airflow,
+  merged: Merged,
+  airflow: Airflow,
   max_rounds: Int,
 ) -> List<Name> {
+  proved require identical(airflow.network, merged.network)
+
   claim every name: Name {
     result.has(name)
-      == (reversals.is_turned(latest, since_latest, merged.network, merged.flows, name)
-        and not @shows(since_plan, merged.network, merged.flows, name, max_rounds))
+      == (turns(latest, merged, airflow.flows, name)
+        and not @shows(merged, airflow.flows, name, max_rounds))
   }
 
-  turned = reversals.since(latest, since_latest, merged)
+  turned = reversals.since(Baseline { revision: latest, renames: merged.since_theirs }, airflow)
   if turned.is_empty() { return turned }
 
   // If the merge brought in nothing, the plan has been balanced already.
-  seen = if since_plan.is_empty() and merged.network.value == @plan.network {
-    reversals.foreseen(@base, @plan.renames, merged, since_plan, merged)
+  seen = if merged.since_mine.is_empty() and merged.network.value == @plan.network {
+    reversals.foreseen(@baseline(), airflow, merged, airflow.flows)
   } else {
     own = Airflow.of(Frozen.of(@plan.network), max_rounds) catch _ { return turned }
-    reversals.foreseen(@base, @plan.renames, own, since_plan, merged)
+    reversals.foreseen(@baseline(), own, merged, airflow.flows)
   }
 
   turned.filter(name => not seen.has(name))
@@ -165,29 +165,29 @@ pub spec fn Draft.shows_every_turn(
 ) -> Bool {
   opaque  // Callers only pass this fact on, and their proofs get lost if they look inside it.
 
-  @merged_with(latest) returns merged and every name: Name {
-    if reversals.is_turned(latest, merged.since_theirs, next.network, next.flows, name) {
-      @shows(merged.since_mine, next.network, next.flows, name, max_rounds)
+  @merged_with(latest) returns merged
+    and identical(next.network, merged.network)
+    and every name: Name {
+      if turns(latest, merged, next.flows, name) { @shows(merged, next.flows, name, max_rounds) }
     }
-  }
 }
 
-// The draft's `reversed` view lists the airway, with its air running as it does in `flows`. A view
-// that would be refused lists nothing.
-spec fn Draft.shows(
-  self,
-  since_plan: Renames,
-  network: Network,
-  flows: Flows,
-  name: Name,
-  max_rounds: Int,
-) -> Bool {
-  if since_plan.is_empty() and network == @plan.network {
-    return reversals.is_turned(@base, @plan.renames, network, flows, name)
+// With these flows, the merged network turns the airway's air around against `latest`.
+spec fn turns(latest: Revision, merged: Merged, flows: Flows, name: Name) -> Bool {
+  baseline = Baseline { revision: latest, renames: merged.since_theirs }
+  reversals.is_turned(baseline, merged.network, flows, name)
+}
+
+// The draft's `reversed` view lists the merged airway, with its air running as it does in `flows`.
+// A view that would be refused lists nothing.
+spec fn Draft.shows(self, merged: Merged, flows: Flows, name: Name, max_rounds: Int) -> Bool {
+  baseline = Baseline { revision: @base, renames: @plan.renames }
+  if merged.since_mine.is_empty() and merged.network.value == @plan.network {
+    return reversals.is_turned(baseline, merged.network, flows, name)
   }
 
   Airflow.of(Frozen.of(@plan.network), max_rounds) returns own
-    and reversals.is_listed(@base, @plan.renames, own, since_plan, network, flows, name)
+    and reversals.is_listed(baseline, own, merged, flows, name)
 }
 
 // So a commit tells other planners nothing of the savepoints that its session had.

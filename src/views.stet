@@ -1,9 +1,7 @@
 // The rows that a cursor lists. They're in order of name.
 import ./airflow { Airflow }
 import ./network { Airway, Network }
-import ./renames { Renames }
-import ./reversals
-import ./revision { Revision }
+import ./reversals { Baseline }
 import ./trials { Shortfall }
 import ./units { Name }
 import ./upset { Setting, Upset }
@@ -28,13 +26,13 @@ pub fn Settings.rows(self, network: Network) -> List<Text> {
   }
 }
 
-pub fn Results.rows(self, base: Revision, renames: Renames, airflow: Airflow) -> List<Text> {
+pub fn Results.rows(self, baseline: Baseline, airflow: Airflow) -> List<Text> {
   match self {
     :flows => airflow.network.airways.keys().sorted().map(name => flow_row(airflow, name))
     :supply => airflow.network.areas.keys().sorted().map(name => supply_row(airflow, name))
     :starved => airflow.starved().map(name => supply_row(airflow, name))
-    :reversed => reversals.since(base, renames, airflow)
-      .map(name => reversal_row(base, renames, airflow, name))
+    :reversed =>
+      reversals.since(baseline, airflow).map(name => reversal_row(baseline, airflow, name))
   }
 }
 
@@ -102,8 +100,8 @@ fn flow_row(airflow: Airflow, name: Name) -> Text {
   "{name} {airway.from} {airway.to} {airflow.flows[name]}"
 }
 
-fn reversal_row(base: Revision, renames: Renames, airflow: Airflow, name: Name) -> Text {
-  was = reversals.earlier_flow(base, renames, name, airflow.network.airways[name])
+fn reversal_row(baseline: Baseline, airflow: Airflow, name: Name) -> Text {
+  was = reversals.earlier_flow(baseline, name, airflow.network.airways[name])
   "{flow_row(airflow, name)} was={was?.text() else "new"}"
 }
 
