@@ -35,36 +35,41 @@ pub fn Plan.as_side(self) -> Side { Side { network: @network, renames: @renames 
 
 // The network has changed as the edit says, and its airways are still the ones that they were.
 pub spec fn Plan.is_edit_of(self, before: Plan, base: Network, change: Edit) -> Bool {
-  @network.is_edit_of(before.network, change) and @keeps_track(before, base, change)
-}
-
-// A renamed airway is still the one that it was. A tunnel that's added is the last one that was
-// dropped under its name, or else new. The rest are as they were.
-spec fn Plan.keeps_track(self, before: Plan, base: Network, change: Edit) -> Bool {
-  match change {
-    :rename_tunnel(name, new_name) => @renames.origin(base, new_name)
-        == before.renames.origin(base, name)
-      and identical(@dropped, before.dropped)
-      and every other: Name {
-        other == name
-          or other == new_name
-          or @renames.origin(base, other) == before.renames.origin(base, other)
-      }
-    :drop_tunnel(name) => @differs_only_in(name, before, base)
-      and @dropped_as(name)
-        == before.dropped_as(name)
-          + if before.renames.origin(base, name) is some(it) { [it] } else { [] }
-    :tunnel(name, _, _, _) if not before.network.airways.has(name) => @differs_only_in(
-      name, before, base,
-    )
-      and if before.dropped_as(name).last() is some(it) {
-        (@renames.origin(base, name) == it or not base.airways.has(it))
-          and @dropped_as(name) + [it] == before.dropped_as(name)
-      } else {
-        @renames.origin(base, name) is none and @dropped_as(name).is_empty()
-      }
+  @network.is_edit_of(before.network, change) and match change {
+    :rename_tunnel(name, new_name) => @has_renamed(name, new_name, before, base)
+    :drop_tunnel(name) => @has_dropped(name, before, base)
+    :tunnel(name, _, _, _) if not before.network.airways.has(name) => @has_added(name, before, base)
     else => identical(@renames, before.renames) and identical(@dropped, before.dropped)
   }
+}
+
+// A renamed airway is still the one that it was.
+spec fn Plan.has_renamed(self, name: Name, new_name: Name, before: Plan, base: Network) -> Bool {
+  @renames.origin(base, new_name) == before.renames.origin(base, name)
+    and identical(@dropped, before.dropped)
+    and every other: Name {
+      other == name
+        or other == new_name
+        or @renames.origin(base, other) == before.renames.origin(base, other)
+    }
+}
+
+// A dropped airway is remembered if the base has it.
+spec fn Plan.has_dropped(self, name: Name, before: Plan, base: Network) -> Bool {
+  origin = before.renames.origin(base, name)
+  @differs_only_in(name, before, base)
+    and @dropped_as(name) == before.dropped_as(name) + if origin is some(it) { [it] } else { [] }
+}
+
+// A tunnel that's added is the last one that was dropped under its name, or else new.
+spec fn Plan.has_added(self, name: Name, before: Plan, base: Network) -> Bool {
+  @differs_only_in(name, before, base)
+    and if before.dropped_as(name).last() is some(it) {
+      (@renames.origin(base, name) == it or not base.airways.has(it))
+        and @dropped_as(name) + [it] == before.dropped_as(name)
+    } else {
+      @renames.origin(base, name) is none and @dropped_as(name).is_empty()
+    }
 }
 
 spec fn Plan.differs_only_in(self, name: Name, before: Plan, base: Network) -> Bool {
