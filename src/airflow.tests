@@ -1,12 +1,10 @@
 import ./curve { Curve, Point }
 import ./exact_air { legs_of, share_reaching_surface, without_dead_ends }
 import ./network { Edit }
-import ./samples { curve_of, edited, two_crews }
+import ./samples { airflow_of, curve_of, edited, two_crews }
 import ./units { FanFlow, FanPressure, Pascals, Resistance, SquareLaw }
 
-fn flows_after(edits: [Edit]) -> Flows {
-  Airflow.of(Frozen.of(edited(two_crews(), edits)), 1_000).flows
-}
+fn flows_after(edits: [Edit]) -> Flows { airflow_of(edited(two_crews(), edits)).flows }
 
 test "flows match a calculation by hand" {
   expect flows_after([]) == Map.of_pairs([("shaft", 30), ("east", 20), ("west", 10), ("raise", 30)])
@@ -15,7 +13,7 @@ test "flows match a calculation by hand" {
 }
 
 test "a calculation that runs out of rounds gives no flows" {
-  expect Airflow.of(Frozen.of(two_crews()), 2) fails :unsettled
+  expect airflow_of(two_crews(), max_rounds: 2) fails :unsettled
 }
 
 test "a fan that would stall, or run past the end of its curve, gives no flows" {
@@ -27,9 +25,7 @@ test "a fan that would stall, or run past the end of its curve, gives no flows" 
   expect flows_after([:fit_fan("east", from_50), :set_fan("east", false)])["east"] == 20
 }
 
-fn starved_after(edits: [Edit]) -> List<Name> {
-  Airflow.of(Frozen.of(edited(two_crews(), edits)), 1_000).starved()
-}
+fn starved_after(edits: [Edit]) -> List<Name> { airflow_of(edited(two_crews(), edits)).starved() }
 
 test "an area is starved if it gets any less than it needs" {
   expect starved_after([:area("west-crew", Area { airway: "west", need: 10 })]) == []
@@ -172,7 +168,7 @@ test "flows that have a formula are within a millionth of it" (
 
   layout = Layout.series(parts.0, :series(parts.1, parts.2))
   known.dig(layout, "foot", "surface", (F64(pressure) / (0.01 + layout.resistance())).sqrt())
-  flows = Airflow.of(Frozen.of(known.network), 10_000).flows
+  flows = airflow_of(known.network, max_rounds: 10_000).flows
   for name, flow in known.flows { expect (F64(flows[name]) - flow).abs() <= 0.000_001 }
 }
 
@@ -196,7 +192,7 @@ test "each crew is credited with its own airway's fresh air, and no more" (worki
     }
   }
 
-  airflow = Airflow.of(Frozen.of(network), 10_000) catch :off_curve(_) { return }
+  airflow = airflow_of(network, max_rounds: 10_000) catch :off_curve(_) { return }
   legs = without_dead_ends(legs_of(network, airflow.flows))
   for name, area in network.areas {
     flow = max(airflow.flows[area.airway], 0)
@@ -232,7 +228,7 @@ test "equal tunnels share a trickle equally, however little pressure it takes to
   for i in 0..8 { network.apply(:tunnel("drive-{i}", "foot", "far", 0.000001)) }
   network.apply(:area("crew", Area { airway: "drive-0", need: 0.018 }))
 
-  airflow = Airflow.of(Frozen.of(network), 1_000)
+  airflow = airflow_of(network)
   expect airflow.flows["seal"] == 0.0545
   for i in 0..8 { expect 0.006812 <= airflow.flows["drive-{i}"] <= 0.006813 }
   expect airflow.starved() == ["crew"]
@@ -358,7 +354,7 @@ fn flow_through(fan: Curve, tunnel_count: Int) -> Flow {
   var network = Network.empty()
   for i in 0..=tunnel_count { network.apply(:tunnel("t{i}", "a", "b", 0.000_001)) }
   network.apply(:fit_fan("t0", fan))
-  Airflow.of(Frozen.of(network), 1_000).flows["t0"]
+  airflow_of(network).flows["t0"]
 }
 
 test "a fan settles on a cliff in its curve" {
@@ -451,7 +447,7 @@ test "equal fans get equal shares, though they meet a bend in their curves on th
     network.apply(:fit_fan("d{i}", curve_of([(0, 3000), (FanFlow(bend), 3000), (FanFlow(end), 0)])))
   }
 
-  flows = Airflow.of(Frozen.of(network), 1_000).flows
+  flows = airflow_of(network).flows
   for i in 0..count { expect flows["d{i}"] == share }
 }
 
@@ -538,6 +534,6 @@ test "a knot of fans with cliffs in their curves is slow to settle, and is refus
     if not points.is_empty() { network.apply(:fit_fan(name, curve_of(points))) }
   }
 
-  expect Airflow.of(Frozen.of(network), 100) fails :unsettled
-  expect Airflow.of(Frozen.of(network), 10_000) fails :off_curve("t23")
+  expect airflow_of(network, max_rounds: 100) fails :unsettled
+  expect airflow_of(network, max_rounds: 10_000) fails :off_curve("t23")
 }

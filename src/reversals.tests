@@ -1,15 +1,11 @@
 import ./network { Edit }
-import ./samples { curve_of, edited, two_crews }
+import ./samples { airflow_of, curve_of, edited, first_revision, two_crews }
 
 // Commits the first edits, and returns what the second ones then reverse.
 fn reversed_by(committed: [Edit], planned: [Edit]) -> List<Name> {
   network = edited(two_crews(), committed)
-  base = Revision.empty().next(Airflow.of(Frozen.of(network), 1_000))
-  renames = Renames()
-  since(
-    Baseline { revision: base, renames },
-    Airflow.of(Frozen.of(edited(network, planned)), 1_000),
-  )
+  (revision, renames) = (first_revision(network), Renames())
+  since(Baseline { revision, renames }, airflow_of(edited(network, planned)))
 }
 
 fn booster() -> Edit { :fit_fan("east", curve_of([(0, 3000), (100, 2000)])) }

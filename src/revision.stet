@@ -44,8 +44,7 @@ pub fn Revision.renames_since(self, base: Revision) -> Renames {
 }
 
 // The renames are those since this revision.
-pub fn Revision.next(self, airflow: Airflow, renames: Renames = Renames()) -> Revision
-    fails Rejection {
+pub fn Revision.next(self, airflow: Airflow, renames: Renames) -> Revision fails Rejection {
   claim succeeds == every name, area in airflow.network.areas {
     airflow.flows[area.airway] >= area.need and airflow.fresh[name] >= area.need
   }

@@ -1,5 +1,5 @@
 import bytes
-import ./samples { curve_of, saved_without_pressures, two_crews }
+import ./samples { curve_of, first_revision, saved_without_pressures, two_crews }
 
 // What's on the disk, with none of a Revision's rules.
 data Saved { number: Int, network: Network, flows: Flows, fresh: Flows, pressures: Pressures? }
@@ -41,7 +41,6 @@ test "a saved revision that breaks a rule isn't read" {
 }
 
 test "a revision that was saved before pressures were kept is still read" {
-  revision =
-    saved_without_pressures(Revision.empty().next(Airflow.of(Frozen.of(two_crews()), 1_000)))
+  revision = saved_without_pressures(first_revision(two_crews()))
   expect revision.network.value == two_crews() and revision.pressures is none
 }

@@ -1,8 +1,10 @@
-// Networks for the tests.
+// Networks, airflows and revisions for the tests.
 import bytes { Bytes }
+import ./airflow { Airflow }
 import ./curve { Curve, Point }
 import ./laws { Flows }
 import ./network { Area, Edit, Network }
+import ./renames { Renames }
 import ./revision { Revision }
 import ./units { FanFlow, FanPressure, Name }
 import ./upset { Percent, Position, Setting, Upset }
@@ -34,6 +36,17 @@ pub fn two_crews() -> Network {
     :area("west-crew", Area { airway: "west", need: 9 }),
   ])
 }
+
+pub fn airflow_of(network: Network, max_rounds: Int = 1_000) -> Airflow {
+  Airflow.of(Frozen.of(network), max_rounds)
+}
+
+// Returns what committing this network would publish, with no airway renamed.
+pub fn revision_after(latest: Revision, network: Network) -> Revision {
+  latest.next(airflow_of(network), Renames())
+}
+
+pub fn first_revision(network: Network) -> Revision { revision_after(Revision.empty(), network) }
 
 data SavedEarlier { number: Int, network: Network, flows: Flows, fresh: Flows }
 SavedEarlier is Bytes

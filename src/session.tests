@@ -1,10 +1,8 @@
 import ./network { Area }
 import ./numbered_mine { Crew, Label, Level, Mine, Sketch, Tunnel }
-import ./samples { curve_of, edited, two_crews }
+import ./samples { curve_of, edited, first_revision, two_crews }
 
-fn first_revision() -> Frozen<Revision> {
-  Frozen.of(Revision.empty().next(Airflow.of(Frozen.of(two_crews()), 1_000)))
-}
+fn new_session() -> Session { Session.begin(Frozen.of(first_revision(two_crews()))) }
 
 type Place = east | raise | spare
 type Mark = first | second
@@ -20,7 +18,7 @@ type Step =
   | back(Mark)
 
 test "rolling back gives what replaying the edits up to the savepoint gives" (steps: List<Step>) {
-  var session = Session.begin(first_revision()), log = List<Edit>(), logs = Map<Mark, List<Edit>>()
+  var session = new_session(), log = List<Edit>(), logs = Map<Mark, List<Edit>>()
   for step in steps {
     change: Edit = match step {
       :dig(place) => :tunnel(place.name, "foot", "end", 2)
@@ -51,7 +49,7 @@ test "rolling back gives what replaying the edits up to the savepoint gives" (st
 }
 
 test "releasing a savepoint makes room for another" {
-  var session = Session.begin(first_revision())
+  var session = new_session()
   for i in 0..max_savepoints { session.save("s{i}") }
   expect session.save("more") fails :too_many("savepoints")
   session.release("s0")
@@ -148,7 +146,7 @@ test "planners who rename, drop and declare tunnels get what numbering them woul
     crews: Map.of_pairs([(Crew.day, 0)]),
   }
 
-  var latest = Frozen.of(Revision.empty().next(Airflow.of(Frozen.of(network_of(committed)), 1_000)))
+  var latest = Frozen.of(first_revision(network_of(committed)))
   var sessions = List.filled(3, Session.begin(latest)), unused = 3
   var sketches = List.filled(3, Sketch { base: committed, plan: committed })
   for (who, moves, ending) in turns {

@@ -1,10 +1,9 @@
 import server/saved_state { fake_tx, run_rules }
-import ./airflow { Airflow }
-import ./samples { edited, saved_without_pressures, two_crews }
+import ./samples { edited, first_revision, revision_after, saved_without_pressures, two_crews }
 
 test "of two revisions that were worked out from the same one, only the first is published" {
   var state = State {}
-  next = Frozen.of(state.latest.next(Airflow.of(Frozen.of(two_crews()), 1_000)))
+  next = Frozen.of(revision_after(state.latest, two_crews()))
   expect state.publish(next)
   expect not state.publish(next)
 }
@@ -16,13 +15,12 @@ fn broken_rule(before: Revision, after: Revision) -> Text? {
 }
 
 test "the store refuses a revision that's out of turn, or doesn't show that it settled" {
-  airflow = Airflow.of(Frozen.of(two_crews()), 1_000)
-  first = Revision.empty().next(airflow)
+  first = first_revision(two_crews())
   expect broken_rule(Revision.empty(), first) is none and broken_rule(first, first) is none
 
-  fewer = edited(two_crews(), [:drop_area("west-crew")])
-  rival = Revision.empty().next(Airflow.of(Frozen.of(fewer), 1_000))
-  for after in [rival, Revision.empty(), first.next(airflow).next(airflow)] {
+  rival = first_revision(edited(two_crews(), [:drop_area("west-crew")]))
+  third = revision_after(revision_after(first, two_crews()), two_crews())
+  for after in [rival, Revision.empty(), third] {
     expect broken_rule(first, after) == "a revision is only replaced by the next one"
   }
 
@@ -30,5 +28,5 @@ test "the store refuses a revision that's out of turn, or doesn't show that it s
   expect broken_rule(Revision.empty(), earlier)
     == "a new revision has the pressures that show it settled"
   expect broken_rule(earlier, earlier) is none
-    and broken_rule(earlier, earlier.next(airflow)) is none
+    and broken_rule(earlier, revision_after(earlier, two_crews())) is none
 }

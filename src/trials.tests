@@ -1,5 +1,5 @@
 import ./network { Area, Edit }
-import ./samples { curve_of, edited, two_crews, upset_of }
+import ./samples { airflow_of, curve_of, edited, two_crews, upset_of }
 import ./upset { Position }
 
 // With its door open, the west airway carries exactly 10 m³/s.
@@ -17,7 +17,7 @@ test "an area requires its percent of its need, rounded up to a millionth" {
 
 test "an upset fails if its flows don't settle, though the plan's do" {
   still = edited(two_crews(), [:set_fan("raise", false)])
-  _ = Airflow.of(Frozen.of(still), 2)
+  _ = airflow_of(still, max_rounds: 2)
   expect failure(still, upset_of(1, [("raise", :on)]), 2) == :unsettled
 }
 
@@ -67,7 +67,7 @@ test "an upset's air is what those edits would give" (
   found = failure(plan, upset_of(percent, chosen.map(it => (it.0.name, it.1))), 1_000)
 
   by_hand = edited(plan, chosen.map(((place, position)) => as_edit(place, position)))
-  airflow = Airflow.of(Frozen.of(by_hand), 1_000) catch reason {
+  airflow = airflow_of(by_hand) catch reason {
     expect reason is :off_curve(airway) and found == :off_curve(airway)
     return
   }
