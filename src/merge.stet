@@ -1,12 +1,9 @@
-// Brings a plan and other planners' commits together. An airway, with its door and its fan, is one
-// item, and so is an area or an upset. Two planners conflict if they changed the same item in
-// different ways. Items are matched by name, once renamed airways have been given one name on all
-// sides.
+// Merges two networks that came from one base, matching their items by name. An airway, with its
+// door and its fan, is one item, and so is an area or an upset. Two planners conflict if they
+// changed the same item in different ways. alignment.stet sees to renamed airways beforehand.
 import ./network { Airway, Network, is_fitted }
 import ./rejection { Rejection }
-import ./renames { Renames }
 import ./units { Name }
-import ./upset { NewNames }
 
 // `merged` has every change that either side made to `base`, and no others, and each side's newly
 // placed crews are where it put them.
@@ -59,7 +56,7 @@ spec fn is_elsewhere(now: Airway, was: Airway) -> Bool {
   now.from != was.from and now.from != was.to and now.to != was.from and now.to != was.to
 }
 
-spec fn keeps_changes<V: Exact + Equal>(merged: V?, base: V?, mine: V?, theirs: V?) -> Bool {
+pub spec fn keeps_changes<V: Exact + Equal>(merged: V?, base: V?, mine: V?, theirs: V?) -> Bool {
   (mine == base or merged == mine)
     and (theirs == base or merged == theirs)
     and (mine != base or theirs != base or merged == base)
@@ -163,7 +160,7 @@ fn refuse_if_moved(base: Network, staffed: Network, moved: Network) fails Reject
   }
 }
 
-fn items<V: Equal + Copy + Owned>(
+pub fn items<V: Equal + Copy + Owned>(
   kind: Str,
   base: Map<Name, V>,
   mine: Map<Name, V>,
@@ -199,164 +196,4 @@ fn items<V: Equal + Copy + Owned>(
   }
 
   merged
-}
-
-// ## Renamed airways
-
-// A network, and its renames since the base.
-pub data Side { network: read Network, renames: read Renames }
-
-// A merged network, and its renames since each side's.
-pub data Merged { network: Frozen<Network>, since_mine: Renames, since_theirs: Renames }
-
-// `merged` has every change that either side made, and no others, where each airway goes by the
-// name that the two sides agree on.
-pub spec fn joins(merged: Network, base: Network, mine: Side, theirs: Side) -> Bool {
-  if mine.renames.is_empty() and theirs.renames.is_empty() {
-    return has_both(merged, base, mine.network, theirs.network)
-  }
-
-  agreed_names(base, mine, theirs) returns names
-    and has_both(
-      merged,
-      base.renamed(names),
-      mine.network.renamed(mine.new_names(base, names)),
-      theirs.network.renamed(theirs.new_names(base, names)),
-    )
-}
-
-pub fn sides(base: Network, mine: Side, theirs: Side) -> Merged fails Rejection {
-  claim if succeeds { joins(result.network, base, mine, theirs) }
-  claim succeeds or fails :conflict(_, _) or fails :too_many(_)
-  claim if succeeds and mine.renames.is_empty() and theirs.renames.is_empty() {
-    result.since_mine.is_empty() and result.since_theirs.is_empty()
-  }
-
-  claim if mine.renames.is_empty()
-      and theirs.renames.is_empty()
-      and networks(base, mine.network, theirs.network) returns _ {
-    succeeds
-  }
-
-  if mine.renames.is_empty() and theirs.renames.is_empty() {
-    network = Frozen.of(networks(base, mine.network, theirs.network))
-    return Merged { network, since_mine: Renames(), since_theirs: Renames() }
-  }
-
-  names = agreed_names(base, mine, theirs)
-  (my_names, their_names) = (mine.new_names(base, names), theirs.new_names(base, names))
-  network = networks(
-    base.renamed(names),
-    mine.network.renamed(my_names),
-    theirs.network.renamed(their_names),
-  ) catch :conflict("airway", name) {
-    // The refusal calls it what my plan does, or what the base does if I dropped it.
-    origin =
-      names.keys().first_where(it => names[it] == name) else fail Rejection.conflict("airway", name)
-    fail Rejection.conflict("airway", mine.versions(base).get(origin)?.name else origin)
-  }
-
-  Merged {
-    since_mine: Renames.by(my_names, mine.network, network),
-    since_theirs: Renames.by(their_names, theirs.network, network),
-    network: Frozen.of(network),
-  }
-}
-
-// An airway's name is part of its item.
-data Named { name: Name, airway: Airway }
-
-// Returns the base's airways that neither side dropped, by their names in the base.
-fn kept_airways(base: Network, mine: Side, theirs: Side) -> Map<Name, Named> fails Rejection {
-  // Neither side's rename is lost, and none overrides what the other did to that airway.
-  claim if succeeds {
-    every name: Name {
-      keeps_changes(
-        result.get(name),
-        base.airways.get(name).map(airway => Named { name, airway }),
-        mine.versions(base).get(name),
-        theirs.versions(base).get(name),
-      )
-    }
-  }
-
-  var unchanged = Map<Name, Named>()
-  for name, airway in base.airways { unchanged[name] = Named { name, airway } }
-  prove every name: Name {
-    unchanged.get(name) == base.airways.get(name).map(airway => Named { name, airway })
-  }
-
-  my_versions = mine.versions(base)
-  items("airway", unchanged, my_versions, theirs.versions(base)) catch :conflict(_, name) {
-    fail Rejection.conflict("airway", my_versions.get(name)?.name else name)
-  }
-}
-
-// Returns a name for each of the base's airways, which no other airway on either side is given.
-fn agreed_names(base: Network, mine: Side, theirs: Side) -> NewNames fails Rejection {
-  claim if succeeds {
-    kept_airways(base, mine, theirs) returns kept
-      and every origin, it in kept { result.get(origin) == it.name }
-  }
-
-  kept = kept_airways(base, mine, theirs)
-  var names = NewNames(), taken = Set.of(mine.added(base) + theirs.added(base))
-  for origin, it in kept {
-    invariant every other, version in kept { _rest.has(other) or names.get(other) == version.name }
-
-    if not taken.add(it.name) { fail Rejection.conflict("airway", it.name) }
-    names[origin] = it.name
-  }
-
-  // A dropped airway goes by a number if another has taken its name. It's left out of the merge,
-  // but an area or an upset that still relies on it mustn't pass to the other one.
-  var number = 0
-  for origin, _ in base.airways {
-    invariant every other, version in kept { names.get(other) == version.name }
-
-    if kept.has(origin) { continue }
-    var name = origin
-    while not taken.add(name) {
-      number += 1
-      name = "{number}"
-    }
-
-    names[origin] = name
-  }
-
-  names
-}
-
-// Returns what this side has made of the base's airways, by their names in the base.
-fn Side.versions(self, base: Network) -> Map<Name, Named> {
-  claim every origin, it in result {
-    @renames.origin(base, it.name) == origin and @network.airways.get(it.name) == it.airway
-  }
-
-  claim every name, _ in @network.airways {
-    if @renames.origin(base, name) is some(origin) { result.has(origin) }
-  }
-
-  var versions = Map<Name, Named>()
-  for name, airway in @network.airways {
-    if @renames.origin(base, name) is some(origin) { versions[origin] = Named { name, airway } }
-  }
-
-  versions
-}
-
-fn Side.added(self, base: Network) -> List<Name> {
-  @network.airways.keys().filter(name => @renames.origin(base, name) is none)
-}
-
-// Returns the agreed names that differ from this side's.
-fn Side.new_names(self, base: Network, agreed: NewNames) -> NewNames {
-  var names = NewNames()
-  for name, _ in @network.airways {
-    if @renames.origin(base, name) is some(origin) and agreed[origin] != name {
-      names[name] = agreed[origin]
-    }
-  }
-
-  names
 }

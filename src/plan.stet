@@ -1,5 +1,5 @@
 // A network that a session is editing, which keeps track of its airways through those edits.
-import ./merge { Side }
+import ./alignment { Side }
 import ./network { Edit, Network }
 import ./rejection { Rejection }
 import ./renames { Renames }
@@ -110,9 +110,9 @@ pub fn Plan.apply(edit self, base: Network, change: Edit) fails Rejection {
 
 // Returns a plan that has the same changes, but is built on the other side's network.
 pub fn Plan.rebased(self, base: Network, theirs: Side) -> Plan fails Rejection {
-  claim if succeeds { merge.joins(result.network, base, @as_side(), theirs) }
+  claim if succeeds { alignment.joins(result.network, base, @as_side(), theirs) }
 
-  merged = merge.sides(base, @as_side(), theirs)
+  merged = alignment.merge_sides(base, @as_side(), theirs)
 
   // A dropped airway can only come back if they still have it. It then has its name in the base,
   // since renaming it would have conflicted with the drop.

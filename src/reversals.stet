@@ -1,7 +1,7 @@
 // Finds the airways in which a plan turns the air around.
 import ./airflow { Airflow }
+import ./alignment { Merged }
 import ./laws { Flows, flow_tolerance }
-import ./merge { Merged }
 import ./network { Airway, Network }
 import ./renames { Renames }
 import ./revision { Revision }

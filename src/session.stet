@@ -1,7 +1,7 @@
 // A planner's private copy of the mine, and the savepoints that they can roll it back to.
 import ./airflow { Airflow }
+import ./alignment { Merged, Side }
 import ./laws { Flows }
-import ./merge { Merged, Side }
 import ./network { Edit, Network }
 import ./plan { Plan }
 import ./rejection { Rejection }
@@ -64,7 +64,7 @@ pub fn Session.set_incomplete(edit self, is_incomplete: Bool) {
 pub spec fn Draft.is_joined_in(self, merged: Network, latest: Revision) -> Bool {
   mine = Side { network: @plan.network, renames: @plan.renames }
   theirs = Side { network: latest.network, renames: latest.renames_since(@base) }
-  merge.joins(merged, @base.network, mine, theirs)
+  alignment.joins(merged, @base.network, mine, theirs)
 }
 
 fn Draft.merged_with(self, latest: Revision) -> Merged fails Rejection {
@@ -72,7 +72,7 @@ fn Draft.merged_with(self, latest: Revision) -> Merged fails Rejection {
 
   their_renames = latest.renames_since(@base)
   theirs = Side { network: latest.network, renames: their_renames }
-  merge.sides(@base.network, @plan.as_side(), theirs)
+  alignment.merge_sides(@base.network, @plan.as_side(), theirs)
 }
 
 // Takes in what others have committed, and keeps this session's own changes.
