@@ -17,11 +17,11 @@ pub data Merged { network: Frozen<Network>, since_mine: Renames, since_theirs: R
 // name that the two sides agree on.
 pub spec fn joins(merged: Network, base: Network, mine: Side, theirs: Side) -> Bool {
   if mine.renames.is_empty() and theirs.renames.is_empty() {
-    return merge.has_both(merged, base, mine.network, theirs.network)
+    return merge.is_merge_of(merged, base, mine.network, theirs.network)
   }
 
   agreed_names(base, mine, theirs) returns names
-    and merge.has_both(
+    and merge.is_merge_of(
       merged,
       base.renamed(names),
       mine.network.renamed(mine.new_names(base, names)),

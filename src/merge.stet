@@ -1,13 +1,20 @@
 // Merges two networks that came from one base, matching their items by name. An airway, with its
 // door and its fan, is one item, and so is an area or an upset. Two planners conflict if they
 // changed the same item in different ways. alignment.stet sees to renamed airways beforehand.
-import ./network { Airway, Network, is_fitted }
+import ./network { Airway, Area, Network, is_fitted }
 import ./rejection { Rejection }
 import ./units { Name }
+import ./upset { Upset }
 
-// `merged` has every change that either side made to `base`, and no others, and each side's newly
-// placed crews are where it put them.
-pub spec fn has_both(merged: Network, base: Network, mine: Network, theirs: Network) -> Bool {
+// `merged` has both sides' changes, and each side's newly placed crews are where it put them.
+pub spec fn is_merge_of(merged: Network, base: Network, mine: Network, theirs: Network) -> Bool {
+  has_both(merged, base, mine, theirs)
+    and leaves_in_place(merged, base, mine, theirs)
+    and leaves_in_place(merged, base, theirs, mine)
+}
+
+// `merged` has every change that either side made to `base`, and no others.
+spec fn has_both(merged: Network, base: Network, mine: Network, theirs: Network) -> Bool {
   (every name: Name {
     keeps_changes(
       merged.airways.get(name),
@@ -32,8 +39,6 @@ pub spec fn has_both(merged: Network, base: Network, mine: Network, theirs: Netw
         theirs.upsets.get(name),
       )
     }
-    and leaves_in_place(merged, base, mine, theirs)
-    and leaves_in_place(merged, base, theirs, mine)
 }
 
 // An area that only `staffed` has put in an airway is still by a junction that it saw there.
@@ -99,7 +104,7 @@ spec fn unfits(name: Name, base: Network, setting: Network, dropped: Network) ->
 }
 
 pub fn networks(base: Network, mine: Network, theirs: Network) -> Network fails Rejection {
-  claim if succeeds { has_both(result, base, mine, theirs) }
+  claim if succeeds { is_merge_of(result, base, mine, theirs) }
 
   // Nothing is refused but a real conflict, or a mine that's too large.
   claim succeeds or fails :conflict(_, _) or fails :too_many(_)
@@ -119,26 +124,29 @@ pub fn networks(base: Network, mine: Network, theirs: Network) -> Network fails 
   areas = items("area", base.areas, mine.areas, theirs.areas)
   upsets = items("upset", base.upsets, mine.upsets, theirs.upsets)
 
-  // One planner may have put an area in an airway that the other dropped, or moved elsewhere.
-  for _, area in areas {
-    if not airways.has(area.airway) { fail Rejection.conflict("airway", area.airway) }
-  }
-
+  // A change to one item can also conflict with the other side's change to a different one.
+  refuse_if_stranded(areas, airways)
   refuse_if_moved(base, mine, theirs)
   refuse_if_moved(base, theirs, mine)
-
-  // Or an upset may set a door or a fan that the other dropped. The refusal names their change.
-  for name, upset in upsets {
-    for it in upset.settings {
-      if is_fitted(airways, it) { continue }
-      if is_fitted(mine.airways, it) { fail Rejection.conflict("airway", it.airway) }
-      fail Rejection.conflict("upset", name)
-    }
-  }
-
+  refuse_if_unfitted(upsets, airways, mine)
   Network.of(airways, areas, upsets)
 }
 
+// One planner may have put an area in an airway that the other dropped.
+fn refuse_if_stranded(areas: Map<Name, Area>, airways: Map<Name, Airway>) fails Rejection {
+  claim succeeds == every _, area in areas { airways.has(area.airway) }
+  claim if fails {
+    fails :conflict(_, name)
+      and not airways.has(name)
+      and any _, area in areas { area.airway == name }
+  }
+
+  for _, area in areas {
+    if not airways.has(area.airway) { fail Rejection.conflict("airway", area.airway) }
+  }
+}
+
+// One planner may have put an area in an airway that the other moved elsewhere.
 fn refuse_if_moved(base: Network, staffed: Network, moved: Network) fails Rejection {
   claim if succeeds {
     every name: Name { not carries_off(name, base, staffed, moved) }
@@ -156,6 +164,33 @@ fn refuse_if_moved(base: Network, staffed: Network, moved: Network) fails Reject
         and moved.airways.get(area.airway) is some(now)
         and not now.meets(seen) {
       fail Rejection.conflict("airway", area.airway)
+    }
+  }
+}
+
+// One planner's upset may set a door or a fan that the other dropped. The refusal names the change
+// that isn't mine.
+fn refuse_if_unfitted(upsets: Map<Name, Upset>, airways: Map<Name, Airway>, mine: Network)
+    fails Rejection {
+  claim if succeeds {
+    every _, upset in upsets {
+      every it in upset.settings { is_fitted(airways, it) }
+    }
+  }
+
+  claim if fails {
+    fails :conflict(_, name) and any upset_name, upset in upsets {
+      any it in upset.settings {
+        (name == upset_name or name == it.airway) and not is_fitted(airways, it)
+      }
+    }
+  }
+
+  for name, upset in upsets {
+    for it in upset.settings {
+      if is_fitted(airways, it) { continue }
+      if is_fitted(mine.airways, it) { fail Rejection.conflict("airway", it.airway) }
+      fail Rejection.conflict("upset", name)
     }
   }
 }
