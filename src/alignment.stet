@@ -20,12 +20,12 @@ pub spec fn joins(merged: Network, base: Network, mine: Side, theirs: Side) -> B
     return merge.is_merge_of(merged, base, mine.network, theirs.network)
   }
 
-  agreed_names(base, mine, theirs) returns names
+  agreed_names(base, mine, theirs) returns agreed
     and merge.is_merge_of(
       merged,
-      base.renamed(names),
-      mine.network.renamed(mine.new_names(base, names)),
-      theirs.network.renamed(theirs.new_names(base, names)),
+      base.renamed(agreed.names),
+      mine.network.renamed(mine.new_names(base, agreed.names)),
+      theirs.network.renamed(theirs.new_names(base, agreed.names)),
     )
 }
 
@@ -42,22 +42,22 @@ pub fn merge_sides(base: Network, mine: Side, theirs: Side) -> Merged fails Reje
     succeeds
   }
 
+  // Most merges have nothing to line up. This spares them a copy of all three networks, and the two
+  // claims above rest on it.
   if mine.renames.is_empty() and theirs.renames.is_empty() {
     network = Frozen.of(merge.networks(base, mine.network, theirs.network))
     return Merged { network, since_mine: Renames(), since_theirs: Renames() }
   }
 
-  names = agreed_names(base, mine, theirs)
-  (my_names, their_names) = (mine.new_names(base, names), theirs.new_names(base, names))
+  agreed = agreed_names(base, mine, theirs)
+  my_names = mine.new_names(base, agreed.names)
+  their_names = theirs.new_names(base, agreed.names)
   network = merge.networks(
-    base.renamed(names),
+    base.renamed(agreed.names),
     mine.network.renamed(my_names),
     theirs.network.renamed(their_names),
   ) catch :conflict("airway", name) {
-    // The refusal calls it what my plan does, or what the base does if I dropped it.
-    origin =
-      names.keys().first_where(it => names[it] == name) else fail Rejection.conflict("airway", name)
-    fail Rejection.conflict("airway", mine.versions(base).get(origin)?.name else origin)
+    fail Rejection.conflict("airway", agreed.name_on(mine, base, name))
   }
 
   Merged {
@@ -90,26 +90,43 @@ fn kept_airways(base: Network, mine: Side, theirs: Side) -> Map<Name, Named> fai
     unchanged.get(name) == base.airways.get(name).map(airway => Named { name, airway })
   }
 
-  my_versions = mine.versions(base)
-  merge.items("airway", unchanged, my_versions, theirs.versions(base)) catch :conflict(_, name) {
-    fail Rejection.conflict("airway", my_versions.get(name)?.name else name)
+  merge.items(
+    "airway",
+    unchanged,
+    mine.versions(base),
+    theirs.versions(base),
+  ) catch :conflict(_, origin) {
+    fail Rejection.conflict("airway", mine.name_for(base, origin))
   }
 }
 
+// The name that each airway goes by in the merge.
+data Agreed {
+  names: NewNames,            // By its name in the base.
+  origins: Map<Name, Name?>,  // The other way round, with none for an airway that was added.
+}
+
+// Returns what a side calls the airway that goes by `name` in the merge.
+fn Agreed.name_on(self, side: Side, base: Network, name: Name) -> Name {
+  if @origins[name] is some(origin) { side.name_for(base, origin) } else { name }
+}
+
 // Returns a name for each of the base's airways, which no other airway on either side is given.
-fn agreed_names(base: Network, mine: Side, theirs: Side) -> NewNames fails Rejection {
+fn agreed_names(base: Network, mine: Side, theirs: Side) -> Agreed fails Rejection {
   claim if succeeds {
     kept_airways(base, mine, theirs) returns kept
-      and every origin, it in kept { result.get(origin) == it.name }
+      and every origin, it in kept { result.names.get(origin) == it.name }
   }
 
   kept = kept_airways(base, mine, theirs)
-  var names = NewNames(), taken = Set.of(mine.added(base) + theirs.added(base))
+  var names = NewNames(), origins = Map<Name, Name?>()
+  for name in mine.added(base) + theirs.added(base) { origins[name] = none }
   for origin, it in kept {
     invariant every other, version in kept { _rest.has(other) or names.get(other) == version.name }
 
-    if not taken.add(it.name) { fail Rejection.conflict("airway", it.name) }
+    if origins.has(it.name) { fail Rejection.conflict("airway", it.name) }
     names[origin] = it.name
+    origins[it.name] = origin
   }
 
   // A dropped airway goes by a number if another has taken its name. It's left out of the merge,
@@ -120,15 +137,16 @@ fn agreed_names(base: Network, mine: Side, theirs: Side) -> NewNames fails Rejec
 
     if kept.has(origin) { continue }
     var name = origin
-    while not taken.add(name) {
+    while origins.has(name) {
       number += 1
       name = "{number}"
     }
 
     names[origin] = name
+    origins[name] = origin
   }
 
-  names
+  Agreed { names, origins }
 }
 
 // Returns what this side has made of the base's airways, by their names in the base.
@@ -147,6 +165,11 @@ fn Side.versions(self, base: Network) -> Map<Name, Named> {
   }
 
   versions
+}
+
+// Returns what this side calls one of the base's airways, or what the base does if it was dropped.
+fn Side.name_for(self, base: Network, origin: Name) -> Name {
+  @versions(base).get(origin)?.name else origin
 }
 
 fn Side.added(self, base: Network) -> List<Name> {
