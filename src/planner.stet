@@ -100,14 +100,9 @@ pub spec fn Planner.is_held_back(self, before: Planner) -> Bool {
     and every name: Name { identical(now.savepoint(name), was.savepoint(name)) }
 }
 
-pub fn Planner.note_refused_change(edit self) {
-  claim match (old @session, @session) {
-    (some(before), some(after)) => identical(after.draft, Draft {
-      ..before.draft,
-      is_incomplete: true,
-    }) and every name: Name { identical(after.savepoint(name), before.savepoint(name)) }
-    (before, after) => before is none and after is none
-  }
+// Makes the plan incomplete, if there is one.
+pub fn Planner.hold_back(edit self) {
+  claim if (old self).has_session() { @is_held_back(old self) } else { not @has_session() }
 
   if edit @session is some(session) { session.set_incomplete(true) }
 }

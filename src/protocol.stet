@@ -21,11 +21,6 @@ pub type Command =
   | fetch(Name, FetchSize)
   | close_cursor(Name)
 
-// Whether a plan might differ for want of this request. A CLOSE may have been meant for a door.
-pub fn Request.may_shape_plan(self) -> Bool {
-  self is :begin | :in_session(:change(_) | :save(_) | :roll_back_to(_) | :close_cursor(_))
-}
-
 // A request's first word is one of these, in capitals.
 table Verb  | usage: Str {
   revision  | "REVISION"

@@ -12,8 +12,8 @@ import ./units { Name }
 
 const max_savepoints = 16
 
-// A plan, and the revision that it's built on. It's incomplete if a request to change it was
-// refused. A script would go on to commit it, perhaps without the area that it had mistyped.
+// A plan, and the revision that it's built on. An incomplete one may lack a line that was refused,
+// and can't commit. talk.makes_incomplete says which refusals count.
 pub data Draft { base: Frozen<Revision>, plan: Plan, is_incomplete: Bool = false }
 
 // What the draft's own `reversed` view compares its air with.

@@ -4,7 +4,8 @@ import server/listener
 import server/saved_state
 import server/slots
 import ./planner { Planner }
-import ./protocol
+import ./protocol { Request }
+import ./rejection { Rejection }
 
 const max_line_size = 4_096
 
@@ -59,21 +60,33 @@ fn answer(edit planner: Planner, line: [u8]) -> (Text, Bool)? {
     }
   }
 
-  parsed = protocol.parse(line) catch reason {
-    // It may have been meant as an edit, whatever its first word.
-    planner.note_refused_change()
-
-    // With no session, the client that sent it may be speaking another protocol.
-    return ("ERR {reason.reply()}", reason is :unknown and not planner.has_session())
-  }
-
+  parsed = protocol.parse(line) catch reason { return refuse(edit planner, none, reason) }
   request = try parsed
-  reply = planner.respond(request) catch reason {
-    if reason is :bad(_) or request.may_shape_plan() { planner.note_refused_change() }
-    return ("ERR {reason.reply()}", false)
-  }
-
+  reply = planner.respond(request) catch reason { return refuse(edit planner, request, reason) }
   (reply, request is :quit)
+}
+
+// Returns the reply to a refused line, and whether to close the connection after it. There's no
+// request if the line couldn't be parsed.
+fn refuse(edit planner: Planner, request: Request?, reason: Rejection) -> (Text, Bool) {
+  if makes_incomplete(request, reason) { planner.hold_back() }
+
+  // With no session, a client that sends something else may be speaking another protocol.
+  ("ERR {reason.reply()}", reason is :unknown and not planner.has_session())
+}
+
+// Whether the plan might differ for want of a refused line. A script would go on to commit it,
+// perhaps without the area that it had mistyped.
+fn makes_incomplete(request: Request?, reason: Rejection) -> Bool {
+  match request {
+    // It may have been meant as an edit, whatever its first word.
+    none => true
+    _ if reason is :bad(_) => true
+
+    // A CLOSE may have been meant for a door.
+    some(:begin | :in_session(:change(_) | :save(_) | :roll_back_to(_) | :close_cursor(_))) => true
+    else => false
+  }
 }
 
 pub fn send_goodbye(socket: net.Conn, reason: listener.EndReason) {
