@@ -1,5 +1,6 @@
 // What one connection holds, and how it carries out each request.
 import cores
+import tasks
 import server/rules
 import server/saved_state
 import server/slots
@@ -13,7 +14,6 @@ import ./session { Draft, Session }
 import ./state { State, database }
 import ./trials
 import ./units { Name }
-import ./views { Trials }
 
 pub type Planner { max_rounds: Int, session: Session? = none, cursors: Cursors = Cursors() }
   claim @session is not none or @cursors.is_empty()
@@ -113,6 +113,7 @@ fn Planner.end_session(edit self) {
 }
 
 fn Planner.run(edit self, command: Command) -> Text {
+  max_rounds = @max_rounds
   edit session = @session else fail Rejection.no_session
   match command {
     :change(change) => {
@@ -140,19 +141,23 @@ fn Planner.run(edit self, command: Command) -> Text {
       "OK"
     }
     :check_plan => {
-      airflow = calculate(session.draft.plan.network, @max_rounds)
+      airflow = calculate(session.draft.plan.network, max_rounds)
       reversed = reversals.since(session.draft.baseline(), airflow)
       reply = "OK starved={airflow.starved().size} reversed={reversed.size}"
       if airflow.network.upsets.is_empty() { return reply }
-      "{reply} exposed={count_exposed(airflow, @max_rounds)}"
+      exposed = in_background(() => trials.exposed(airflow.network, max_rounds).size)
+      "{reply} exposed={exposed}"
     }
     :open_cursor(name, view) => {
       rows = match view {
         :settings(settings) => settings.rows(session.draft.plan.network)
         :results(results) =>
-          results.rows(session.draft.baseline(), calculate(session.draft.plan.network, @max_rounds))
-        :trials(kind) =>
-          try_out(kind, calculate(session.draft.plan.network, @max_rounds), @max_rounds)
+          results.rows(session.draft.baseline(), calculate(session.draft.plan.network, max_rounds))
+        :trials(kind) => {
+          // Upsets and risks are only tried on a plan whose own flows are sound.
+          sound = calculate(session.draft.plan.network, max_rounds)
+          in_background(() => kind.rows(sound.network, max_rounds))
+        }
       }
 
       count = rows.size
@@ -199,8 +204,7 @@ fn commit(session: Session, max_rounds: Int) -> Int {
 
   number = slots.run_when_free("commit", () => 1, 5m, () => {
     latest = database.state().latest
-    next =
-      cores.compute(() => Frozen.of(session.propose(latest, max_rounds))) else fail Rejection.busy
+    next = in_background(() => Frozen.of(session.propose(latest, max_rounds)))
 
     // These keep the proofs of the claims above short, so that they're found on every machine.
     prove next.number == latest.number + 1 and next.pressures is not none
@@ -220,18 +224,12 @@ fn commit(session: Session, max_rounds: Int) -> Int {
   number else fail Rejection.busy
 }
 
-// Other connections are served while this runs.
 fn calculate(network: Network, max_rounds: Int) -> Frozen<Airflow> {
-  cores.compute(() => Frozen.of(Airflow.of(Frozen.of(network), max_rounds)))
-    else fail Rejection.busy
+  in_background(() => Frozen.of(Airflow.of(Frozen.of(network), max_rounds)))
 }
 
-// Upsets and risks are only tried on a plan whose own flows are sound. Other connections are served
-// meanwhile.
-fn count_exposed(sound: Frozen<Airflow>, max_rounds: Int) -> Int {
-  cores.compute(() => trials.exposed(sound.network, max_rounds).size) else fail Rejection.busy
-}
-
-fn try_out(view: Trials, sound: Frozen<Airflow>, max_rounds: Int) -> List<Text> {
-  cores.compute(() => view.rows(sound.network, max_rounds)) else fail Rejection.busy
+// Other connections are served while this runs.
+fn in_background<R: Copy + Owned>(work: pure fn() -> R fails Rejection allowing tasks.Pauses) -> R
+    fails Rejection {
+  cores.compute(work) else fail Rejection.busy
 }
