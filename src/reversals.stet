@@ -81,19 +81,6 @@ pub fn since(baseline: Baseline, airflow: Airflow) -> List<Name> {
     }
   }
 
-  // So it is for an airway that keeps both its ends.
-  claim every name, airway in airflow.network.airways {
-    if baseline.renames.origin(base.network, name) is some(origin)
-        and base.network.airways.get(origin) is some(earlier)
-        and earlier.from == airway.from
-        and earlier.to == airway.to
-        and base.flows.get(origin) is some(was)
-        and not (-0.01 <= was <= 0.01) {
-      result.has(name)
-        == if was > 0 { airflow.flows[name] < -0.01 } else { airflow.flows[name] > 0.01 }
-    }
-  }
-
   claim every name: Name {
     result.has(name) == is_turned(baseline, airflow.network, airflow.flows, name)
   }
