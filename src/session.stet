@@ -122,7 +122,14 @@ pub fn Session.propose(self, latest: Revision, max_rounds: Int) -> Revision fail
   exposed = trials.exposed(airflow.network, max_rounds)
   if exposed.first() is some(upset) { fail Rejection.exposed(upset, exposed.size - 1) }
   unseen = @draft.unseen_reversals(latest, merged, airflow, max_rounds)
-  if unseen.first() is some(airway) { fail Rejection.reversed(airway, unseen.size - 1) }
+  if unseen.first() is some(airway) {
+    // This airway is why the draft doesn't show every turn.
+    prove turns(latest, merged, next.flows, airway)
+      and not @draft.shows(merged, next.flows, airway, max_rounds)
+    prove not @draft.shows_every_turn(latest, next, max_rounds)
+    fail Rejection.reversed(airway, unseen.size - 1)
+  }
+
   next
 }
 
