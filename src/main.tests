@@ -2,42 +2,13 @@
 import tasks
 import server/scenarios { close, power_loss, send_sigterm, set_disk_fault, start, write_bytes }
 import ./plain_server { Action, Item, Level, PlainServer, Renamable, rows_of }
+import ./scenes/helpers {
+  accept, bypasses, commit_each, everything, expect_conflict, incomplete, list, mine, send,
+  with_backward_link, with_bridge, with_flags, with_mine, with_sample, with_sample_link,
+  with_server,
+}
 
 with scenarios
-
-fn with_server(scenario: fn()) { scenarios.run(main, settings: ["--port", "8090"], scenario) }
-
-// Sends lines on the named connection, which stays open. Returns the replies, or "" if none came.
-fn send(connection: Str, lines: Str) -> Text {
-  write_bytes(connection, "{lines}\n", 10s).bytes().utf8_lossy().trim_end()
-}
-
-// Sends lines that all have to be accepted.
-fn accept(connection: Str, lines: Str) {
-  replies = send(connection, lines).lines()
-  expect replies.size == lines.lines().size
-  expect replies.filter(reply => not reply.starts_with("OK")) == []
-}
-
-// The east crew gets 20 m³/s, and the west crew 10. The crosscut is almost sealed by its door.
-const mine = """
-  TUNNEL shaft surface foot 0.5
-  TUNNEL east foot top 1
-  TUNNEL west foot top 4
-  TUNNEL crosscut foot top 0.1
-  DOOR crosscut 1000000
-  TUNNEL raise top surface 0.5
-  FAN raise 0:1600 100:600
-  AREA east-crew east 15
-  AREA west-crew west 9
-  """
-
-fn with_mine(scenario: fn()) {
-  with_server(() => {
-    accept("loader", "BEGIN\n{mine}\nCOMMIT")
-    scenario()
-  })
-}
 
 test "a new mine is at revision 0, and blank lines and comments get no reply" {
   with_server(() => {
@@ -81,12 +52,6 @@ test "edits need a session, and a rollback ends it" {
 }
 
 // ## Cursors
-
-// Returns all the rows of a view.
-fn list(connection: Str, view: Str) -> List<Text> {
-  accept(connection, "CURSOR all {view}")
-  send(connection, "FETCH all 1000").lines()[1..].map(row => Text(row))
-}
 
 test "cursors list the settings as they were typed" {
   with_mine(() => {
@@ -150,10 +115,6 @@ test "a cursor keeps its rows through later edits, and ends with its session" {
 
 // ## Rolling back
 
-fn everything(connection: Str) -> List<Text> {
-  list(connection, "airways") + list(connection, "areas") + list(connection, "flows")
-}
-
 const upheaval = """
   DOOR crosscut open
   FAN raise 0:2000 200:0
@@ -214,7 +175,7 @@ test "a plan that starves an area doesn't commit, and its session stays open to 
 }
 
 test "a plan that doesn't settle doesn't commit" {
-  scenarios.run(main, settings: ["--port", "8090", "--max-rounds", "2"], () => {
+  with_flags(["--max-rounds", "2"], () => {
     accept("ann", "BEGIN\n{mine}")
     expect send("ann", "CHECK") == "ERR unsettled the flows didn't settle"
     expect send("ann", "COMMIT\nREVISION") == "ERR unsettled the flows didn't settle\nOK revision=0"
@@ -244,8 +205,6 @@ test "equal fans with level curves get equal shares, and a crew is judged by its
     expect send("ann", "AREA crew d3 0.018\nCOMMIT") == "OK\nOK revision=1"
   })
 }
-
-const incomplete = "ERR incomplete an earlier request was refused: send DISMISS to go on without it"
 
 test "a script with a refused edit or a typo doesn't commit the rest, until that's dismissed" {
   with_mine(() => {
@@ -321,13 +280,11 @@ test "a savepoint that's made after a refused line brings the incomplete plan ba
   })
 }
 
-const sample_mine: [u8] = embed "../examples/mine.txt"
 const unknown = "ERR unknown that isn't a command"
 
 test "a mistyped command keeps the session, and its plan doesn't commit without that line" {
-  with_server(() => {
-    expect send("ann", sample_mine.utf8_lossy()).ends_with("OK revision=1")
-    accept("ann", "BEGIN\nDOOR crosscut 300\nSAVEPOINT s\nCURSOR c areas")
+  with_sample(() => {
+    accept("ann", "DOOR crosscut 300\nSAVEPOINT s\nCURSOR c areas")
     expect send("ann", "CHEKC") == unknown
     expect send("ann", "FETCH c 10")
       == "OK rows=2 left=0\nmerensky-crew merensky 25\nug2-crew ug2 33"
@@ -364,9 +321,6 @@ test "bytes that aren't text keep a session open, but QUIT and a line that's too
     expect write_bytes("ann", "{line}\n", 1s).is_closed()
   })
 }
-
-// Either one leaves the west crew enough air, but the two together don't.
-const bypasses = ["TUNNEL north foot top 30", "TUNNEL south foot top 30"]
 
 test "a plan is checked together with what others have committed since it began" {
   with_mine(() => {
@@ -440,28 +394,6 @@ test "a conflict stops a REFRESH until the planner puts their own change back" {
 }
 
 // ## Reversals that nobody saw
-
-// The link carries 6.066401 m³/s from east to west. Ann and Bo each have a session on that.
-fn with_bridge(scenario: fn()) {
-  with_server(() => {
-    accept(
-      "loader",
-      """
-        BEGIN
-        TUNNEL shaft surface top 0.1
-        FAN shaft 0:2000 100:0
-        TUNNEL east-in top east 1
-        TUNNEL west-in top west 2
-        TUNNEL east-out east surface 2
-        TUNNEL west-out west surface 1
-        TUNNEL link east west 1
-        COMMIT
-        """,
-    )
-    for planner in ["ann", "bo"] { accept(planner, "BEGIN") }
-    scenario()
-  })
-}
 
 const link_turns = "ERR reversed link would turn around: send REFRESH and look again"
 
@@ -588,15 +520,6 @@ test "a commit that reverses a flow can be sent again after it was uncertain" {
 
 // ## Upsets
 
-// Ann, Bo and Cy each have a session on the sample mine.
-fn with_sample(scenario: fn()) {
-  with_server(() => {
-    expect send("loader", sample_mine.utf8_lossy()).ends_with("OK revision=1")
-    for planner in ["ann", "bo", "cy"] { accept(planner, "BEGIN") }
-    scenario()
-  })
-}
-
 const commit_ajar = "UPSET ajar 75 crosscut:open\nCOMMIT"
 
 test "upsets are listed by name, and their settings by airway, with a door before a fan" {
@@ -696,7 +619,7 @@ test "an upset fails if a fan runs off its curve, and isn't tried if one does in
 
 // Still air settles at once, and a running fan doesn't.
 fn with_two_rounds(scenario: fn()) {
-  scenarios.run(main, settings: ["--port", "8090", "--max-rounds", "2"], () => {
+  with_flags(["--max-rounds", "2"], () => {
     accept("ann", "BEGIN\n{mine}\nDROP AREA east-crew\nDROP AREA west-crew\nFAN raise off")
     scenario()
   })
@@ -949,15 +872,6 @@ test "a rename is saved" {
   })
 }
 
-// The link is declared against its air, which runs from east to west.
-fn with_backward_link(scenario: fn()) {
-  with_bridge(() => {
-    accept("loader", "BEGIN\nTUNNEL link west east 1\nCOMMIT")
-    for planner in ["ann", "bo"] { accept(planner, "REFRESH") }
-    scenario()
-  })
-}
-
 const turn_link = "TUNNEL west-out west surface 9"
 
 test "a rename isn't a reversal, and doesn't hide one" {
@@ -1072,17 +986,6 @@ test "seeing one airway reversed doesn't count for another that takes its name" 
 
 // ## Names that are used again
 
-// Another planner commits each of these in turn.
-fn commit_each(plans: [Str]) {
-  for lines in plans { accept("loader", "BEGIN\n{lines}\nCOMMIT") }
-}
-
-fn expect_conflict(connection: Str, airway: Str) {
-  for line in ["COMMIT", "REFRESH"] {
-    expect send(connection, line) == "ERR conflict another planner has changed the airway {airway}"
-  }
-}
-
 test "a crew doesn't land in a new tunnel that has the name of its renamed and dropped stope" {
   with_sample(() => {
     accept("bo", "AREA night ug2 5")
@@ -1154,15 +1057,6 @@ test "a plan that's put back can REFRESH, though another airway had borrowed a n
     accept("bo", "TUNNEL crosscut level-1 return-1 0.4\nDOOR crosscut 400")
     expect send("bo", "REFRESH") == "OK revision=2"
     expect list("bo", "airways")[0] == "crosscut level-1 return-1 0.4 door=shut,500"
-  })
-}
-
-// The link carries -3.965894 m³/s, and Ann and Bo each have a session on that.
-fn with_sample_link(scenario: fn()) {
-  with_sample(() => {
-    commit_each(["TUNNEL link return-1 level-1 100"])
-    for planner in ["ann", "bo"] { accept(planner, "REFRESH") }
-    scenario()
   })
 }
 
@@ -1364,7 +1258,7 @@ data Exchange { who: Who, lines: Text, reply: Text }
 // begins one before their next request.
 fn play(folder: Str, script: [(Who, Text)]) -> List<Exchange> {
   var exchanges = List<Exchange>()
-  scenarios.run(main, settings: ["--port", "8090", "--data", folder], () => {
+  with_flags(["--data", folder], () => {
     accept("loader", "BEGIN\n{mine}\nCOMMIT")
     var in_session = Set<Who>()
     for (who, lines) in script {
