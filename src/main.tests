@@ -3,9 +3,9 @@ import tasks
 import server/scenarios { close, power_loss, send_sigterm, set_disk_fault, start, write_bytes }
 import ./plain_server { Action, Item, Level, PlainServer, Renamable, rows_of }
 import ./scenes/helpers {
-  accept, bypasses, commit_each, everything, expect_conflict, incomplete, list, mine, send,
-  with_backward_link, with_bridge, with_flags, with_mine, with_sample, with_sample_link,
-  with_server,
+  accept, bypasses, commit_at_once, commit_each, everything, expect_conflict, incomplete, list,
+  mine, race, send, with_backward_link, with_bridge, with_flags, with_mine, with_sample,
+  with_sample_link, with_server,
 }
 
 with scenarios
@@ -341,20 +341,16 @@ test "a plan is checked against an area that it never saw" {
 
 test "of plans that commit at once and are only safe alone, just one gets through" {
   with_mine(() => {
-    for i, bypass in bypasses { accept("planner-{i}", "BEGIN\n{bypass}") }
-    replies = simulate(only: [], () => tasks.map_index(2, i => send("planner-{i}", "COMMIT")))
-    expect replies.sorted() == ["ERR starved west-crew would be short of air", "OK revision=2"]
+    for i, who in ["ann", "bo"] { accept(who, "BEGIN\n{bypasses[i]}") }
+    expect race(["ann", "bo"]) == ["ERR starved west-crew would be short of air", "OK revision=2"]
   })
 }
 
 test "plans that commit at once and don't interfere are all kept" {
   with_mine(() => {
-    for i in 0..3 {
-      accept("planner-{i}", "BEGIN\nTUNNEL heading-{i} foot face-{i} 1")
-    }
-
-    replies = simulate(only: [], () => tasks.map_index(3, i => send("planner-{i}", "COMMIT")))
-    expect replies.sorted() == ["OK revision=2", "OK revision=3", "OK revision=4"]
+    planners: [Str; 3] = ["ann", "bo", "cy"]
+    for i, who in planners { accept(who, "BEGIN\nTUNNEL heading-{i} foot face-{i} 1") }
+    expect race(planners) == ["OK revision=2", "OK revision=3", "OK revision=4"]
     accept("reader", "BEGIN\nDROP TUNNEL heading-0\nDROP TUNNEL heading-1\nDROP TUNNEL heading-2")
   })
 }
@@ -493,8 +489,7 @@ test "of plans that commit at once and only reverse a flow together, just one ge
   with_bridge(() => {
     accept("ann", "TUNNEL east-in top east 3")
     accept("bo", "TUNNEL west-out west surface 3")
-    replies = simulate(only: [], () => tasks.map(["ann", "bo"], who => send(who, "COMMIT")))
-    expect replies.sorted() == [link_turns, "OK revision=2"]
+    expect race(["ann", "bo"]) == [link_turns, "OK revision=2"]
   })
 }
 
@@ -663,8 +658,7 @@ test "of an upset and a change that defeats it, which commit at once, just one g
   with_sample(() => {
     accept("ann", "UPSET ajar 75 crosscut:open")
     accept("bo", "TUNNEL crosscut level-1 return-1 0.2")
-    replies = simulate(only: [], () => tasks.map(["ann", "bo"], who => send(who, "COMMIT")))
-    expect replies.sorted() == [ajar_fails, "OK revision=2"]
+    expect race(["ann", "bo"]) == [ajar_fails, "OK revision=2"]
   })
 }
 
@@ -931,8 +925,8 @@ test "a rename never undoes another planner's change, or doubles an airway" {
 test "of two names for one airway that commit at once, just one gets through" {
   with_sample(() => {
     for who in ["ann", "bo"] { accept(who, "RENAME TUNNEL crosscut {who}") }
-    replies = simulate(only: [], () => tasks.map(["ann", "bo"], who => send(who, "COMMIT")))
-    expect replies.sorted()[0].starts_with("ERR conflict ") and replies.has("OK revision=2")
+    replies = race(["ann", "bo"])
+    expect replies[0].starts_with("ERR conflict ") and replies[1] == "OK revision=2"
     accept("cy", "REFRESH")
     expect list("cy", "airways").size == 8
   })
@@ -1206,8 +1200,7 @@ test "of a new crew and a move of its tunnel that commit at once, just one gets 
   with_sample(() => {
     accept("bo", "AREA night crosscut 1")
     accept("ann", move_crosscut)
-    replies = simulate(only: [], () => tasks.map(["ann", "bo"], who => send(who, "COMMIT")))
-    expect replies.sorted()
+    expect race(["ann", "bo"])
       == ["ERR conflict another planner has changed the airway crosscut", "OK revision=2"]
   })
 }
@@ -1452,8 +1445,8 @@ test "whatever fails, a plan commits whole or not at all, and a confirmed one is
 
 test "whatever fails as two plans race, they aren't both kept, and a confirmed one is" {
   with_mine(() => {
-    for i, bypass in bypasses { accept("planner-{i}", "BEGIN\n{bypass}") }
-    replies = simulate(() => tasks.map_index(2, i => send("planner-{i}", "COMMIT")))
+    for i, who in ["ann", "bo"] { accept(who, "BEGIN\n{bypasses[i]}") }
+    replies = simulate(() => commit_at_once(["ann", "bo"]))
     power_loss()
     start([])
 

@@ -1,4 +1,5 @@
 // What the scenes share. A scene runs the real main on a simulated network, disk and clock.
+import tasks
 import server/scenarios { write_bytes }
 import ../main
 
@@ -32,6 +33,16 @@ pub fn everything(connection: Str) -> List<Text> {
 // Another planner commits each of these in turn.
 pub fn commit_each(plans: [Str]) {
   for lines in plans { accept("loader", "BEGIN\n{lines}\nCOMMIT") }
+}
+
+// The planners all send COMMIT at once. Returns their replies.
+pub fn commit_at_once(planners: [Str]) -> List<Text> {
+  tasks.map(planners, who => send(who, "COMMIT"))
+}
+
+// Does that with the server's tasks in many orders, and returns the replies, sorted.
+pub fn race(planners: [Str]) -> List<Text> {
+  simulate(only: [], () => commit_at_once(planners)).sorted()
 }
 
 pub const incomplete =
