@@ -133,6 +133,9 @@ pub fn with_bridge(scenario: fn()) {
   })
 }
 
+// On the bridge, this turns the link's air around.
+pub const turn_link = "TUNNEL west-out west surface 9"
+
 // The link is declared against its air, which runs from east to west.
 pub fn with_backward_link(scenario: fn()) {
   with_bridge(() => {
