@@ -87,6 +87,15 @@ pub fn with_mine(scenario: fn()) {
 // Either one leaves the west crew enough air, but the two together don't.
 pub const bypasses = ["TUNNEL north foot top 30", "TUNNEL south foot top 30"]
 
+// Ann has a plan of that mine, with no crews and its fan off. A calculation gets two rounds, in
+// which still air settles, and a running fan doesn't.
+pub fn with_two_rounds(scenario: fn()) {
+  with_flags(["--max-rounds", "2"], () => {
+    accept("ann", "BEGIN\n{mine}\nDROP AREA east-crew\nDROP AREA west-crew\nFAN raise off")
+    scenario()
+  })
+}
+
 // ## The sample mine
 
 const sample_mine: [u8] = embed "../../examples/mine.txt"
@@ -96,6 +105,17 @@ pub fn with_sample(scenario: fn()) {
   with_server(() => {
     expect send("loader", sample_mine.utf8_lossy()).ends_with("OK revision=1")
     for planner in ["ann", "bo", "cy"] { accept(planner, "BEGIN") }
+    scenario()
+  })
+}
+
+// Its fan is on this curve only while the crosscut is shut.
+pub const short_curve = "FAN raise 0:2600 60:2200 85:1783"
+
+// Ann has renamed a stope, added an upset, and saved that as `s`.
+pub fn with_renamed_stope(scenario: fn()) {
+  with_sample(() => {
+    accept("ann", "RENAME TUNNEL ug2 ug2-stope\nUPSET ajar 75 crosscut:open raise:on\nSAVEPOINT s")
     scenario()
   })
 }
