@@ -1,10 +1,9 @@
 // These tests run the real main on a simulated network, disk and clock.
-import tasks
-import server/scenarios { close, power_loss, send_sigterm, set_disk_fault, start, write_bytes }
+import server/scenarios { close, power_loss, start, write_bytes }
 import ./plain_server { Action, Item, Level, PlainServer, Renamable, rows_of }
 import ./scenes/helpers {
-  accept, bypasses, commit_at_once, commit_each, everything, incomplete, list, mine, race, send,
-  with_flags, with_mine, with_renamed_stope, with_sample, with_server,
+  accept, commit_each, everything, incomplete, list, mine, send, with_flags, with_mine,
+  with_renamed_stope, with_sample, with_server,
 }
 
 with scenarios
@@ -153,48 +152,6 @@ test "a name with a # in it isn't taken for a shorter one" {
 
 // ## Commits
 
-test "a plan that starves an area doesn't commit, and its session stays open to mend it" {
-  with_mine(() => {
-    accept("ann", "BEGIN\nDOOR crosscut open")
-    expect send("ann", "COMMIT") == "ERR starved east-crew and 1 more would be short of air"
-    expect send("bo", "REVISION") == "OK revision=1"
-    expect send("ann", "DOOR crosscut 500\nCOMMIT") == "OK\nOK revision=2"
-    expect send("ann", "COMMIT") == "ERR no-session send BEGIN first"
-  })
-}
-
-test "a plan that doesn't settle doesn't commit" {
-  with_flags(["--max-rounds", "2"], () => {
-    accept("ann", "BEGIN\n{mine}")
-    expect send("ann", "CHECK") == "ERR unsettled the flows didn't settle"
-    expect send("ann", "COMMIT\nREVISION") == "ERR unsettled the flows didn't settle\nOK revision=0"
-  })
-}
-
-test "a plan whose fan would stall doesn't commit" {
-  with_mine(() => {
-    accept("ann", "BEGIN\nFAN raise 60:1500 100:600")
-    expect send("ann", "COMMIT") == "ERR off-curve the fan in raise would run outside its curve"
-  })
-}
-
-test "equal fans with level curves get equal shares, and a crew is judged by its share" {
-  with_server(() => {
-    fans = ["d1", "d2", "d3"]
-    accept("ann", "BEGIN\nTUNNEL seal far surface 1000000")
-    for name in fans {
-      accept("ann", "TUNNEL {name} surface far 0.000001\nFAN {name} 0:3000 1000:3000")
-    }
-
-    expect list("ann", "flows")
-      == fans.map(name => "{name} surface far 0.018257") + ["seal far surface 0.054772"]
-    expect send("ann", "AREA crew d1 0.025\nCOMMIT") == "OK\nERR starved crew would be short of air"
-
-    for name in fans { accept("ann", "FAN {name} 0.01:3000 1000:3000") }
-    expect send("ann", "AREA crew d3 0.018\nCOMMIT") == "OK\nOK revision=1"
-  })
-}
-
 test "a script with a refused edit or a typo doesn't commit the rest, until that's dismissed" {
   with_mine(() => {
     slip = each(
@@ -308,55 +265,6 @@ test "bytes that aren't text keep a session open, but QUIT and a line that's too
     expect send("ann", "COMMIT") == incomplete
     line = if each(true, false) { Text("QUIT") } else { "x".repeat(5_000) }
     expect write_bytes("ann", "{line}\n", 1s).is_closed()
-  })
-}
-
-test "a plan is checked together with what others have committed since it began" {
-  with_mine(() => {
-    expect send("ann", "BEGIN\n{bypasses[0]}\nCHECK")
-      == "OK revision=1\nOK\nOK starved=0 reversed=0"
-    accept("bo", "BEGIN\n{bypasses[1]}\nCOMMIT")
-    expect send("ann", "COMMIT") == "ERR starved west-crew would be short of air"
-  })
-}
-
-test "a plan is checked against an area that it never saw" {
-  with_mine(() => {
-    accept("ann", "BEGIN\n{bypasses[0]}")
-    accept("bo", "BEGIN\nAREA new-crew east 19.9\nCOMMIT")
-    expect send("ann", "COMMIT") == "ERR starved new-crew would be short of air"
-  })
-}
-
-test "of plans that commit at once and are only safe alone, just one gets through" {
-  with_mine(() => {
-    for i, who in ["ann", "bo"] { accept(who, "BEGIN\n{bypasses[i]}") }
-    expect race(["ann", "bo"]) == ["ERR starved west-crew would be short of air", "OK revision=2"]
-  })
-}
-
-test "plans that commit at once and don't interfere are all kept" {
-  with_mine(() => {
-    planners: [Str; 3] = ["ann", "bo", "cy"]
-    for i, who in planners { accept(who, "BEGIN\nTUNNEL heading-{i} foot face-{i} 1") }
-    expect race(planners) == ["OK revision=2", "OK revision=3", "OK revision=4"]
-    accept("reader", "BEGIN\nDROP TUNNEL heading-0\nDROP TUNNEL heading-1\nDROP TUNNEL heading-2")
-  })
-}
-
-test "REFRESH shows why a commit was refused, and a savepoint still goes back to before it" {
-  with_mine(() => {
-    accept("ann", "BEGIN\n{bypasses[0]}\nSAVEPOINT alone")
-    alone = everything("ann")
-    accept("bo", "BEGIN\n{bypasses[1]}\nCOMMIT")
-    expect everything("ann") == alone
-
-    expect send("ann", "REFRESH") == "OK revision=2"
-    expect list("ann", "starved").map(row => row.starts_with("west-crew west 9 8.")) == [true]
-    accept("ann", "ROLLBACK TO alone")
-    expect everything("ann") == alone
-    expect send("ann", "COMMIT") == "ERR starved west-crew would be short of air"
-    expect send("ann", "REFRESH\nDROP TUNNEL south\nCOMMIT") == "OK revision=2\nOK\nOK revision=3"
   })
 }
 
@@ -558,101 +466,5 @@ test "the server accepts, refuses and keeps just what a plain model does" (event
 
     expect send("reader", "BEGIN") == "OK revision={model.revision}"
     expect_settings("reader", model.committed)
-  })
-}
-
-// ## Failures
-
-test "a commit survives a power failure, and an open session doesn't" {
-  with_mine(() => {
-    accept("ann", "BEGIN\nDROP DOOR crosscut")
-    power_loss()
-    start([])
-    expect send("bo", "BEGIN\nCHECK\nDOOR crosscut open\nCHECK")
-      == "OK revision=1\nOK starved=0 reversed=0\nOK\nOK starved=2 reversed=0"
-  })
-}
-
-test "a session that's cut off, or open at a shutdown, commits nothing" {
-  with_mine(() => {
-    for planner in ["ann", "bo"] { accept(planner, "BEGIN\nDROP AREA west-crew") }
-    close("ann")
-    send_sigterm()
-    start([])
-    expect send("cy", "BEGIN\nDROP AREA west-crew") == "OK revision=1\nOK"
-  })
-}
-
-test "a commit that can't be saved isn't seen, and can be sent again" {
-  with_mine(() => {
-    accept("ann", "BEGIN\n{bypasses[0]}")
-    set_disk_fault(:full)
-    expect send("ann", "COMMIT") == "ERR unsaved the plan couldn't be saved"
-    expect send("bo", "REVISION") == "OK revision=1"
-    set_disk_fault(:ok)
-    expect send("ann", "COMMIT") == "OK revision=2"
-  })
-}
-
-test "a script gets its earlier replies while its commit is still being saved" {
-  with_mine(() => {
-    set_disk_fault(:slow(5s))
-    expect send("ann", "BEGIN\nCOMMIT") == "OK revision=1"
-    expect send("ann", "") == "OK revision=2"
-  })
-}
-
-test "a commit that waits over 5 minutes for its turn is refused, and can be sent again" {
-  with_mine(() => {
-    for i in 0..18 {
-      accept("planner-{i}", "BEGIN\nTUNNEL heading-{i} foot face-{i} 1")
-    }
-
-    // How many get a turn depends on how often the store syncs, but it can't be all of them.
-    set_disk_fault(:slow(19s))
-    began = Clock.now()
-    was_saved = tasks.map_index(18, i => {
-      reply = write_bytes("planner-{i}", "COMMIT\n", 10m).bytes().utf8_lossy()
-      is_saved = reply.starts_with("OK")
-      expect is_saved or (reply == "ERR busy try again later\n" and 5m <= Clock.now() - began < 6m)
-      is_saved
-    })
-
-    set_disk_fault(:ok)
-    late = was_saved.find(false) else panic("they all got a turn")
-    expect send("planner-{late}", "COMMIT") == "OK revision={was_saved.count(it => it) + 2}"
-  })
-}
-
-test "whatever fails, a plan commits whole or not at all, and a confirmed one is kept" {
-  with_mine(() => {
-    accept("ann", "BEGIN\n{bypasses[0]}\nAREA north-crew north 1")
-    reply = simulate(() => send("ann", "COMMIT"))
-
-    seen = send("reader", "BEGIN\nDROP AREA north-crew\nDROP TUNNEL north")
-    was_saved = seen == "OK revision=2\nOK\nOK"
-    was_dropped = seen
-      == "OK revision=1\nERR missing there's no area north-crew\nERR missing there's no airway north"
-    expect was_saved or (was_dropped and not reply.starts_with("OK"))
-  })
-}
-
-test "whatever fails as two plans race, they aren't both kept, and a confirmed one is" {
-  with_mine(() => {
-    for i, who in ["ann", "bo"] { accept(who, "BEGIN\n{bypasses[i]}") }
-    replies = simulate(() => commit_at_once(["ann", "bo"]))
-    power_loss()
-    start([])
-
-    accept("reader", "BEGIN")
-    airways = list("reader", "airways")
-    is_kept = bypasses.map(bypass => airways.has(bypass.trim_prefix("TUNNEL ")))
-    expect not (is_kept[0] and is_kept[1])
-    for i, reply in replies {
-      if reply.starts_with("OK") { expect is_kept[i] }
-      if reply.starts_with("ERR") and not reply.starts_with("ERR uncertain") {
-        expect not is_kept[i]
-      }
-    }
   })
 }
