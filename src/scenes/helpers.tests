@@ -7,6 +7,9 @@ with scenarios
 
 // ## Talking to the server
 
+// The planners in drawn tests. Each has a connection of that name.
+pub type Who = ann | bo
+
 // Sends lines on the named connection, which stays open. Returns the replies, or "" if none came.
 pub fn send(connection: Str, lines: Str) -> Text {
   write_bytes(connection, "{lines}\n", 10s).bytes().utf8_lossy().trim_end()
