@@ -1,5 +1,5 @@
-// A plain model of the server, written from NOTES.md, for the mine in main.tests. Its airways all
-// run side by side between two junctions, so its flows have a formula.
+// A plain model of the server, written from NOTES.md, for the mine in scenes/helpers.tests. Its
+// airways all run side by side between two junctions, so its flows have a formula.
 
 pub type Item = north | south | crosscut | west_crew | ajar
 pub type Level = Int where 0 <= it <= 2
