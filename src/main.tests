@@ -10,10 +10,15 @@ test "a new mine is at revision 0, and blank lines and comments get no reply" {
   })
 }
 
-test "QUIT and a line that's too long each close the connection" {
+test "QUIT and a line that's too long each close the connection, even in a session" {
   with_server(() => {
+    if each(false, true) {
+      for who in ["ann", "bo"] { accept(who, "BEGIN") }
+    }
+
     expect write_bytes("ann", "QUIT\n", 1s).is_closed()
-    expect send("bo", "x".repeat(5_000)) == "ERR long a line may have 4096 bytes"
+    reply = write_bytes("bo", "x".repeat(5_000) + "\n", 1s)
+    expect reply.bytes() == "ERR long a line may have 4096 bytes\n" and reply.is_closed()
   })
 }
 

@@ -115,14 +115,6 @@ pub fn with_sample(scenario: fn()) {
 // Its fan is on this curve only while the crosscut is shut.
 pub const short_curve = "FAN raise 0:2600 60:2200 85:1783"
 
-// Ann has renamed a stope, added an upset, and saved that as `s`.
-pub fn with_renamed_stope(scenario: fn()) {
-  with_sample(() => {
-    accept("ann", "RENAME TUNNEL ug2 ug2-stope\nUPSET ajar 75 crosscut:open raise:on\nSAVEPOINT s")
-    scenario()
-  })
-}
-
 // The link carries -3.965894 m³/s, and Ann and Bo each have a session on that.
 pub fn with_sample_link(scenario: fn()) {
   with_sample(() => {

@@ -1,95 +1,95 @@
 // A mistyped or refused line never loses an open plan, and never lets it commit without that line.
 import server/scenarios { write_bytes }
 import ./helpers {
-  accept, commit_each, everything, incomplete, list, send, with_mine, with_renamed_stope,
-  with_sample, with_server,
+  accept, commit_each, everything, incomplete, list, send, with_mine, with_sample, with_server,
 }
 
 with scenarios
 
 const unknown = "ERR unknown that isn't a command"
 
-test "a script with a refused edit or a typo doesn't commit the rest, until that's dismissed" {
-  with_mine(() => {
-    slip = each(
-      "AREA crew east 1,5",
-      "AREA crew eest 15",
-      "TUNNEL ring foot foot 1",
-      "DOOR east shut",
-      "FAN east 0:900",
-      "DROP TUNNEL east",
-      "SAVEPOINT",
-      "ROLLBACK TO nowhere",
-      "AERA crew east 15",
-      "check",
-      "CHEKC#2",
-      "ÄREA crew east 15",
-      "BEGIN",
-      "CURSOR c all",
-      "FETCH c 0",
-      "RELEASE",
-      "CLOSE c",
-      "CHECK it",
-      "CHECK#2",
-      "REFRESH it",
-      "REVISION 1",
-      "COMMIT it",
-      "DISMISS it",
-      "QUIT it",
-    )
-    replies = send("ann", "BEGIN\n{slip}\nDOOR crosscut 500\nCHECK\nREFRESH\nCOMMIT").lines()
-    expect replies.last() == incomplete
-    expect send("ann", "DISMISS\nCOMMIT") == "OK\nOK revision=2"
+// Sends a line in the middle of a session, and returns its reply. The plan has to stay as it was,
+// and whatever follows, it mustn't commit until the line is dismissed or rolled back.
+fn refusal_of(line: Str) -> Text {
+  var reply: Text = ""
+  with_sample(() => {
+    commit_each(["DOOR crosscut open\nFAN haulage 0:1500 40:1100 80:0"])
+    accept("ann", "REFRESH\nRENAME TUNNEL ug2 ug2-stope\nUPSET ajar 75 crosscut:open raise:on")
+    accept("ann", "SAVEPOINT s")
+    before = everything("ann") + list("ann", "upsets")
+    reply = send("ann", line)
+    expect send("ann", "COMMIT") == incomplete
+    expect everything("ann") + list("ann", "upsets") == before
+
+    accept("ann", "DOOR crosscut 500\nCHECK\nREFRESH")
+    expect send("ann", "COMMIT") == incomplete
+    expect send("ann", "{each("DISMISS", "ROLLBACK TO s")}\nCOMMIT") == "OK\nOK revision=3"
   })
+
+  reply
+}
+
+test "a line that isn't a command makes the plan incomplete" {
+  line =
+    each("AERA crew shaft 15", "area new-crew haulage 20", "ÄREA crew shaft 15", "check", "CHEKC#2")
+  expect refusal_of(line) == unknown
+}
+
+test "a command with the wrong words makes the plan incomplete, whatever its first word" {
+  line = each(
+    "AREA crew shaft 1,5",
+    "TUNNEL ring level-1 level-1 1",
+    "FAN shaft 0:900",
+    "UPSET x 0 raise:off",
+    "UPSET x 101 raise:off",
+    "UPSET x 7.5 raise:off",
+    "UPSET x 50",
+    "UPSET x 50 raise:off raise:on",
+    "RENAME TUNNEL shaft",
+    "RENAME shaft downcast",
+    "RENAME AREA ug2-crew night-crew",
+    "RENAME TUNNEL nowhere a:b",
+    "SAVEPOINT",
+    "CURSOR c all",
+    "FETCH c 0",
+    "RELEASE",
+    "CHECK it",
+    "CHECK#2",
+    "REFRESH it",
+    "REVISION 1",
+    "COMMIT it",
+    "DISMISS it",
+    "QUIT it",
+  )
+  expect refusal_of(line).starts_with("ERR bad ")
 }
 
 test "a mistyped edit that begins like another request doesn't let the plan commit without it" {
-  with_sample(() => {
-    commit_each(["DOOR crosscut open\nFAN haulage 0:1500 40:1100 80:0"])
-    (line, reply): (Str, Str) = each(
-      ("CLOSE DOOR crosscut", "ERR bad write CLOSE cursor"),
-      ("CHECK AREA night ug2 50", "ERR bad write CHECK"),
-      ("COMMIT now", "ERR bad write COMMIT"),
-      ("CLOSE crosscut", "ERR missing there's no cursor crosscut"),
-    )
-    expect send("loader", "BEGIN\n{line}\nCOMMIT") == "OK revision=2\n{reply}\n{incomplete}"
-    expect send("loader", "DISMISS\nCOMMIT") == "OK\nOK revision=3"
-  })
+  (line, reply): (Str, Str) = each(
+    ("CLOSE DOOR crosscut", "ERR bad write CLOSE cursor"),
+    ("CHECK AREA night ug2 50", "ERR bad write CHECK"),
+    ("COMMIT now", "ERR bad write COMMIT"),
+    ("CLOSE crosscut", "ERR missing there's no cursor crosscut"),
+  )
+  expect refusal_of(line) == reply
 }
 
-test "a refused upset makes the plan incomplete" {
-  with_sample(() => {
-    (line, word) = each(
-      ("UPSET x 0 raise:off", "bad"),
-      ("UPSET x 101 raise:off", "bad"),
-      ("UPSET x 7.5 raise:off", "bad"),
-      ("UPSET x 50", "bad"),
-      ("UPSET x 50 raise:off raise:on", "bad"),
-      ("UPSET x 50 raise:open", "missing"),
-      ("DROP UPSET x", "missing"),
-    )
-    expect send("cy", line).starts_with("ERR {word} ")
-    expect send("cy", "COMMIT") == incomplete
-  })
-}
-
-test "a refused rename changes nothing, and makes the plan incomplete" {
-  with_renamed_stope(() => {
-    (line, word) = each(
-      ("RENAME TUNNEL shaft", "bad"),
-      ("RENAME shaft downcast", "bad"),
-      ("RENAME AREA ug2-crew night-crew", "bad"),
-      ("RENAME TUNNEL nowhere a:b", "bad"),
-      ("RENAME TUNNEL nowhere shaft", "missing"),
-      ("RENAME TUNNEL nowhere nowhere", "missing"),
-      ("RENAME TUNNEL haulage shaft", "occupied"),
-      ("RENAME TUNNEL crosscut ug2-stope", "occupied"),
-    )
-    before = everything("ann") + list("ann", "upsets")
-    expect send("ann", line).starts_with("ERR {word} ")
-    expect everything("ann") + list("ann", "upsets") == before
-    expect send("ann", "COMMIT\nROLLBACK TO s\nCOMMIT") == "{incomplete}\nOK\nOK revision=2"
-  })
+test "a refused edit, ROLLBACK TO, CLOSE or BEGIN makes the plan incomplete" {
+  (line, word) = each(
+    ("AREA crew shatf 15", "missing"),
+    ("DOOR shaft shut", "missing"),
+    ("DROP TUNNEL merensky", "occupied"),
+    ("UPSET x 50 raise:open", "missing"),
+    ("DROP UPSET x", "missing"),
+    ("RENAME TUNNEL nowhere shaft", "missing"),
+    ("RENAME TUNNEL nowhere nowhere", "missing"),
+    ("RENAME TUNNEL haulage shaft", "occupied"),
+    ("RENAME TUNNEL crosscut ug2-stope", "occupied"),
+    ("ROLLBACK TO nowhere", "missing"),
+    ("CLOSE c", "missing"),
+    ("BEGIN", "in-session"),
+  )
+  expect refusal_of(line).starts_with("ERR {word} ")
 }
 
 test "a mistyped command keeps the session, and its plan doesn't commit without that line" {
@@ -100,11 +100,6 @@ test "a mistyped command keeps the session, and its plan doesn't commit without 
       == "OK rows=2 left=0\nmerensky-crew merensky 25\nug2-crew ug2 33"
     expect list("ann", "airways")[0] == "crosscut level-1 return-1 0.4 door=shut,300"
     expect send("ann", "COMMIT\nROLLBACK TO s\nCOMMIT") == "{incomplete}\nOK\nOK revision=2"
-
-    expect send("ann", "BEGIN\narea new-crew haulage 20") == "OK revision=2\n{unknown}"
-    expect send("ann", "COMMIT\nDISMISS\nCOMMIT") == "{incomplete}\nOK\nOK revision=3"
-    last = write_bytes("ann", "CHEKC\n", 1s)
-    expect last.bytes().utf8_lossy() == "{unknown}\n" and last.is_closed()
   })
 }
 
@@ -120,13 +115,10 @@ test "a name with a # in it isn't taken for a shorter one" {
   })
 }
 
-test "bytes that aren't text keep a session open, but QUIT and a line that's too long don't" {
-  with_mine(() => {
-    accept("ann", "BEGIN")
+test "bytes that aren't text keep a session open, and make its plan incomplete" {
+  with_sample(() => {
     expect write_bytes("ann", [0xff, '\n'], 1s).bytes().utf8_lossy() == "{unknown}\n"
     expect send("ann", "COMMIT") == incomplete
-    line = if each(true, false) { Text("QUIT") } else { "x".repeat(5_000) }
-    expect write_bytes("ann", "{line}\n", 1s).is_closed()
   })
 }
 
@@ -168,8 +160,10 @@ test "a seventeenth savepoint makes the plan incomplete, and a seventeenth curso
 
 test "with no session, a line that isn't a command closes the connection, and no more are run" {
   with_server(() => {
+    has_had_session = each(false, true)
+    if has_had_session { accept("stranger", "BEGIN\nCOMMIT") }
     reply = write_bytes("stranger", "HELLO\nREVISION\n", 1s)
-    expect reply.bytes() == "ERR unknown that isn't a command\n"
+    expect reply.bytes().utf8_lossy() == "{unknown}\n"
     expect reply.is_closed()
   })
 }

@@ -1,8 +1,16 @@
 // A rename changes nothing in the mine but that one name.
 import server/scenarios { power_loss, start }
-import ./helpers { accept, everything, list, send, with_renamed_stope, with_sample }
+import ./helpers { accept, everything, list, send, with_sample }
 
 with scenarios
+
+// Ann has renamed a stope, added an upset, and saved that as `s`.
+fn with_renamed_stope(scenario: fn()) {
+  with_sample(() => {
+    accept("ann", "RENAME TUNNEL ug2 ug2-stope\nUPSET ajar 75 crosscut:open raise:on\nSAVEPOINT s")
+    scenario()
+  })
+}
 
 test "a renamed airway keeps its crew and its air, and only its planner's new cursors show it" {
   with_sample(() => {
