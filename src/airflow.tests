@@ -55,7 +55,7 @@ type Magnitude = Int where 0 <= it <= 12
 data Drawn { from: Junction, to: Junction, magnitude: Magnitude, fan: List<Point> }
 
 // What's done to a drawn tunnel afterward.
-type Setting = shut_door(Magnitude) | open_door(Magnitude) | stopped_fan
+type Fitting = shut_door(Magnitude) | open_door(Magnitude) | stopped_fan
 
 fn resistance_of(magnitude: Magnitude) -> Resistance {
   Resistance.of(SquareLaw.units(10.pow(magnitude))) else panic("that's in range")
@@ -75,13 +75,13 @@ fn network_of(tunnels: [Drawn]) -> Network {
   network
 }
 
-fn with_settings(take network: Network, settings: [Setting?]) -> Network {
+fn with_fittings(take network: Network, fittings: [Fitting?]) -> Network {
   for i, name in network.airways.keys() {
-    some(some(setting)) = settings.get(i) else continue
-    match setting {
+    some(some(fitting)) = fittings.get(i) else continue
+    match fitting {
       :shut_door(magnitude) | :open_door(magnitude) => {
         network.apply(:fit_door(name, resistance_of(magnitude)))
-        network.apply(:set_door(name, setting is :shut_door(_)))
+        network.apply(:set_door(name, fitting is :shut_door(_)))
       }
       :stopped_fan => if network.airways[name].fan is not none {
         network.apply(:set_fan(name, false))
@@ -102,9 +102,9 @@ fn has_cliff(network: Network) -> Bool {
 
 test "a small network settles within both laws, unless cliffs in its fan curves stop it settling" (
   tunnels: List<Drawn>,
-  settings: List<Setting?>,
+  fittings: List<Fitting?>,
 ) {
-  network = with_settings(network_of(tunnels), settings)
+  network = with_fittings(network_of(tunnels), fittings)
   solution = solve(network, 10_000)
   expect solution is not none or has_cliff(network)
 
@@ -172,8 +172,7 @@ test "flows that have a formula are within a millionth of it" (
   for name, flow in known.flows { expect (F64(flows[name]) - flow).abs() <= 0.000_001 }
 }
 
-// A tunnel with a crew in it. A fan's pressure is the same at any flow
-// that it covers.
+// A tunnel with a crew in it. A fan's pressure is the same at any flow that it covers.
 data Working { from: Junction, to: Junction, magnitude: Magnitude, fan: FanPressure? }
 
 const places: List<Name> = ["surface", "a", "b", "c", "d", "e"]
@@ -349,6 +348,19 @@ test "fans side by side carry their true shares within a millionth, whatever the
 
 // ## Cases that random networks found
 
+// An airway's name, its ends, its resistance, and its fan's curve if it has one.
+type Row = (Name, Name, Name, Resistance, List<(FanFlow, FanPressure)>)
+
+fn network_from(rows: [Row]) -> Network {
+  var network = Network.empty()
+  for (name, from, to, resistance, points) in rows {
+    network.apply(:tunnel(name, from, to, resistance))
+    if not points.is_empty() { network.apply(:fit_fan(name, curve_of(points))) }
+  }
+
+  network
+}
+
 // Returns the flow through a fan, which has some tunnels beside it to bring its air back.
 fn flow_through(fan: Curve, tunnel_count: Int) -> Flow {
   var network = Network.empty()
@@ -365,74 +377,61 @@ test "a fan settles on a cliff in its curve" {
 }
 
 test "a fan at a sharp bend in its curve doesn't hold up the other loops" {
-  bent = curve_of([
+  bent: List<(FanFlow, FanPressure)> = [
     (0, 78_231.782),
     (405.072452, 37_956.676),
     (434.687317, 29_029.228),
     (434.687412, 3_555.483),
     (9_292.990331, 3_426.423),
-  ])
-  network = edited(Network.empty(), [
-    :tunnel("t0", "j1", "j2", 0.013961),
-    :tunnel("t1", "j2", "j1", 2_465.353255),
-    :tunnel("t2", "j3", "j2", 11.671659),
-    :tunnel("t3", "j1", "j0", 0.017356),
-    :tunnel("t4", "j2", "j0", 10_440.398903),
-    :tunnel("t5", "j2", "j0", 0.000038),
-    :tunnel("t6", "j0", "j2", 0.794716),
-    :tunnel("t7", "j2", "j0", 249_378.857143),
-    :fit_fan("t0", bent),
-    :fit_fan("t3", curve_of([(0, 5_014.674), (0.000012, 3_391.571), (0.000823, 964.524)])),
+  ]
+  network = network_from([
+    ("t0", "j1", "j2", 0.013961, bent),
+    ("t1", "j2", "j1", 2_465.353255, []),
+    ("t2", "j3", "j2", 11.671659, []),
+    ("t3", "j1", "j0", 0.017356, [(0, 5_014.674), (0.000012, 3_391.571), (0.000823, 964.524)]),
+    ("t4", "j2", "j0", 10_440.398903, []),
+    ("t5", "j2", "j0", 0.000038, []),
+    ("t6", "j0", "j2", 0.794716, []),
+    ("t7", "j2", "j0", 249_378.857143, []),
   ])
   expect solve(network, 300) is not none
 }
 
 test "two strong fans that almost cancel out settle" {
-  network = edited(Network.empty(), [
-    :tunnel("t0", "j3", "j0", 0.000001),
-    :tunnel("t1", "j1", "j2", 0.000001),
-    :tunnel("t2", "j1", "j0", 0.000001),
-    :tunnel("t3", "j2", "j0", 0.00001),
-    :fit_fan("t1", curve_of([(0, 99_806.644), (4_634.281974, 99_679.111)])),
-    :fit_fan("t2", curve_of([(0, 99_807.728), (0.000001, 99_807.728)])),
+  network = network_from([
+    ("t0", "j3", "j0", 0.000001, []),
+    ("t1", "j1", "j2", 0.000001, [(0, 99_806.644), (4_634.281974, 99_679.111)]),
+    ("t2", "j1", "j0", 0.000001, [(0, 99_807.728), (0.000001, 99_807.728)]),
+    ("t3", "j2", "j0", 0.00001, []),
   ])
   expect solve(network, 300) is not none
 }
 
 test "a fan doesn't settle on the brink of a cliff when its flow belongs further back" {
-  // Each tunnel's ends, and its resistance in millionths.
-  rows = [
-    (4, 0, 1),
-    (0, 1, 1),
-    (3, 2, 1),
-    (3, 1, 1),
-    (0, 1, 100),
-    (0, 2, 1),
-    (1, 0, 10),
-    (1, 0, 10),
-    (2, 0, 1),
-    (1, 0, 1),
-    (2, 0, 1),
-    (0, 2, 1),
-    (2, 0, 1),
-    (2, 0, 1),
-    (2, 0, 10),
-    (0, 1, 10),
-    (0, 2, 100),
-    (2, 1, 1),
-    (1, 2, 1),
-    (0, 1, 1),
-    (1, 4, 1),
-    (2, 0, 10),
-  ]
-  var network = Network.empty()
-  for i, (from, to, units) in rows {
-    resistance = Resistance.of(SquareLaw.units(units)) else panic("that's in range")
-    network.apply(:tunnel("t{i}", "j{from}", "j{to}", resistance))
-  }
-
-  network.apply(:fit_fan("t14", curve_of([(99_999.999997, 99_977.901), (100_000, 0)])))
-  network.apply(:fit_fan("t18", curve_of([(0, 76_152.178), (0.000002, 0)])))
+  network = network_from([
+    ("t0", "j4", "j0", 0.000001, []),
+    ("t1", "j0", "j1", 0.000001, []),
+    ("t2", "j3", "j2", 0.000001, []),
+    ("t3", "j3", "j1", 0.000001, []),
+    ("t4", "j0", "j1", 0.0001, []),
+    ("t5", "j0", "j2", 0.000001, []),
+    ("t6", "j1", "j0", 0.00001, []),
+    ("t7", "j1", "j0", 0.00001, []),
+    ("t8", "j2", "j0", 0.000001, []),
+    ("t9", "j1", "j0", 0.000001, []),
+    ("t10", "j2", "j0", 0.000001, []),
+    ("t11", "j0", "j2", 0.000001, []),
+    ("t12", "j2", "j0", 0.000001, []),
+    ("t13", "j2", "j0", 0.000001, []),
+    ("t14", "j2", "j0", 0.00001, [(99_999.999997, 99_977.901), (100_000, 0)]),
+    ("t15", "j0", "j1", 0.00001, []),
+    ("t16", "j0", "j2", 0.0001, []),
+    ("t17", "j2", "j1", 0.000001, []),
+    ("t18", "j1", "j2", 0.000001, [(0, 76_152.178), (0.000002, 0)]),
+    ("t19", "j0", "j1", 0.000001, []),
+    ("t20", "j1", "j4", 0.000001, []),
+    ("t21", "j2", "j0", 0.00001, []),
+  ])
   (flows, pressures) = solve(network, 10_000) else panic("it didn't settle")
   expect laws.pressures_match(network, flows, pressures)
 }
@@ -452,49 +451,43 @@ test "equal fans get equal shares, though they meet a bend in their curves on th
 }
 
 test "a knot of tiny fans that all run at the ends of their curves settles" {
-  rows: List<(Int, Junction, Junction, Resistance, List<(FanFlow, FanPressure)>)> = [
-    (0, 5, 0, 0.000001, []),
-    (1, 1, 0, 0.000001, []),
-    (2, 1, 0, 0.000001, [(0, 0.005), (0.00002, 0)]),
-    (3, 2, 0, 0.000001, []),
-    (4, 1, 4, 0.1, [(0, 0.006), (0.000016, 0)]),
-    (5, 4, 0, 0.2, []),
-    (6, 0, 1, 0.001, []),
-    (7, 0, 2, 0.1, []),
-    (8, 5, 1, 0.1, []),
-    (9, 0, 2, 0.000001, []),
-    (11, 4, 3, 0.1, []),
-    (12, 0, 3, 0.1, []),
-    (13, 0, 1, 0.01, [(0, 0.013), (0.00002, 0)]),
-    (14, 0, 4, 0.1, []),
-    (15, 0, 3, 0.1, [(0.000009, 0.013), (0.000016, 0)]),
-    (16, 4, 3, 0.000001, []),
-    (17, 0, 4, 0.1, []),
-    (18, 0, 4, 0.1, [(0.000001, 0.013), (0.000006, 0)]),
-    (20, 0, 4, 0.01, [(0.000001, 0.013), (0.000003, 0)]),
-    (21, 2, 0, 0.000001, []),
-    (22, 1, 0, 0.01, []),
-    (24, 2, 3, 0.1, [(0.000001, 0.013), (0.000019, 0)]),
-    (25, 2, 4, 0.1, [(0.000004, 0.013), (0.000015, 0)]),
-    (27, 0, 4, 0.1, [(0, 0.013), (0.00001, 0)]),
-    (28, 5, 3, 0.1, [(0.000001, 0.013), (0.000003, 0)]),
-    (29, 0, 4, 0.1, [(0.000015, 0.013), (0.000018, 0)]),
-    (30, 0, 4, 0.1, [(0.000007, 0.013), (0.00002, 0)]),
-    (31, 5, 4, 0.1, [(0.00001, 0.013), (0.000014, 0)]),
-    (32, 5, 3, 0.1, [(0.000001, 0.013), (0.000003, 0)]),
-    (33, 0, 4, 0.1, [(0.000003, 0.013), (0.00002, 0)]),
-  ]
-  var network = Network.empty()
-  for (i, from, to, resistance, points) in rows {
-    network.apply(:tunnel("t{i}", "j{from}", "j{to}", resistance))
-    if not points.is_empty() { network.apply(:fit_fan("t{i}", curve_of(points))) }
-  }
-
+  network = network_from([
+    ("t0", "j5", "j0", 0.000001, []),
+    ("t1", "j1", "j0", 0.000001, []),
+    ("t2", "j1", "j0", 0.000001, [(0, 0.005), (0.00002, 0)]),
+    ("t3", "j2", "j0", 0.000001, []),
+    ("t4", "j1", "j4", 0.1, [(0, 0.006), (0.000016, 0)]),
+    ("t5", "j4", "j0", 0.2, []),
+    ("t6", "j0", "j1", 0.001, []),
+    ("t7", "j0", "j2", 0.1, []),
+    ("t8", "j5", "j1", 0.1, []),
+    ("t9", "j0", "j2", 0.000001, []),
+    ("t11", "j4", "j3", 0.1, []),
+    ("t12", "j0", "j3", 0.1, []),
+    ("t13", "j0", "j1", 0.01, [(0, 0.013), (0.00002, 0)]),
+    ("t14", "j0", "j4", 0.1, []),
+    ("t15", "j0", "j3", 0.1, [(0.000009, 0.013), (0.000016, 0)]),
+    ("t16", "j4", "j3", 0.000001, []),
+    ("t17", "j0", "j4", 0.1, []),
+    ("t18", "j0", "j4", 0.1, [(0.000001, 0.013), (0.000006, 0)]),
+    ("t20", "j0", "j4", 0.01, [(0.000001, 0.013), (0.000003, 0)]),
+    ("t21", "j2", "j0", 0.000001, []),
+    ("t22", "j1", "j0", 0.01, []),
+    ("t24", "j2", "j3", 0.1, [(0.000001, 0.013), (0.000019, 0)]),
+    ("t25", "j2", "j4", 0.1, [(0.000004, 0.013), (0.000015, 0)]),
+    ("t27", "j0", "j4", 0.1, [(0, 0.013), (0.00001, 0)]),
+    ("t28", "j5", "j3", 0.1, [(0.000001, 0.013), (0.000003, 0)]),
+    ("t29", "j0", "j4", 0.1, [(0.000015, 0.013), (0.000018, 0)]),
+    ("t30", "j0", "j4", 0.1, [(0.000007, 0.013), (0.00002, 0)]),
+    ("t31", "j5", "j4", 0.1, [(0.00001, 0.013), (0.000014, 0)]),
+    ("t32", "j5", "j3", 0.1, [(0.000001, 0.013), (0.000003, 0)]),
+    ("t33", "j0", "j4", 0.1, [(0.000003, 0.013), (0.00002, 0)]),
+  ])
   expect solve(network, 10_000) is not none
 }
 
 test "a knot of fans with cliffs in their curves is slow to settle, and is refused" {
-  rows: List<(Name, Name, Name, Resistance, List<(FanFlow, FanPressure)>)> = [
+  network = network_from([
     ("t0", "j0", "j4", 0.000001, [(60955.254539, 40283.422), (60955.254568, 3108.526)]),
     ("t1", "j0", "j4", 0.000001, [(60955.254593, 40284.037), (60955.254595, 3105.445)]),
     ("t2", "j0", "j4", 0.00001, [(42004.214077, 40288.954), (54429.633705, 1539.27)]),
@@ -527,13 +520,7 @@ test "a knot of fans with cliffs in their curves is slow to settle, and is refus
     ("t40", "j4", "j1", 0.000001, [(0.000001, 40288.945), (60939.43643, 0.001), (78562.430551, 0)]),
     ("t41", "j1", "j3", 0.000001, []),
     ("t42", "j0", "j1", 10, [(0.000001, 0.127), (0.000002, 0)]),
-  ]
-  var network = Network.empty()
-  for (name, from, to, resistance, points) in rows {
-    network.apply(:tunnel(name, from, to, resistance))
-    if not points.is_empty() { network.apply(:fit_fan(name, curve_of(points))) }
-  }
-
+  ])
   expect airflow_of(network, max_rounds: 100) fails :unsettled
   expect airflow_of(network, max_rounds: 10_000) fails :off_curve("t23")
 }
