@@ -1,5 +1,5 @@
-// A slow, exact calculation of fresh air, which shares nothing with fresh_air.stet. It follows no
-// puff and finds no districts, but takes the junctions out one at a time, in whole numbers.
+// A slow, exact calculation of fresh air, which shares nothing with fresh_air.stet or
+// circling.stet. It takes the whole mine's junctions out one at a time, in whole numbers.
 import big { Nat }
 import ./laws { Flows }
 import ./network { Network }

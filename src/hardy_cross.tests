@@ -1,4 +1,4 @@
-import ./curve { Point }
+import ./samples { curve_of }
 import ./units { FanPressure }
 
 fn tunnel(from: Size, to: Size, resistance: F64) -> Branch {
@@ -7,11 +7,7 @@ fn tunnel(from: Size, to: Size, resistance: F64) -> Branch {
 
 // Its pressure runs in a line from `highest` in still air to `lowest` at 100 m³/s.
 fn with_fan(branch: Branch, highest: FanPressure, lowest: FanPressure) -> Branch {
-  points: List<Point> = [
-    Point { flow: 0, pressure: highest },
-    Point { flow: 100, pressure: lowest },
-  ]
-  Branch { ..branch, fan: Curve.through(points) }
+  Branch { ..branch, fan: curve_of([(0, highest), (100, lowest)]) }
 }
 
 fn settles_at(junction_count: Size, branches: [Branch], expected: [F64]) -> Bool {

@@ -1,6 +1,5 @@
 import bytes
-import ./curve { Point }
-import ./samples { edited, upset_of }
+import ./samples { curve_of, edited, upset_of }
 import ./upset { Position }
 
 fn one_tunnel() -> Network {
@@ -9,10 +8,7 @@ fn one_tunnel() -> Network {
   network
 }
 
-fn any_curve() -> Curve {
-  Curve.through([Point { flow: 0, pressure: 900 }, Point { flow: 90, pressure: 0 }])
-    else panic("that's a curve")
-}
+fn any_curve() -> Curve { curve_of([(0, 900), (90, 0)]) }
 
 test "a door adds its resistance only while it's shut" {
   var network = one_tunnel()

@@ -9,9 +9,12 @@ import ./revision { Revision }
 import ./units { FanFlow, FanPressure, Name }
 import ./upset { Percent, Position, Setting, Upset }
 
-pub fn curve_of(points: [(FanFlow, FanPressure)]) -> Curve {
-  Curve.through(points.map(((flow, pressure)) => Point { flow, pressure }))
-    else panic("not a curve")
+pub fn points_of(pairs: [(FanFlow, FanPressure)]) -> List<Point> {
+  pairs.map(((flow, pressure)) => Point { flow, pressure })
+}
+
+pub fn curve_of(pairs: [(FanFlow, FanPressure)]) -> Curve {
+  Curve.through(points_of(pairs)) else panic("not a curve")
 }
 
 pub fn upset_of(percent: Percent, settings: [(Name, Position)]) -> Upset {
