@@ -1,5 +1,5 @@
-// A plain model of which airway is which, written from NOTES.md. Each tunnel has a number that's
-// never used again, and crews and merges go by that.
+// A plain model of which airway is which, written from the rules in README.md. Each tunnel has a
+// number that's never used again, and crews and merges go by that.
 
 pub type Label = a | b | c | d
 pub type Crew = day | night

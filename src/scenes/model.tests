@@ -1,6 +1,6 @@
 // Drawn scripts for two planners, on the server and on the model in plain_server.tests.
 import server/scenarios { close, power_loss, start }
-import ../plain_server { Action, Item, Level, PlainServer, Renamable, rows_of }
+import ../plain_server { Action, Item, Label, Level, PlainServer, Renamable, rows_of }
 import ./helpers { Who, list, send, with_mine }
 
 with scenarios
@@ -9,7 +9,7 @@ with scenarios
 type Event =
   | act(Who, Action)
   | set(Who, Item, Level)
-  | rename(Who, Renamable, Level)
+  | rename(Who, Renamable, Label)
   | commit(Who)
   | hang_up(Who)
   | power_cut
