@@ -1,47 +1,13 @@
 #!/usr/bin/env python3
-"""Runs the largest mines through the built server, and checks its flows with separate arithmetic.
+"""Runs the largest mines through the built server, and checks its flows with separate arithmetic."""
+import collections, random, time
+from concurrent.futures import ThreadPoolExecutor
 
-The test runner sets PROGRAM and PORT.
-"""
-import collections, os, random, socket, subprocess, threading, time
+from harness import Client, Server, measured, timed
 
-PORT = int(os.environ["PORT"])
 MAX_AIRWAYS, MAX_AREAS = 10_000, 1_000
 MAIN_FAN = [(0, 4000), (300, 3000), (900, 0)]
 Airway = collections.namedtuple("Airway", "start end resistance fan", defaults=[None])
-
-
-def start_server(folder):
-    command = [os.environ["PROGRAM"], "--port", str(PORT), "--data", folder]
-    server = subprocess.Popen(command, stdout=subprocess.PIPE)
-    assert server.stdout.readline().startswith(b"listening"), "the server didn't start"
-    return server
-
-
-class Client:
-    def __init__(self, timeout=200):
-        self.socket = socket.create_connection(("127.0.0.1", PORT), timeout=timeout)
-        self.replies = self.socket.makefile()
-
-    def ask(self, line):
-        self.socket.sendall(f"{line}\n".encode())
-        return self.replies.readline().strip()
-
-    def accept(self, lines):
-        for at in range(0, len(lines), 200):
-            batch = lines[at : at + 200]
-            self.socket.sendall("".join(f"{line}\n" for line in batch).encode())
-            for line in batch:
-                reply = self.replies.readline()
-                assert reply.startswith("OK"), f"{line} gave {reply}"
-
-    def rows(self, view):
-        count = int(self.ask(f"CURSOR c {view}").removeprefix("OK rows="))
-        rows = []
-        while len(rows) < count:
-            size = int(self.ask("FETCH c 1000").split()[1].removeprefix("rows="))
-            rows += [self.replies.readline().split() for _ in range(size)]
-        return rows
 
 
 def name_of(index):
@@ -158,10 +124,22 @@ def declarations(airways):
     return lines
 
 
+def commit_beside(planner, other):
+    """Another planner is served while a commit is worked out. Returns its reply, and their longest wait."""
+    waits = [0]
+    with ThreadPoolExecutor() as pool:
+        commit = pool.submit(planner.ask, "COMMIT")
+        while not commit.done():
+            reply, wait = measured(lambda: other.ask("REVISION"))
+            assert reply.startswith("OK")
+            waits.append(wait)
+            time.sleep(0.01)
+    return commit.result(), max(waits)
+
+
 def try_mine(make):
     airways = make()
-    server = start_server(make.__name__)
-    try:
+    with Server(make.__name__) as server:
         planner, other = Client(), Client()
         planner.accept(["BEGIN"] + declarations(airways))
         flows = [float(row[3]) for row in planner.rows("flows")]
@@ -176,58 +154,36 @@ def try_mine(make):
         assert planner.rows("starved") == []
         check_supply(airways, flows, planner.rows("supply"), make is recirculating_ladder)
 
-        # Another planner is served while the commit is worked out.
-        began, replies, longest_wait = time.time(), [], 0
-        commit = threading.Thread(target=lambda: replies.append(planner.ask("COMMIT")))
-        commit.start()
-        while commit.is_alive():
-            asked = time.time()
-            assert other.ask("REVISION").startswith("OK")
-            longest_wait = max(longest_wait, time.time() - asked)
-            time.sleep(0.01)
-        assert replies == ["OK revision=1"], replies
-        print(f"{make.__name__}: commit {time.time() - began:.2f} s, longest wait {longest_wait:.2f} s")
+        reply, longest_wait = timed(f"{make.__name__}: commit", lambda: commit_beside(planner, other))
+        assert reply == "OK revision=1", reply
+        print(f"{make.__name__}: another planner's longest wait {longest_wait:.2f} s")
 
-        server.kill()
-        server.wait()
-        server = start_server(make.__name__)
+        server.restart()
         planner = Client()
         assert planner.ask("BEGIN") == "OK revision=1"
         assert planner.rows("airways") == settings
         assert len(planner.rows("areas")) == MAX_AREAS
         assert planner.rows("reversed") == []
-
-        server.terminate()
-        assert server.wait(20) == 0, "the server didn't stop cleanly"
-    finally:
-        server.kill()
-        server.wait()
+        server.stop()
 
 
 def try_unseen_reversals():
     """One planner turns the main fan around, while another fills the mine up with new intakes."""
     airways = mesh()
     intakes = [name_of(index) for index in range(len(airways), MAX_AIRWAYS)]
-    server = start_server("reversals")
-    try:
+    with Server("reversals"):
         planner, other = Client(), Client()
         planner.accept(["BEGIN"] + declarations(airways) + ["COMMIT", "BEGIN"])
         other.accept(["BEGIN"] + [f"TUNNEL {name} surface 0 1" for name in intakes] + ["COMMIT"])
         planner.accept([f"TUNNEL {name_of(1)} surface {airways[1].start} 0.01"])
         seen = {row[0] for row in planner.rows("reversed")}
-
-        began = time.time()
-        refusal = planner.ask("COMMIT")
-        print(f"reversals: refusal {time.time() - began:.2f} s")
+        refusal = timed("reversals: refusal", lambda: planner.ask("COMMIT"))
 
         assert planner.ask("REFRESH") == "OK revision=2"
         unseen = sorted({row[0] for row in planner.rows("reversed")} - seen)
         assert len(seen) > len(airways) / 2 and set(intakes) <= set(unseen)
         assert refusal.startswith(f"ERR reversed {unseen[0]} and {len(unseen) - 1} more would"), refusal
         assert planner.ask("COMMIT") == "OK revision=3"
-    finally:
-        server.kill()
-        server.wait()
 
 
 if __name__ == "__main__":

@@ -1,10 +1,8 @@
 #!/usr/bin/env python3
-"""Renames, replaces and moves every airway of the largest mines, while other planners have sessions.
-
-The test runner sets PROGRAM and PORT.
-"""
-from largest import MAX_AREAS, Client, all_fans, declarations, mesh, name_of, start_server
-from upsets import MAX_SETTINGS, MAX_UPSETS, load_with_doors, timed
+"""Renames, replaces and moves every airway of the largest mines, while other planners have sessions."""
+from harness import Client, Server, timed
+from largest import MAX_AREAS, all_fans, declarations, mesh, name_of
+from upsets import MAX_SETTINGS, MAX_UPSETS, load_with_doors
 
 
 def rename_all(planner, count):
@@ -19,8 +17,7 @@ def before_renames(name):
 def try_mesh():
     """Much of a mesh's air runs against its declared direction, which a rename mustn't make a reversal."""
     airways = mesh()
-    server = start_server("renames-mesh")
-    try:
+    with Server("renames-mesh") as server:
         planner, other = Client(), Client()
         load_with_doors(planner, airways, 1)
         planner.accept(["COMMIT", "BEGIN"])
@@ -33,24 +30,18 @@ def try_mesh():
         assert timed("mesh: their commit", lambda: planner.ask("COMMIT")) == "OK revision=2"
         assert timed("mesh: another's commit", lambda: other.ask("COMMIT")) == "OK revision=3"
 
-        server.kill()
-        server.wait()
-        server = start_server("renames-mesh")
+        server.restart()
         planner = Client()
         assert planner.ask("BEGIN") == "OK revision=3"
         assert [[before_renames(name), *rest] for name, *rest in planner.rows("flows")] == flows
         assert [[name, before_renames(airway), need] for name, airway, need in planner.rows("areas")] == [
             [name, airway, "0.001"] for name, airway, _ in areas]
-    finally:
-        server.kill()
-        server.wait()
 
 
 def try_full_mine():
     """It has all the airways, fans, areas and upsets that it may."""
     airways = all_fans()
-    server = start_server("renames-full")
-    try:
+    with Server("renames-full"):
         planner, other = Client(), Client()
         doors = load_with_doors(planner, airways, MAX_UPSETS * MAX_SETTINGS)
         planner.accept([f"UPSET u{at:02} 1 " + " ".join(f"{door}:shut" for door in doors[at::MAX_UPSETS])
@@ -65,9 +56,6 @@ def try_full_mine():
         assert timed("full: their commit", lambda: planner.ask("COMMIT")) == "OK revision=2"
         assert timed("full: another's REFRESH", lambda: other.ask("REFRESH")) == "OK revision=2"
         assert {view: other.rows(view) for view in renamed} == renamed
-    finally:
-        server.kill()
-        server.wait()
 
 
 def try_reused_names():
@@ -75,8 +63,7 @@ def try_reused_names():
     airways = mesh()
     names = [name_of(at) for at in range(len(airways))]
     drops = [f"DROP TUNNEL {name}" for name in names]
-    server = start_server("renames-reused")
-    try:
+    with Server("renames-reused"):
         planner, staffer, dropper = Client(), Client(), Client()
         planner.accept(["BEGIN"] + declarations(airways) + ["COMMIT", "BEGIN"])
         settings, flows = planner.rows("airways"), planner.rows("flows")
@@ -107,9 +94,6 @@ def try_reused_names():
         timed("moved: the crews' REFRESH", lambda: staffer.accept(["REFRESH", "ROLLBACK TO s"]))
         planner.accept(["BEGIN"] + declarations(moved(airways, lambda at: True)) + ["COMMIT"])
         assert timed("moved: the crews' commit", lambda: staffer.ask("COMMIT")).startswith("ERR conflict")
-    finally:
-        server.kill()
-        server.wait()
 
 
 def moved(airways, is_moved):

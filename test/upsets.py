@@ -1,20 +1,11 @@
 #!/usr/bin/env python3
-"""Runs the most upsets and risks that are allowed through the built server.
-
-The test runner sets PROGRAM and PORT.
-"""
+"""Runs the most upsets and risks that are allowed through the built server."""
 import fractions, threading, time
 
-from largest import MAX_AREAS, Client, declarations, mesh, name_of, start_server
+from harness import Client, Server, timed
+from largest import MAX_AREAS, declarations, mesh, name_of
 
 MAX_UPSETS, MAX_SETTINGS, MAX_RISKS = 16, 8, 1_000
-
-
-def timed(label, work):
-    began = time.time()
-    result = work()
-    print(f"{label} {time.time() - began:.2f} s", flush=True)
-    return result
 
 
 def load_with_doors(planner, airways, door_count):
@@ -31,8 +22,7 @@ def load_with_doors(planner, airways, door_count):
 def try_upsets(make):
     """A full mine has all the upsets that it may, and each has all the settings that it may."""
     label = make.__name__
-    server = start_server(f"upsets-{label}")
-    try:
+    with Server(f"upsets-{label}") as server:
         planner = Client()
         doors = load_with_doors(planner, make(), MAX_UPSETS * MAX_SETTINGS)
         groups = {f"u{at:02}": doors[at::MAX_UPSETS] for at in range(MAX_UPSETS)}
@@ -58,20 +48,14 @@ def try_upsets(make):
         assert timed(f"{label}: CHECK with upsets", lambda: planner.ask("CHECK")).endswith(" exposed=0")
         assert timed(f"{label}: commit with upsets", lambda: planner.ask("COMMIT")) == "OK revision=1"
 
-        server.kill()
-        server.wait()
-        server = start_server(f"upsets-{label}")
+        server.restart()
         planner = Client()
         assert planner.ask("BEGIN") == "OK revision=1" and planner.rows("upsets") == upsets
-    finally:
-        server.kill()
-        server.wait()
 
 
 def try_risks(airways):
     """The most tries that are allowed, in a mine with one fan, while another planner works."""
-    server = start_server(f"risks-{len(airways)}")
-    try:
+    with Server(f"risks-{len(airways)}"):
         planner, other = Client(timeout=3600), Client()
         doors = load_with_doors(planner, airways, MAX_RISKS - 1)
         planner.accept(["COMMIT", "BEGIN"])
@@ -97,9 +81,6 @@ def try_risks(airways):
 
         planner.accept([f"DOOR {name_of(0)} 0.000001"])
         assert planner.ask("CURSOR c risks").startswith("ERR limit ")
-    finally:
-        server.kill()
-        server.wait()
 
 
 if __name__ == "__main__":
