@@ -214,4 +214,4 @@ An area's fresh air is checked to be no more than its own airway's flow, and is 
 - **Failures.** Simulations test commits that race, crashes and disk faults.
 - **The rest:** parsing, which other refusals make a plan incomplete, which refusal comes first and what it names, the rows of cursors and the text of replies.
 
-test/largest.py runs the largest mines through the built server, and checks their flows and fresh air with its own arithmetic. It also has a full mine refused for reversals that its planner hadn't seen. test/upsets.py runs the most upsets and risks, and has another planner commit while risks are worked out. slow/risks.py does that on the largest mesh. test/renames.py renames, puts back, replaces and moves every airway of the largest mines, while other planners have sessions.
+test/largest.py runs the largest mines through the built server, and checks their flows and fresh air with its own arithmetic. It also has a full mine refused for reversals that its planner hadn't seen. test/upsets.py runs the most upsets. test/risks.py runs the most risks, and has another planner commit meanwhile. slow/risks.py does that on the largest mesh. test/renames.py renames, puts back, replaces and moves every airway of the largest mines, while other planners have sessions.

@@ -3,12 +3,8 @@
 
     stet build && PROGRAM=$PWD/tmp/main PORT=7000 slow/risks.py
 """
-import os, pathlib, sys, tempfile
+import pathlib, subprocess, tempfile
 
-sys.path.insert(0, str(pathlib.Path(__file__).resolve().parent.parent / "test"))
-from largest import mesh
-from upsets import try_risks
-
+script = pathlib.Path(__file__).resolve().parent.parent / "test" / "risks.py"
 with tempfile.TemporaryDirectory() as folder:
-    os.chdir(folder)
-    try_risks(mesh())
+    subprocess.run([script, "71"], cwd=folder, check=True)

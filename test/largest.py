@@ -1,49 +1,10 @@
 #!/usr/bin/env python3
 """Runs the largest mines through the built server, and checks its flows with separate arithmetic."""
-import collections, random, time
+import collections, time
 from concurrent.futures import ThreadPoolExecutor
 
 from harness import Client, Server, measured, timed
-
-MAX_AIRWAYS, MAX_AREAS = 10_000, 1_000
-MAIN_FAN = [(0, 4000), (300, 3000), (900, 0)]
-Airway = collections.namedtuple("Airway", "start end resistance fan", defaults=[None])
-
-
-def name_of(index):
-    return f"{index:032}"
-
-
-def mesh(side=71):
-    rng = random.Random(1)
-    airways = [Airway("surface", 0, 0.01), Airway(side * side - 1, "surface", 0.01, MAIN_FAN)]
-    for at in range(side * side):
-        if at % side:
-            airways.append(Airway(at - 1, at, round(10 ** rng.uniform(-3, 1), 6)))
-        if at >= side:
-            airways.append(Airway(at - side, at, round(10 ** rng.uniform(-3, 1), 6)))
-    return airways
-
-
-def ladder(booster=None):
-    """An intake and a return, which leak into each other through a door at every step."""
-    airways = [Airway("surface", "in0", 0.01), Airway("out0", "surface", 0.01, MAIN_FAN)]
-    steps = MAX_AIRWAYS // 3 - 1
-    for at in range(steps):
-        airways.append(Airway(f"in{at}", f"in{at + 1}", 0.0001))
-        airways.append(Airway(f"out{at + 1}", f"out{at}", 0.0001))
-        airways.append(Airway(f"in{at + 1}", f"out{at + 1}", 100_000))
-    return airways + [Airway(f"in{steps}", f"out{steps}", 0.5, booster)]
-
-
-def recirculating_ladder():
-    return ladder(booster=[(0, 60_000), (2000, 0)])
-
-
-def all_fans():
-    """Every airway but one has the longest curve, and all of them meet at two junctions."""
-    curve = [(round(at * 1000.000001, 6), round(99_999.999 - at * 3000.001, 3)) for at in range(32)]
-    return [Airway("foot", "surface", 0.000001)] + [Airway("surface", "foot", 1000, curve)] * (MAX_AIRWAYS - 1)
+from mines import MAX_AIRWAYS, MAX_AREAS, all_fans, declarations, ladder, mesh, name_of, recirculating_ladder
 
 
 def pressure_lost(airway, flow):
@@ -113,15 +74,6 @@ def check_supply(airways, flows, rows, recirculates):
         # It's rounded down to a millionth. The billionths are for this script's floats.
         shortfall = fresh_air(airways, flows, index) - supply[index]
         assert -1e-9 <= shortfall <= 1e-6 + 1e-9, f"airway {index} is out by {shortfall}"
-
-
-def declarations(airways):
-    lines = []
-    for index, airway in enumerate(airways):
-        lines.append(f"TUNNEL {name_of(index)} {airway.start} {airway.end} {airway.resistance:.6f}")
-        if airway.fan:
-            lines.append(f"FAN {name_of(index)} " + " ".join(f"{q}:{p}" for q, p in airway.fan))
-    return lines
 
 
 def commit_beside(planner, other):

@@ -1,8 +1,7 @@
 #!/usr/bin/env python3
 """Renames, replaces and moves every airway of the largest mines, while other planners have sessions."""
 from harness import Client, Server, timed
-from largest import MAX_AREAS, all_fans, declarations, mesh, name_of
-from upsets import MAX_SETTINGS, MAX_UPSETS, load_with_doors
+from mines import MAX_AREAS, MAX_SETTINGS, MAX_UPSETS, all_fans, declarations, load_with_doors, mesh, name_of
 
 
 def rename_all(planner, count):
