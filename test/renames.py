@@ -57,40 +57,65 @@ def try_full_mine():
         assert {view: other.rows(view) for view in renamed} == renamed
 
 
-def try_reused_names():
-    """Every airway is put back, then replaced by an equal new one, and then moved."""
+def commit_mesh(planner):
+    """Commits a mesh as revision 1, and begins a session on it. Returns its airways and their names."""
     airways = mesh()
-    names = [name_of(at) for at in range(len(airways))]
-    drops = [f"DROP TUNNEL {name}" for name in names]
-    with Server("renames-reused"):
-        planner, staffer, dropper = Client(), Client(), Client()
-        planner.accept(["BEGIN"] + declarations(airways) + ["COMMIT", "BEGIN"])
-        settings, flows = planner.rows("airways"), planner.rows("flows")
-        crews = [f"AREA {row[0]} {row[0]} 0.001" for row in flows if float(row[3]) > 0.05][:MAX_AREAS]
-        staffer.accept(["BEGIN"] + crews)
-        dropper.accept(["BEGIN"] + drops)
+    planner.accept(["BEGIN"] + declarations(airways) + ["COMMIT", "BEGIN"])
+    return airways, [name_of(at) for at in range(len(airways))]
 
-        # They're all dropped under one name, and so they come back last first.
+
+def begin_with_crews(staffer):
+    staffer.accept(["BEGIN"])
+    served = [row[0] for row in staffer.rows("flows") if float(row[3]) > 0.05]
+    staffer.accept([f"AREA {name} {name} 0.001" for name in served[:MAX_AREAS]])
+
+
+def try_putting_back():
+    """Every airway is dropped under one name, and so they come back last first."""
+    with Server("renames-put-back"):
+        planner = Client()
+        airways, names = commit_mesh(planner)
         for name in names:
             planner.accept([f"RENAME TUNNEL {name} pile", "DROP TUNNEL pile"])
-        timed("reused: REFRESH", lambda: planner.accept(["REFRESH"]))
+        timed("put back: REFRESH", lambda: planner.accept(["REFRESH"]))
         for name in reversed(names):
             planner.accept(["TUNNEL pile a b 1", f"RENAME TUNNEL pile {name}"])
         planner.accept(declarations(airways))
         assert planner.rows("reversed") == []
+        planner.accept(["COMMIT"])
+
+
+def try_replacing():
+    """Every airway is replaced by an equal new one, which others' crews and drops mustn't land on."""
+    with Server("renames-replaced"):
+        planner, staffer, dropper = Client(), Client(), Client()
+        airways, names = commit_mesh(planner)
+        settings = planner.rows("airways")
+        drops = [f"DROP TUNNEL {name}" for name in names]
+        begin_with_crews(staffer)
+        dropper.accept(["BEGIN"] + drops)
 
         planner.accept(drops + ["COMMIT", "BEGIN"] + declarations(airways) + ["COMMIT"])
-        assert timed("reused: the crews' commit", lambda: staffer.ask("COMMIT")).startswith("ERR conflict")
-        assert timed("reused: the drops' commit", lambda: dropper.ask("COMMIT")) == "OK revision=4"
+        assert timed("replaced: the crews' commit", lambda: staffer.ask("COMMIT")).startswith("ERR conflict")
+        assert timed("replaced: the drops' commit", lambda: dropper.ask("COMMIT")) == "OK revision=4"
         planner.accept(["BEGIN"])
         assert planner.rows("airways") == settings
 
+
+def try_moving():
+    """Another planner's new crews stay in airways that keep an end, and conflict once they keep none."""
+    with Server("renames-moved"):
+        planner, staffer = Client(), Client()
+        airways, _ = commit_mesh(planner)
+        begin_with_crews(staffer)
+        staffer.accept(["SAVEPOINT s"])
+
         # No airway of a mesh joins two even junctions, so this leaves each of them an end.
-        staffer.accept(["ROLLBACK", "BEGIN"] + crews + ["SAVEPOINT s"])
         planner.accept(declarations(moved(airways, lambda at: at % 2 == 0 and 0 < at < airways[1].start)))
         assert timed("moved: reversed", lambda: planner.rows("reversed")) == []
         planner.accept(["COMMIT"])
         timed("moved: the crews' REFRESH", lambda: staffer.accept(["REFRESH", "ROLLBACK TO s"]))
+
         planner.accept(["BEGIN"] + declarations(moved(airways, lambda at: True)) + ["COMMIT"])
         assert timed("moved: the crews' commit", lambda: staffer.ask("COMMIT")).startswith("ERR conflict")
 
@@ -106,4 +131,6 @@ def moved(airways, is_moved):
 if __name__ == "__main__":
     try_mesh()
     try_full_mine()
-    try_reused_names()
+    try_putting_back()
+    try_replacing()
+    try_moving()
