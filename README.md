@@ -1,19 +1,21 @@
 # Mine airflow change sessions
 
-A server where mine planners try doors, fans and new tunnels in a private copy of the airway network. It balances the flows by the Hardy Cross method, and lists the starved areas and reversed flows. A plan commits only if, together with all that others have committed, it settles, leaves no working area short, survives its upsets, and reverses no flow that its own view doesn't list.
+This is a server where mine planners try out doors, fans and new tunnels before anyone relies on them. Opening one door can take the fresh air from a distant crew, so each planner works on a private copy of the mine, called a *plan*. The server works out the plan's airflow by the Hardy Cross method, and lists the working areas that would be short of air and the airways whose air would turn around.
+
+Committing a plan makes it the next *revision* of the mine, which everyone shares. The server first merges the plan with all that others have committed. It refuses the commit if the flows then don't settle, if an area is short of air, if the mine fails one of its [upsets](#upsets-and-risks), or if air turns around in a way that the planner couldn't see. [What's proved](#whats-proved) and [what's only tested](#whats-only-tested) are at the end, and NOTES.md has the finer rules.
 
 ## Running it
+
+In the project's folder, build the server and start it:
 
     stet build
     tmp/main --port 7000
 
-It listens on 127.0.0.1, and has no sign-in. `--data DIR` is where it keeps the committed mine (`data` by default), and `--max-rounds N` is how many rounds of corrections a calculation gets (10,000). A revision is saved with its pressures. Older data without them is still read, but after a new commit, a build from before they were kept won't start until it's told to drop them, as its log explains. The same goes for upsets, while the mine has any, and for the marks by which airways are recognized, which each new or renamed airway gets.
-
-Any client that sends lines will do. In bash, this loads a sample mine, and then passes on what you type:
+It keeps running, so open a second terminal in the same folder. Any client that sends lines will do. In bash, this one loads the sample mine from examples/mine.txt, and then passes on what you type:
 
     exec 3<> /dev/tcp/127.0.0.1/7000; cat <&3 & cat examples/mine.txt - >&3
 
-Type the lines that are marked `>`. Opening a door on the upper level starves the crew on the lower one, and a booster fan mends that:
+It prints an `OK` for each command in the file, and the last is `OK revision=1`. Now type the lines that are marked `>`, without that mark. Opening a door on the upper level starves the crew on the lower one, and a booster fan mends that:
 
     > BEGIN
     OK revision=1
@@ -39,9 +41,15 @@ Type the lines that are marked `>`. Opening a door on the upper level starves th
     > COMMIT
     OK revision=2
 
+To stop, press Ctrl-C in both terminals. The committed mine stays in the folder `data`, and the server opens it again the next time. So to go back to the sample mine, start the server on a folder that doesn't exist yet, as in `tmp/main --port 7000 --data tmp/second`, and run the client's line again.
+
+`--max-rounds N` sets how many rounds of corrections a calculation gets, which is 10,000 by default. The server listens only on 127.0.0.1. It has no sign-in, so any planner may change or drop anything, even an area's need or an upset.
+
 ## Upsets and risks
 
-Doors get left open, and fans trip. The `risks` view tries each such slip by itself, against full needs. An *upset* names one that the mine has to survive, with the percent of its need that each area must still get. Once it's committed, everyone's commits are held to it. On the sample mine as it's first loaded:
+Doors get left open, and fans trip. The `risks` view tries each such slip by itself, against full needs. An *upset* names one that the mine has to survive, with the percent of its need that each area must still get. Once it's committed, everyone's commits are held to it.
+
+This example starts from the sample mine as it's first loaded, without the changes above:
 
     > BEGIN
     OK revision=1
@@ -77,6 +85,8 @@ Each upset or risk takes one more calculation, and they're done one after anothe
 | A ladder of 9,999 airways, with 128 doors | 43 s | |
 
 ## Renaming a tunnel
+
+This example also starts from the sample mine as it's first loaded:
 
     > BEGIN
     OK revision=1
@@ -156,6 +166,10 @@ A request is one line of words, and a `#` at its start or after a space begins a
 | `uncertain` | It may have been saved. Send the same commit again, before any other edit. |
 
 A mine may have 10,000 airways and 1,000 areas. At that size a session and each of its savepoints and cursors hold up to about ten megabytes, and a commit takes a second or two, or about ten seconds if its air recirculates through a dense tangle. One that never settles can take a minute or two to be refused, and other commits wait for it. Each upset can add as much again.
+
+## Data from other builds
+
+This build opens the data of every earlier one. Going back is harder, since the server now saves each revision's pressures, any upsets, and a mark by which it recognizes each new or renamed airway. Once the data has one of those, a build from before it was added won't start until it's told to drop it, as its log explains.
 
 ## What's proved
 
