@@ -99,27 +99,43 @@ This example also starts from the sample mine as it's first loaded:
     merensky-crew merensky 25
     ug2-crew ug2-stope 33
 
-It's still the same airway, so the `reversed` view compares its flow with the one that it had under its old name. Areas and upsets that other planners put in it meanwhile stay with it. If one of them changes or drops the airway itself, or gives another airway its new name, the plans conflict. Once a commit has renamed or dropped an airway, any other tunnel that gets its name is a different airway, to every session. Renaming all 10,000 airways of a full mine takes about 0.2 s, and merging that with another plan about 0.05 s.
+Renaming all 10,000 airways of a full mine takes about 0.2 s, and merging that with another plan about 0.05 s.
 
-## Moving or splitting a tunnel
+## Which airway is which
 
-An airway that keeps one of its junctions is compared there. It's reversed if its air ran toward that junction and now runs away from it, or the other way round. `was=` gives its earlier flow, signed for the airway as it's now declared.
+The server follows each airway itself, and not its name, when it compares flows or merges plans.
 
-An airway that keeps neither junction counts as new, and so does the other half of a split tunnel. A new airway is listed only if its air runs against its declared direction, whichever way the air ran there before.
+- **A renamed airway is still the same airway,** whoever renamed it and however often. Areas and upsets that other planners put in it meanwhile stay with it. If you rename it back, your plan is as if you had sent neither line.
+- **A tunnel that you drop and declare again is the same airway,** if you declare it under the name that it was dropped under. That holds even if another airway borrowed the name, or you sent `REFRESH`, in between. If you dropped several committed airways under one name, they come back last first.
+- **Any other tunnel that you add is new,** even if it gets a name that a rename has freed.
+- **Once a commit has dropped or renamed an airway, any other tunnel that gets its name is a different airway.** That holds for every session, however far behind it is, and whatever becomes of the first airway.
 
-Moving an airway away from both its junctions conflicts with another planner's putting an area in it, whoever commits first. The areas that you could see in it go along.
+## Reversed flows
 
-## Putting a plan back
+An airway is *reversed* if its air runs the other way from before. `CHECK` and the `reversed` view compare your plan with the revision that it's built on. A flow of 0.01 m³/s or less is still air, and isn't a reversal. Swapping an airway's ends or renaming it doesn't reverse it either. In the view, `was=` gives the earlier flow, signed for the airway as it's now declared.
 
-After a conflict, undo your own change and send `REFRESH`. `ROLLBACK TO` always does that exactly. By hand, rename an airway back, or declare a dropped tunnel again, with its door and fan. That has these limits:
+An airway that you move or split is compared at the junction that it keeps. It's reversed if its air ran toward that junction and now runs away from it, or the other way round. One that keeps neither junction counts as new, and so does the other half of a split tunnel. An airway that's new, or whose air was still, is reversed if its air runs against its declared direction.
 
-- A tunnel only comes back under the name that it was dropped under. If you renamed `a` to `b` and dropped it, declare `b`, and then rename that to `a`. A tunnel that's declared as `a` is new, and so is one that's declared under a fresh name and then renamed.
-- If you dropped several under one name, they come back last first. Rename each one away before you declare the next.
-- Once the drop is committed, by you or by anyone, the airway is gone for good, and a tunnel that gets its name is a different one.
+A commit compares the merged mine with the latest revision. It may only reverse airways that your own view lists, with their air running from the same junction to the same junction. You needn't have opened that view, but one that would be refused as unsettled or off-curve lists nothing.
+
+## When plans conflict
+
+`COMMIT` and `REFRESH` merge your changes with those that others have committed. They give `ERR conflict` in these cases, whichever of you commits first:
+
+- You both changed the same airway, area or upset, in different ways. An airway's name, ends, resistance, door and fan all count as one thing, and dropping it is a change too. Renaming an airway doesn't change the areas and upsets that are in it.
+- One of you dropped an airway, a door or a fan that the other's area or upset relies on.
+- You gave one name to different airways. Two equal new tunnels count as one airway if they have the same name when the plans merge, and as two once one of them is renamed.
+- Just one of you put an area in an airway, and just the other moved that airway away from both its junctions. It makes no difference if the mover put another area there. An area that was there already goes along with the airway, even if its need has changed.
+
+After a conflict, undo your own change and send `REFRESH`. `ROLLBACK TO` a savepoint from before the change always undoes it exactly. By hand, you can rename an airway back, or declare a dropped tunnel again, with its door and fan. If you renamed `a` to `b` and then dropped it, declare `b`, and rename that to `a`. If you dropped several under one name, rename each one away before you declare the next. Once anyone has committed a drop, that airway is gone for good.
+
+## Mistyped and refused lines
+
+A script goes on to its `COMMIT` even if one of its lines was refused, perhaps the very line that added a crew. So some refusals make the plan *incomplete*, and it then can't commit. They are any line that gets `ERR unknown` or `ERR bad`, and a refused edit, `SAVEPOINT`, `ROLLBACK TO`, `BEGIN` or `CLOSE`. No other refusal does that. Your plan itself is kept. To go on without the line, send `DISMISS`, or roll back to a savepoint from before it.
 
 ## The protocol
 
-A request is one line of words, and a `#` at its start or after a space begins a comment. The reply is `OK …`, or `ERR word …` with an explanation. Blank lines get none. A line that isn't a command gets `ERR unknown`. In a session it makes the plan incomplete, and outside one it closes the connection. Any line that gets `ERR bad` also makes the plan incomplete, and so does a `CLOSE` that names no open cursor. Flows are in m³/s, pressures in Pa, and resistances in N·s²/m⁸.
+A request is one line of words, and a `#` at its start or after a space begins a comment. The reply is `OK …`, or `ERR word …` with an explanation. Blank lines get none. A line that isn't a command gets `ERR unknown`. Outside a session, that also closes the connection. Flows are in m³/s, pressures in Pa, and resistances in N·s²/m⁸.
 
 | Request | What it does |
 |-|-|
@@ -159,8 +175,8 @@ A request is one line of words, and a `#` at its start or after a space begins a
 | `unsettled`, `off-curve` | The flows didn't settle, or a fan would run outside the points of its curve. |
 | `exposed` | In an upset, an area would get less than it requires, the flows wouldn't settle, or a fan would run off its curve. `REFRESH`, and look at the `exposed` view. |
 | `reversed` | With others' commits, an airway's air would turn around in a way that your `reversed` view doesn't list. `REFRESH` and look again. |
-| `conflict` | Someone committed a different change to the same airway, area or upset, or one of you dropped what the other's area or upset relies on, or one of you put an area in an airway that the other moved away from both its junctions, or you gave one name to different airways. A rename is a change to its airway. [Put yours back](#putting-a-plan-back), and `REFRESH`. |
-| `incomplete` | An earlier edit or `CLOSE` was refused, or a line got `ERR unknown` or `ERR bad`. |
+| `conflict` | Your plan [conflicts](#when-plans-conflict) with one that has been committed. Undo your change, and `REFRESH`. |
+| `incomplete` | An earlier line was [mistyped or refused](#mistyped-and-refused-lines). |
 | `limit` | With others' commits, the mine would be too large, or have over 16 upsets. |
 | `busy`, `unsaved` | Nothing was saved, so try again. |
 | `uncertain` | It may have been saved. Send the same commit again, before any other edit. |
@@ -169,11 +185,11 @@ A mine may have 10,000 airways and 1,000 areas. At that size a session and each 
 
 ## Data from other builds
 
-This build opens the data of every earlier one. Going back is harder, since the server now saves each revision's pressures, any upsets, and a mark by which it recognizes each new or renamed airway. Once the data has one of those, a build from before it was added won't start until it's told to drop it, as its log explains.
+This build opens data that earlier ones saved. Going back is harder, since the server now saves each revision's pressures, any upsets, and a mark by which it recognizes each new or renamed airway. Once the data has one of those, a build from before it was added won't start until it's told to drop it, as its log explains.
 
 ## What's proved
 
-The proofs start from a parsed request, and stop short of the reply's text. They take the store's word that what it confirms is on disk, and is what it gives back.
+`stet prove` checks the proofs, and `stet test --scripts` runs the tests. The proofs start from a parsed request, and stop short of the reply's text. They take the store's word that what it confirms is on disk, and is what it gives back.
 
 **What's committed**
 - No revision can exist in which an area's calculated flow, or its calculated fresh air, is below its need. Balanced flows that meet every need are never refused as starved. How much of a flow is fresh is only tested.
@@ -182,14 +198,19 @@ The proofs start from a parsed request, and stop short of the reply's text. They
 - Only a `COMMIT` changes what's saved. It publishes that session's plan, merged with the revision that it replaces, and never an incomplete plan. It's confirmed only after the store has saved it.
 - Each airway that a commit reverses against the latest revision is also reversed in the session's own plan, with its air running from the same junction to the same junction. Such reversals never stop a plan that's otherwise sound. If the merge leaves the plan as it is, the commit's calculation stands for the session's too. That the order of edits doesn't alter a calculation is only tested.
 
-**Merging, in a commit or a refresh**
-- Where no airway has been renamed, and no name has passed to a new tunnel, a merge keeps every change that either side made, and makes no others. If just one side has put an area in an airway, that airway still has a junction that it had in their plan. It's a conflict only if both changed one item in different ways, one dropped an airway, a door or a fan that the other's area or upset relies on, or one alone put an area in an airway that the other alone moved away from both its junctions. The only other refusal is for size.
-- With renames or reused names, a merge should also lose no rename, and let none override the other side's change to that airway. That's only partly proved. The merge chooses a name for each airway, gives both plans those names, and then merges them. It's proved that the choice keeps to this rule, that renaming loses no airway, area or upset, and that the last step keeps every change, and leaves newly placed areas by a junction that their planner saw. It's only tested that both plans get the chosen names, and that only real conflicts are refused.
+**Merging with other planners' work**
+
+As long as neither you nor they have renamed an airway, or given an earlier airway's name to a new tunnel, you can rely on these in a `COMMIT` or a `REFRESH`:
+- The merge keeps every change of yours and every change of theirs, and makes no others.
+- If just one of you put an area in an airway, that airway still has one of the junctions that it had in that planner's plan.
+- The merge is only refused if the mine would be too large, or for a real conflict: you both changed one thing in different ways, one of you dropped what the other's area or upset relies on, or one of you moved an airway away from both its junctions while the other put an area in it.
+
+After a rename or a reused name, the same should hold, and no rename should be lost or override another planner's change. Some steps of such a merge are proved, but the whole is only tested.
 
 **Which airway is which**
-- In a session, a renamed airway is still the one that it was. A tunnel that's added is the last committed one that's still dropped under its name, or else it's new. No edit changes which airway any other is.
-- A new airway is marked with its revision's number, and keeps that mark. An airway with such a mark is never taken for one in an earlier revision, whatever it's called.
-- Merges and reversals also depend on a commit saying which airways are new, and in which revision, on recognizing the rest after others' commits, and on a `REFRESH` keeping track of what was renamed and dropped. Those are only tested.
+- Your own edits never mix airways up. A renamed airway stays the one that it was. A tunnel that you add is the last committed one that you dropped under that name and haven't brought back, or else it's new. No edit changes which airway any other is.
+- A tunnel that's on record as added in some revision is never mistaken for an airway of an earlier revision, whatever it's called.
+- The rest is only tested: that a commit puts the right tunnels on record, that airways are recognized after other planners' commits, and that a `REFRESH` remembers what you renamed and dropped. What's said here of merges and reversals depends on those.
 
 **A session**
 - `BEGIN` gives exactly the committed airways, areas and upsets. A full `ROLLBACK` leaves no plan, savepoint or cursor, and saves nothing.
@@ -213,7 +234,7 @@ The solver isn't proved, so its answer is checked. It's proved that no flows are
 
 Those checks bound a flow only loosely where there's little resistance: 0.01 Pa drives 1 m³/s through a resistance of 0.01. That flows are closer than that is only tested.
 
-A revision is checked again when it's read from the disk, for those and for every area's need, but it isn't balanced again. One that was saved before pressures were kept skips the second check.
+A revision is checked again when it's read from the disk, for those and for every area's need, but it isn't balanced again, so one whose flows an earlier build got wrong can still open. One that was saved before pressures were kept skips the second check.
 
 An area's fresh air is checked to be no more than its own airway's flow, and is 0 if that runs backward.
 
