@@ -90,15 +90,6 @@ pub fn with_mine(scenario: fn()) {
 // Either one leaves the west crew enough air, but the two together don't.
 pub const bypasses = ["TUNNEL north foot top 30", "TUNNEL south foot top 30"]
 
-// Ann has a plan of that mine, with no crews and its fan off. A calculation gets two rounds, in
-// which still air settles, and a running fan doesn't.
-pub fn with_two_rounds(scenario: fn()) {
-  with_flags(["--max-rounds", "2"], () => {
-    accept("ann", "BEGIN\n{mine}\nDROP AREA east-crew\nDROP AREA west-crew\nFAN raise off")
-    scenario()
-  })
-}
-
 // ## The sample mine
 
 const sample_mine: [u8] = embed "../../examples/mine.txt"
@@ -111,9 +102,6 @@ pub fn with_sample(scenario: fn()) {
     scenario()
   })
 }
-
-// Its fan is on this curve only while the crosscut is shut.
-pub const short_curve = "FAN raise 0:2600 60:2200 85:1783"
 
 // The link carries -3.965894 m³/s, and Ann and Bo each have a session on that.
 pub fn with_sample_link(scenario: fn()) {

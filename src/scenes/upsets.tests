@@ -1,7 +1,7 @@
 // No plan commits if an upset fails, and trying an upset or a risk changes nothing.
 import server/scenarios { power_loss, start }
 import ./helpers {
-  accept, everything, list, race, send, short_curve, with_bridge, with_sample, with_two_rounds,
+  accept, everything, list, mine, race, send, with_bridge, with_flags, with_sample,
 }
 
 with scenarios
@@ -11,6 +11,18 @@ const ajar_fails = "ERR exposed ajar would fail"
 
 const two_failures =
   "AREA ug2-crew ug2 33.000001\nUPSET dark 1 raise:off\nUPSET ajar 80 crosscut:open"
+
+// The sample mine's fan is on this curve only while the crosscut is shut.
+const short_curve = "FAN raise 0:2600 60:2200 85:1783"
+
+// Ann has a plan of `mine`, with no crews and its fan off. A calculation gets two rounds, in
+// which still air settles, and a running fan doesn't.
+fn with_two_rounds(scenario: fn()) {
+  with_flags(["--max-rounds", "2"], () => {
+    accept("ann", "BEGIN\n{mine}\nDROP AREA east-crew\nDROP AREA west-crew\nFAN raise off")
+    scenario()
+  })
+}
 
 // ## Editing them
 
